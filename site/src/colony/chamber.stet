@@ -10,13 +10,20 @@ const floor: F32 = 0.8
 // A crowd's chamber is sealed until the viewer opens it.
 pub type Purpose = hall | pantry | gallery | nursery | crowd
 
-pub data Chamber { purpose: Purpose, center: Vec2, radii: Vec2 }
+// `slope` is how far the whole chamber drops for each unit to the right.
+pub data Chamber { purpose: Purpose, center: Vec2, radii: Vec2, slope: F32 }
 
 // Maps a point of the unit disk into the chamber.
-pub fn Chamber.place(self, on_disk: Vec2) -> Vec2 { @center + on_disk * @stretch(on_disk.y) }
+pub fn Chamber.place(self, on_disk: Vec2) -> Vec2 {
+  offset = on_disk * @stretch(on_disk.y)
+  @center + offset + vec2(0, offset.x * @slope)
+}
 
 // The reverse of `place`, so its length is 1.0 at the wall.
-pub fn Chamber.on_disk(self, at: Vec2) -> Vec2 { (at - @center) / @stretch(at.y - @center.y) }
+pub fn Chamber.on_disk(self, at: Vec2) -> Vec2 {
+  offset = at - @center - vec2(0, (at.x - @center.x) * @slope)
+  offset / @stretch(offset.y)
+}
 
 fn Chamber.stretch(self, below_center: F32) -> Vec2 {
   vec2(@radii.x, @radii.y * (if below_center < 0 { roof } else { floor }))
@@ -41,6 +48,6 @@ pub fn Chamber.mouth_toward(self, other: Vec2) -> Vec2 {
 // Roughly how far a place is outside the wall. It's negative inside.
 pub fn Chamber.distance(self, at: Vec2) -> F32 {
   on_disk = @on_disk(at)
-  slope = (on_disk / @stretch(on_disk.y)).length() + 0.0001
-  max((on_disk.length() - 1) * (on_disk.length() + 0.01) / slope, -@radii.y)
+  steepness = (on_disk / @stretch(on_disk.y)).length() + 0.0001
+  max((on_disk.length() - 1) * (on_disk.length() + 0.01) / steepness, -@radii.y)
 }

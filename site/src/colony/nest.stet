@@ -14,20 +14,20 @@ pub type ChamberId = Int where 0 <= it < chamber_count
 pub data Tunnel { upper: ChamberId?, lower: ChamberId, path: List<Vec2> }
 
 pub const chambers: List<Chamber> = [
-  oval(:hall, 510, 342, 175, 56),
-  oval(:hall, 1095, 350, 175, 56),
-  oval(:pantry, 800, 530, 180, 82),
-  oval(:gallery, 335, 535, 175, 68),
-  oval(:gallery, 1275, 545, 175, 68),
-  oval(:gallery, 545, 718, 160, 62),
-  oval(:gallery, 1070, 724, 160, 62),
-  oval(:nursery, 805, 868, 165, 56),
-  oval(:crowd, 158, 362, 125, 60),
-  oval(:crowd, 1446, 372, 125, 60),
-  oval(:crowd, 165, 730, 135, 60),
-  oval(:crowd, 1436, 738, 135, 60),
-  oval(:crowd, 395, 882, 155, 52),
-  oval(:crowd, 1222, 886, 155, 52),
+  oval(:hall, 510, 342, 175, 56, -0.05),
+  oval(:hall, 1095, 350, 175, 56, 0.04),
+  oval(:pantry, 800, 530, 180, 82, 0.0),
+  oval(:gallery, 335, 535, 175, 68, -0.08),
+  oval(:gallery, 1275, 545, 175, 68, 0.07),
+  oval(:gallery, 545, 718, 160, 62, 0.07),
+  oval(:gallery, 1070, 724, 160, 62, -0.06),
+  oval(:nursery, 805, 868, 165, 56, 0.0),
+  oval(:crowd, 158, 362, 125, 60, 0.08),
+  oval(:crowd, 1446, 372, 125, 60, -0.07),
+  oval(:crowd, 165, 730, 135, 60, -0.06),
+  oval(:crowd, 1436, 738, 135, 60, 0.09),
+  oval(:crowd, 395, 882, 155, 52, -0.04),
+  oval(:crowd, 1222, 886, 155, 52, 0.03),
 ]
 
 pub const tunnels: List<Tunnel> = [
@@ -48,8 +48,15 @@ pub const tunnels: List<Tunnel> = [
   passage(6, 13),
 ]
 
-fn oval(purpose: Purpose, x: F32, y: F32, half_width: F32, half_height: F32) -> Chamber {
-  Chamber { purpose, center: vec2(x, y), radii: vec2(half_width, half_height) }
+fn oval(
+  purpose: Purpose,
+  x: F32,
+  y: F32,
+  half_width: F32,
+  half_height: F32,
+  slope: F32,
+) -> Chamber {
+  Chamber { purpose, center: vec2(x, y), radii: vec2(half_width, half_height), slope }
 }
 
 fn entrance(x: F32, hall: ChamberId) -> Tunnel {
