@@ -1,0 +1,27 @@
+// One ant. Her syrup isn't here but in the ledger, in the vessel that `belly` names.
+import math { tau }
+import random { Rng }
+import shading { Vec2, direction }
+import ./body { Body }
+import ./caste { Caste }
+import ./nest { ChamberId }
+
+// She stands still for `pause` more ticks.
+pub data Ant { caste: Caste, belly: Size, home: ChamberId, body: Body, pause: Int = 0 }
+
+pub fn Ant.new(caste: Caste, belly: Size, home: ChamberId, at: Vec2, edit rng: Rng) -> Ant {
+  facing = direction(F32(rng.float()) * tau)
+  Ant { caste, belly, home, body: Body { at, facing, goal: at, chamber: home } }
+}
+
+// She strolls from one place in her chamber to another. A worker dawdles at each.
+pub fn Ant.wander(edit self, edit rng: Rng) {
+  if not @body.is_near_goal(10) { return }
+  chamber = nest.chambers[@body.chamber else @home]
+  @body.goal = chamber.random_place(edit rng)
+  if @caste == :worker { @pause = rng.below(70) }
+}
+
+pub fn Ant.move(edit self) {
+  if @pause > 0 { @pause -= 1 } else { @body.walk(@caste.speed) }
+}
