@@ -2,6 +2,8 @@
 import browser
 import gpu
 import graphics
+import ./colony/colony { Colony }
+import ./colony/time { tick_seconds }
 import ./draw/scene
 import ./viewpoint { Viewpoint }
 
@@ -24,12 +26,22 @@ task find_gpu {
 task play {
   run while @has_gpu == true and @screen is some(canvas)
 
-  var viewpoint = Viewpoint()
+  var colony = Colony(1), viewpoint = Viewpoint()
+  var last_frame = await Window.next_frame(), unspent = 0.0
   loop {
     now = await Window.next_frame()
+
+    // A hidden tab gets no frames, so the gap is limited.
+    unspent += min(now - last_frame, 100) / 1000
+    last_frame = now
+    while unspent >= tick_seconds {
+      colony.step()
+      unspent -= tick_seconds
+    }
+
     graphics.resize_to_display(canvas)
     viewpoint.resize(F64(canvas.client_width), F64(canvas.client_height))
-    scene.draw(canvas, viewpoint.camera(), F32(now / 1000))
+    scene.draw(canvas, colony, viewpoint.camera(), F32(now / 1000))
   }
 }
 

@@ -1,7 +1,8 @@
 import shading { vec2 }
 import test_tabs { open_tab }
 import ./colony/nest
-import ./looking { brightness, color_of, draw_frame, open_world }
+import ./looking { brightest_near, brightness, color_of, draw_frame, dye_of, open_world }
+import ./rules/drops { Dye }
 
 with test_tabs
 
@@ -16,6 +17,16 @@ test "the sky is over the meadow, and the nest is hollowed out of the soil" {
   expect meadow.g > meadow.r and meadow.g > meadow.b
   expect soil.r > soil.g > soil.b
   expect brightness(tunnel) < brightness(soil) - 20
+}
+
+test "the bellies are rose in the west hall, blue in the east hall and gold in the nursery" {
+  set_time_limit(2m)
+  tab = open_world()
+  draw_frame(tab)
+
+  expect dye_of(brightest_near(tab, nest.chambers[0].center - vec2(40, 0), 24)) == Dye.rose
+  expect dye_of(brightest_near(tab, nest.chambers[1].center + vec2(40, 0), 24)) == Dye.blue
+  expect dye_of(brightest_near(tab, nest.chambers[7].center, 24)) == Dye.gold
 }
 
 test "a browser without WebGPU is told so" {

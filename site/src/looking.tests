@@ -1,7 +1,8 @@
 // Helpers for the tests that open the page and look at it. The window is half the world's size, so
 // a place in the world is easy to find in the picture.
-import shading { Vec2 }
+import shading { Vec2, vec2 }
 import test_tabs { BrowserTab, TestColor, css, open_blank_tab, wait }
+import ./rules/drops { Dye }
 
 pub fn open_world() -> BrowserTab {
   tab = open_blank_tab()
@@ -24,3 +25,24 @@ pub fn color_of(tab: BrowserTab, at: Vec2) -> TestColor {
 }
 
 pub fn brightness(color: TestColor) -> Int { max(color.r, max(color.g, color.b)) }
+
+// The strongest color in a small square, since ants leave gaps between them.
+pub fn brightest_near(tab: BrowserTab, center: Vec2, radius: F32) -> TestColor {
+  var best = TestColor {}
+  for k in 0..49 {
+    color = color_of(tab, center + vec2(F32(k % 7 - 3), F32(k / 7 - 3)) * (radius / 3))
+    if brightness(color) > brightness(best) { best = color }
+  }
+
+  best
+}
+
+// Which dye a pixel plainly shows, if any.
+pub fn dye_of(color: TestColor) -> Dye? {
+  (r, g, b) = (color.r, color.g, color.b)
+  if brightness(color) < 150 { return none }
+  if r > g + 70 and b > g { return :rose }
+  if r > g > b + 50 and g * 3 > r * 2 { return :gold }
+  if b > r + 70 and b > g > r { return :blue }
+  none
+}

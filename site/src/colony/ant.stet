@@ -14,12 +14,16 @@ pub fn Ant.new(caste: Caste, belly: Size, home: ChamberId, at: Vec2, edit rng: R
   Ant { caste, belly, home, body: Body { at, facing, goal: at, chamber: home } }
 }
 
-// She strolls from one place in her chamber to another. A worker dawdles at each.
+// She strolls about her chamber. A worker goes only a little way, and then dawdles.
 pub fn Ant.wander(edit self, edit rng: Rng) {
-  if not @body.is_near_goal(10) { return }
+  if not @body.is_near_goal(8) { return }
   chamber = nest.chambers[@body.chamber else @home]
-  @body.goal = chamber.random_place(edit rng)
-  if @caste == :worker { @pause = rng.below(70) }
+  if @caste == :worker {
+    @body.goal = chamber.keep_inside(@body.at + direction(F32(rng.float()) * tau) * 32)
+    @pause = rng.below(70)
+  } else {
+    @body.goal = chamber.random_place(edit rng)
+  }
 }
 
 pub fn Ant.move(edit self) {

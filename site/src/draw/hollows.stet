@@ -13,7 +13,7 @@ const softness: F32 = 9
 const reach: F32 = 56
 
 // The walls are drawn a little way back from where ants walk, to leave room for their legs.
-const headroom: F32 = 9
+const headroom: F32 = 6
 
 data Stretch { from: Vec2, to: Vec2 }
 

@@ -1,37 +1,65 @@
 // Draws a frame, from back to front. Nothing is kept on the GPU from one frame to the next, so
 // nothing is lost if the browser takes the GPU away.
 import browser
-import graphics { Fragment, Frame, Texture }
+import gpu
+import graphics { Fragment, Frame, RenderPass, Texture }
 import shading { Camera2d, Rgb, black, transparent }
+import ../colony/colony { Colony }
 import ../colony/nest
+import ./figure { Figure }
 import ./hollows
 import ./lens { Lens }
 import ./outdoors
 import ./soil
 
-pub fn draw(canvas: HTMLCanvasElement, camera: Camera2d, time: F32) {
+pub fn draw(canvas: HTMLCanvasElement, colony: Colony, camera: Camera2d, time: F32) {
   var frame = Frame.new(canvas)
   lens = Lens { camera, pixel: camera.size.y / F32(frame.height), time }
-  walls = frame.render_to_texture(
-    frame.width.ceil_div(2),
-    frame.height.ceil_div(2),
-    transparent,
-    (edit pass) => {
-      pass.camera = camera
-      hollows.draw(edit pass, nest.chambers.map(chamber => chamber.purpose != :crowd))
-    },
-  )
+  figures = gpu.Buffer.of(colony.ants.map(ant => Figure.of(ant, colony.ledger.vessels[ant.belly])))
+
+  walls = draw_layer(edit frame, camera, 2, (edit pass) => {
+    hollows.draw(edit pass, nest.chambers.map(chamber => chamber.purpose != :crowd))
+  })
+
+  light = draw_layer(edit frame, camera, 8, (edit pass) => {
+    pass.draw_quads(
+      figures,
+      :add,
+      figure => figure.glow_quad(),
+      (pixel, figure) => figure.glow_at(pixel.uv),
+    )
+  })
 
   frame.render_to_screen(black, (edit pass) => {
     pass.camera = camera
-    pass.fill(pixel => backdrop(pixel, walls, lens))
+    pass.fill(pixel => backdrop(pixel, walls, light, lens))
     outdoors.draw_grass(edit pass, lens)
+    pass.draw_quads(
+      figures,
+      :premultiplied,
+      figure => figure.quad(lens),
+      (pixel, figure) => figure.color_at(pixel.position_2d(), lens),
+    )
   })
 }
 
-fn backdrop(pixel: Fragment, walls: Texture, lens: Lens) -> Rgb {
+// A layer has no sharp detail, so each of its pixels can be `coarseness` of the screen's across.
+fn draw_layer(
+  edit frame: Frame,
+  camera: Camera2d,
+  coarseness: Int,
+  fill: fn(edit RenderPass),
+) -> Texture {
+  (width, height) = (frame.width.ceil_div(coarseness), frame.height.ceil_div(coarseness))
+  frame.render_to_texture(width, height, transparent, (edit pass) => {
+    pass.camera = camera
+    fill(edit pass)
+  })
+}
+
+fn backdrop(pixel: Fragment, walls: Texture, light: Texture, lens: Lens) -> Rgb {
   at = pixel.position_2d()
-  glow = black
+  glow = light.sample(pixel.uv).rgb()
   underground = lens.cover(soil.top(at.x) - at.y)
   var color = black
   if underground < 1 { color = outdoors.color(at, glow, lens) }

@@ -21,11 +21,11 @@ pub fn color(at: Vec2, to_wall: F32, glow: Rgb, lens: Lens) -> Rgb {
   // The ants have packed the soil around their tunnels smooth and pale.
   lining = smoothstep(9, 0, distance)
   earth = earth_at(at, lens).mix(rgb(0.2, 0.105, 0.055), lining * 0.7) * (0.7 + grit * 0.6)
-  daylight = 0.42 + 0.75 * exp(-max(at.y - land.surface, 0) / 260)
-  face = earth * (glow * (0.4 + lining * 3.2) + daylight * smoothstep(-3, 2.5, distance))
+  daylight = 0.26 + 0.7 * exp(-max(at.y - land.surface, 0) / 260)
+  face = earth * (glow * (2 + lining * 4) + daylight * smoothstep(-3, 2.5, distance))
 
   shade = 0.25 + 0.75 * smoothstep(0, -26, distance)
-  back_wall = (rgb(0.012, 0.008, 0.011) + glow * 0.05) * (shade * (0.75 + grit * 0.5))
+  back_wall = (rgb(0.012, 0.008, 0.011) + glow * 0.03) * (shade * (0.75 + grit * 0.5))
   face.mix(back_wall, lens.cover(distance))
 }
 
