@@ -1,5 +1,5 @@
 import shading { vec2 }
-import test_tabs { open_tab }
+import test_tabs { css, open_tab, wait }
 import ./colony/nest
 import ./looking { brightest_near, brightness, color_of, draw_frame, dye_of, open_world }
 import ./rules/drops { Dye }
@@ -26,6 +26,36 @@ test "the bellies are rose in the west hall, blue in the east hall and gold in t
 
   expect dye_of(brightest_near(tab, nest.chambers[0].center - vec2(40, 0), 24)) == Dye.rose
   expect dye_of(brightest_near(tab, nest.chambers[1].center + vec2(40, 0), 24)) == Dye.blue
+  expect dye_of(brightest_near(tab, nest.chambers[7].center, 24)) == Dye.gold
+}
+
+test "zooming in and dragging show the nursery close up" {
+  set_time_limit(2m)
+  tab = open_world()
+  wait(200ms)
+  expect tab.is_disabled("Zoom out")
+  tab.click("Zoom in")
+  tab.point_at(css("canvas"), 400, 400)
+  tab.pointer_down()
+  tab.point_at(css("canvas"), 400, 150)
+  tab.pointer_up()
+  draw_frame(tab)
+
+  // The window now shows the world from (400, 500) to (1200, 1000), at twice the size.
+  in_picture = (nest.chambers[7].center - vec2(400, 500)) * 2
+  expect dye_of(brightest_near(tab, in_picture, 48)) == Dye.gold
+  expect tab.is_enabled("Zoom out")
+}
+
+test "the picture comes back after the GPU is lost" {
+  set_time_limit(2m)
+  tab = open_world()
+  wait(200ms)
+  tab.lose_gpu(missing_for: 3s)
+  wait(2500ms)
+  expect tab.is_visible("This page needs WebGPU.")
+  wait(2s)
+  draw_frame(tab)
   expect dye_of(brightest_near(tab, nest.chambers[7].center, 24)) == Dye.gold
 }
 

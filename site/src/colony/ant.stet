@@ -6,13 +6,23 @@ import ./body { Body }
 import ./caste { Caste }
 import ./nest { ChamberId }
 
-// She stands still for `pause` more ticks.
-pub data Ant { caste: Caste, belly: Size, home: ChamberId, body: Body, pause: Int = 0 }
+// She was at `was_at` before this tick, and stands still for `pause` more of them.
+pub data Ant {
+  caste: Caste,
+  belly: Size,
+  home: ChamberId,
+  body: Body,
+  was_at: Vec2,
+  pause: Int = 0,
+}
 
 pub fn Ant.new(caste: Caste, belly: Size, home: ChamberId, at: Vec2, edit rng: Rng) -> Ant {
   facing = direction(F32(rng.float()) * tau)
-  Ant { caste, belly, home, body: Body { at, facing, goal: at, chamber: home } }
+  Ant { caste, belly, home, body: Body { at, facing, goal: at, chamber: home }, was_at: at }
 }
+
+// A screen has more frames than the colony has ticks, so she's drawn partway through her last move.
+pub fn Ant.seen_at(self, between: F32) -> Vec2 { @was_at.mix(@body.at, between) }
 
 // She strolls about her chamber. A worker goes only a little way, and then dawdles.
 pub fn Ant.wander(edit self, edit rng: Rng) {

@@ -34,6 +34,7 @@ pub fn Colony.new(seed: Int) -> Colony {
 pub fn Colony.step(edit self) {
   @tick += 1
   for edit ant in @ants {
+    ant.was_at = ant.body.at
     ant.wander(edit @rng)
     ant.move()
   }

@@ -24,10 +24,11 @@ pub data Figure {
   quirk: F32,
 }
 
-pub fn Figure.of(ant: Ant, belly: Vessel) -> Figure {
+// `between` is how far the frame is from one tick to the next.
+pub fn Figure.of(ant: Ant, belly: Vessel, between: F32) -> Figure {
   (radius, when_empty) = (ant.caste.belly_radius(belly.load()), ant.caste.belly_radius(0))
   Figure {
-    at: ant.body.at,
+    at: ant.seen_at(between),
     facing: ant.body.facing,
     size: ant.caste.size,
     radius: radius / ant.caste.size,

@@ -4,18 +4,25 @@ import browser
 import gpu
 import graphics { Fragment, Frame, RenderPass, Texture }
 import shading { Camera2d, Rgb, black, transparent }
-import ../colony/colony { Colony }
 import ../colony/nest
+import ../colony/time { tick_seconds, ticks_per_second }
+import ../page/session { Session }
 import ./figure { Figure }
 import ./hollows
 import ./lens { Lens }
 import ./outdoors
 import ./soil
 
-pub fn draw(canvas: HTMLCanvasElement, colony: Colony, camera: Camera2d, time: F32) {
+// An F32 would lose the fractions of a long time, so the shaders' clock starts again each hour.
+const ticks_per_hour = 3600 * ticks_per_second
+
+pub fn draw(canvas: HTMLCanvasElement, session: Session) {
+  (colony, camera, between) = (session.colony, session.viewpoint.camera(), F32(session.unspent))
+  time = (F32(colony.tick % ticks_per_hour) + between) * tick_seconds
   var frame = Frame.new(canvas)
   lens = Lens { camera, pixel: camera.size.y / F32(frame.height), time }
-  figures = gpu.Buffer.of(colony.ants.map(ant => Figure.of(ant, colony.ledger.vessels[ant.belly])))
+  figures =
+    gpu.Buffer.of(colony.ants.map(ant => Figure.of(ant, colony.ledger.vessels[ant.belly], between)))
 
   walls = draw_layer(edit frame, camera, 2, (edit pass) => {
     hollows.draw(edit pass, nest.chambers.map(chamber => chamber.purpose != :crowd))

@@ -1,0 +1,67 @@
+// The part of the world that the window shows.
+import shading { Camera2d, Vec2, vec2 }
+import extra/gestures { Motion }
+import extra/zoomable/zoom { Extent, Zoom }
+import ../colony/land
+
+const world_size = vec2(land.width, land.height)
+
+// At the closest, a unit of the world is this many CSS pixels.
+const closest: F32 = 9
+
+// `window` is the canvas's size in CSS pixels.
+pub type Viewpoint { zoom: Zoom = Zoom(), window: Vec2 = world_size }
+
+// A tall window would show the whole world as a thin strip, so it starts closer in.
+pub fn Viewpoint.new(width: F64, height: F64) -> Viewpoint {
+  var viewpoint = Viewpoint {}
+  viewpoint.resize(width, height)
+  if height > width {
+    viewpoint.zoom = Zoom(1.3 * height / max(width, 1), x: 0.36, y: 0.46)
+  }
+
+  viewpoint
+}
+
+pub fn Viewpoint.resize(edit self, width: F64, height: F64) {
+  @window = vec2(F32(max(width, 1)), F32(max(height, 1)))
+}
+
+// How many CSS pixels there are to each of the world's units, when all of it is shown.
+fn Viewpoint.fit(self) -> F32 { min(@window.x / land.width, @window.y / land.height) }
+
+fn Viewpoint.pixels_per_unit(self) -> F32 { @fit() * F32(@zoom.scale) }
+
+fn Viewpoint.center(self) -> Vec2 { vec2(F32(@zoom.x), F32(@zoom.y)) * world_size }
+
+pub fn Viewpoint.camera(self) -> Camera2d {
+  size = @window / @pixels_per_unit()
+  Camera2d { top_left: @center() - size / 2, size }
+}
+
+// The place in the world that's under a point of the window.
+pub fn Viewpoint.place_under(self, x: F64, y: F64) -> Vec2 {
+  @camera().top_left + vec2(F32(x), F32(y)) / @pixels_per_unit()
+}
+
+pub fn Viewpoint.move(edit self, motion: Motion) {
+  across = Extent.new(@window.x, land.width * @fit())
+  down = Extent.new(@window.y, land.height * @fit())
+  @zoom.follow(motion, across, down, closest / @fit())
+}
+
+// Zooms about the middle of the window. A scale of 0 goes all the way out.
+pub fn Viewpoint.zoom_by(edit self, scale: F64) {
+  @move(Motion { x: @window.x / 2, y: @window.y / 2, scale })
+}
+
+pub fn Viewpoint.can_zoom_in(self) -> Bool { @pixels_per_unit() < closest * 0.99 }
+pub fn Viewpoint.can_zoom_out(self) -> Bool { @zoom.scale > 1 }
+
+test "the place under the pointer stays there as the wheel zooms in" {
+  var viewpoint = Viewpoint(800, 500)
+  expect viewpoint.place_under(300, 100) == vec2(600, 200)
+  viewpoint.move(Motion { x: 300, y: 100, scale: 4 })
+  expect (viewpoint.place_under(300, 100) - vec2(600, 200)).length() < 0.01
+  expect viewpoint.camera().size == vec2(400, 250)
+}
