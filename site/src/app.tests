@@ -1,7 +1,7 @@
 import shading { vec2 }
 import test_tabs { css, open_tab, wait }
 import ./colony/nest
-import ./looking { brightest_near, brightness, color_of, draw_frame, dye_of, open_world }
+import ./looking { brightness, color_of, draw_frame, dye_near, open_world }
 import ./rules/drops { Dye }
 
 with test_tabs
@@ -24,9 +24,9 @@ test "the bellies are rose in the west hall, blue in the east hall and gold in t
   tab = open_world()
   draw_frame(tab)
 
-  expect dye_of(brightest_near(tab, nest.chambers[0].center - vec2(40, 0), 24)) == Dye.rose
-  expect dye_of(brightest_near(tab, nest.chambers[1].center + vec2(40, 0), 24)) == Dye.blue
-  expect dye_of(brightest_near(tab, nest.chambers[7].center, 24)) == Dye.gold
+  expect dye_near(tab, nest.chambers[0].center - vec2(40, 0), 24) == Dye.rose
+  expect dye_near(tab, nest.chambers[1].center + vec2(40, 0), 24) == Dye.blue
+  expect dye_near(tab, nest.chambers[7].center, 24) == Dye.gold
 }
 
 test "zooming in and dragging show the nursery close up" {
@@ -43,7 +43,7 @@ test "zooming in and dragging show the nursery close up" {
 
   // The window now shows the world from (400, 500) to (1200, 1000), at twice the size.
   in_picture = (nest.chambers[7].center - vec2(400, 500)) * 2
-  expect dye_of(brightest_near(tab, in_picture, 48)) == Dye.gold
+  expect dye_near(tab, in_picture, 48) == Dye.gold
   expect tab.is_enabled("Zoom out")
 }
 
@@ -56,7 +56,7 @@ test "the picture comes back after the GPU is lost" {
   expect tab.is_visible("This page needs WebGPU.")
   wait(2s)
   draw_frame(tab)
-  expect dye_of(brightest_near(tab, nest.chambers[7].center, 24)) == Dye.gold
+  expect dye_near(tab, nest.chambers[7].center, 24) == Dye.gold
 }
 
 test "a browser without WebGPU is told so" {

@@ -26,15 +26,15 @@ pub fn color_of(tab: BrowserTab, at: Vec2) -> TestColor {
 
 pub fn brightness(color: TestColor) -> Int { max(color.r, max(color.g, color.b)) }
 
-// The strongest color in a small square, since ants leave gaps between them.
-pub fn brightest_near(tab: BrowserTab, center: Vec2, radius: F32) -> TestColor {
-  var best = TestColor {}
+// The dye that shows most in a small square, since ants have highlights and leave gaps.
+pub fn dye_near(tab: BrowserTab, center: Vec2, radius: F32) -> Dye? {
+  var seen = List<Dye>()
   for k in 0..49 {
-    color = color_of(tab, center + vec2(F32(k % 7 - 3), F32(k / 7 - 3)) * (radius / 3))
-    if brightness(color) > brightness(best) { best = color }
+    at = center + vec2(F32(k % 7 - 3), F32(k / 7 - 3)) * (radius / 3)
+    if dye_of(color_of(tab, at)) is some(dye) { seen.push(dye) }
   }
 
-  best
+  seen.max_by(dye => seen.count(other => other == dye))
 }
 
 // Which dye a pixel plainly shows, if any.

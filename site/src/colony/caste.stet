@@ -11,7 +11,7 @@ pub table Caste | label: Str   | capacity: Size   | size: F32 | speed: F32 | tic
 }
 
 // A belly's area on the screen is in proportion to what it holds, but an empty one is still there.
-pub fn Caste.belly_radius(self, load: Int) -> F32 { sqrt(F32(load) * 0.66 + @size * @size * 1.9) }
+pub fn Caste.belly_radius(self, load: Int) -> F32 { sqrt(F32(load) * 0.7 + @size * @size * 1.9) }
 
 // How far her mouth is from her middle.
 pub fn Caste.reach(self) -> F32 { @size * 4.4 }

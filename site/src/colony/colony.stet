@@ -4,15 +4,19 @@ import shading { Vec2 }
 import ../rules/ledger { Ledger }
 import ./ant { Ant }
 import ./founding
+import ./meeting { Meeting, Swallow, swallow_ticks }
 import ./neighbors { Neighbors }
 import ./nest
 
-const personal_space: F32 = 8.5
+const personal_space: F32 = 10
+const antenna_range: F32 = 15
 
 pub type Colony {
   pub readonly ledger: Ledger = Ledger(),
   pub readonly ants: List<Ant> = [],
   pub readonly tick: Size = 0,
+  pub readonly swallows: List<Swallow> = [],
+  meetings: List<Meeting> = [],
   neighbors: Neighbors = Neighbors(),
   rng: Rng,
 }
@@ -35,12 +39,15 @@ pub fn Colony.step(edit self) {
   @tick += 1
   for edit ant in @ants {
     ant.was_at = ant.body.at
+    if ant.is_meeting { continue }
     ant.wander(edit @rng)
     ant.move()
   }
 
   @find_neighbors()
   @jostle()
+  @begin_meetings()
+  @hold_meetings()
   @digest()
 }
 
@@ -54,15 +61,50 @@ fn Colony.find_neighbors(edit self) {
 // Ants edge away from each other, so that a crowd spreads out. Half of them do so on each tick.
 fn Colony.jostle(edit self) {
   for id in (@tick % 2)..@ants.size by 2 {
+    if @ants[id].is_meeting or @ants[id].body.is_traveling() { continue }
     edit body = @ants[id].body
-    if body.is_traveling() { continue }
     var push = Vec2.zero()
     @neighbors.each_near(body.at, personal_space, (_, toward) => {
       push -= toward.normalize_or_zero() * (personal_space - toward.length())
     })
 
-    body.shift(push * 0.12)
+    body.shift(push * 0.15)
   }
+}
+
+fn Colony.begin_meetings(edit self) {
+  for id in 0..@ants.size {
+    if @ants[id].wants_company() and @partner_for(id) is some(other) {
+      @meetings.push(Meeting.begin(id, other, edit @ants, @ledger))
+    }
+  }
+}
+
+// She picks whoever is most directly ahead of her. She can't tell how full they are.
+fn Colony.partner_for(self, id: Size) -> Size? {
+  ant = @ants[id]
+  var best: Size? = none, best_ahead: F32 = 0
+  @neighbors.each_near(ant.body.at, antenna_range, (other, toward) => {
+    ahead = toward.dot(ant.body.facing)
+    if ahead > best_ahead
+        and other != id
+        and other != ant.last_met
+        and ant.would_meet(@ants[other]) {
+      (best, best_ahead) = (other, ahead)
+    }
+  })
+
+  best
+}
+
+fn Colony.hold_meetings(edit self) {
+  for edit drop in @swallows { drop.age += 1 }
+  @swallows.retain(drop => drop.age < swallow_ticks)
+  for edit meeting in @meetings {
+    meeting.step(edit @ants, edit @ledger, edit @swallows, edit @rng)
+  }
+
+  @meetings.retain(meeting => not meeting.is_over())
 }
 
 // Each ant keeps her own time, so that they don't all get hungry at once.

@@ -1,14 +1,15 @@
 // An ant as she's drawn: a glassy body, and a belly that shows what's in it.
 import math { pi }
 import shading {
-  Quad, Rgb, Rgba, Vec2, Vec3, rgb, saturate, sign, sin, smoothstep, sqrt, transparent, vec2, white,
+  Quad, Rgb, Rgba, Vec2, Vec3, mix, rgb, saturate, sign, sin, smoothstep, sqrt, transparent, vec2,
+  white,
 }
 import ../colony/ant { Ant }
 import ../rules/ledger { Vessel }
 import ./lens { Lens, distance_to_segment, paint }
 import ./syrup
 
-const chitin = rgb(0.26, 0.15, 0.075)
+const chitin = rgb(0.34, 0.19, 0.085)
 
 // The body is measured in its own units, in which x runs forward from the middle of the thorax and
 // a worker is about 12 long. `size` is one of those in the world's units, and `radius` is the
@@ -22,6 +23,7 @@ pub data Figure {
   shares: Vec3,
   stride: F32,
   quirk: F32,
+  is_meeting: Bool,
 }
 
 // `between` is how far the frame is from one tick to the next.
@@ -36,12 +38,15 @@ pub fn Figure.of(ant: Ant, belly: Vessel, between: F32) -> Figure {
     shares: syrup.shares_of(belly.drops),
     stride: ant.body.walked * 1.1 / ant.caste.size,
     quirk: F32(ant.belly % 97),
+    is_meeting: ant.is_meeting,
   }
 }
 
 fn Figure.belly_x(self) -> F32 { -1.6 - @radius * 1.1 }
 
 pub fn Figure.belly_at(self) -> Vec2 { @at + @facing * (@belly_x() * @size) }
+
+pub fn Figure.mouth_at(self) -> Vec2 { @at + @facing * (4.4 * @size) }
 
 pub fn Figure.quad(self, lens: Lens) -> Quad {
   (front, back) = (F32(7), min(@belly_x() - @radius * 1.1, -5.5))
@@ -62,8 +67,13 @@ pub fn Figure.color_at(self, place: Vec2, world_lens: Lens) -> Rgba {
   // The syrup lights her from inside, so a hungry ant is pale and dim.
   skin = chitin.mix(syrup.blend(@shares), @filled * 0.1)
   limbs = max(@legs(at, lens), @antennae(at, lens))
-  body =
-    with_head_and_thorax(paint(transparent, skin * 0.7, limbs * 0.55), at, skin, toward_light, lens)
+  body = with_head_and_thorax(
+    paint(transparent, skin * 0.7, limbs * mix(0.8, 0.4, saturate(lens.pixel))),
+    at,
+    skin,
+    toward_light,
+    lens,
+  )
   @with_belly(body, at, toward_light, lens)
 }
 
@@ -83,9 +93,10 @@ fn Figure.legs(self, at: Vec2, lens: Lens) -> F32 {
   lens.cover_line(nearest, 0.15)
 }
 
+// At a meeting she drums on the other ant's head.
 fn Figure.antennae(self, at: Vec2, lens: Lens) -> F32 {
   mirrored = vec2(at.x, at.y.abs())
-  feeling = sin(lens.time * 6 + @quirk + sign(at.y) * 1.3)
+  feeling = sin(lens.time * (if @is_meeting { 22 } else { 6 }) + @quirk + sign(at.y) * 1.3)
   (base, elbow) = (vec2(3.4, 0.4), vec2(4.2, 1.9))
   tip = vec2(6.4, 1.5 + feeling * 0.8)
   lens.cover_line(

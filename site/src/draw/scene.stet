@@ -7,6 +7,7 @@ import shading { Camera2d, Rgb, black, transparent }
 import ../colony/nest
 import ../colony/time { tick_seconds, ticks_per_second }
 import ../page/session { Session }
+import ./beads { beads }
 import ./figure { Figure }
 import ./hollows
 import ./lens { Lens }
@@ -21,8 +22,8 @@ pub fn draw(canvas: HTMLCanvasElement, session: Session) {
   time = (F32(colony.tick % ticks_per_hour) + between) * tick_seconds
   var frame = Frame.new(canvas)
   lens = Lens { camera, pixel: camera.size.y / F32(frame.height), time }
-  figures =
-    gpu.Buffer.of(colony.ants.map(ant => Figure.of(ant, colony.ledger.vessels[ant.belly], between)))
+  ants = colony.ants.map(ant => Figure.of(ant, colony.ledger.vessels[ant.belly], between))
+  figures = gpu.Buffer.of(ants)
 
   walls = draw_layer(edit frame, camera, 2, (edit pass) => {
     hollows.draw(edit pass, nest.chambers.map(chamber => chamber.purpose != :crowd))
@@ -46,6 +47,12 @@ pub fn draw(canvas: HTMLCanvasElement, session: Session) {
       :premultiplied,
       figure => figure.quad(lens),
       (pixel, figure) => figure.color_at(pixel.position_2d(), lens),
+    )
+    pass.draw_quads(
+      gpu.Buffer.of(beads(colony, ants, between)),
+      :premultiplied,
+      bead => bead.quad(),
+      (pixel, bead) => bead.color_at(pixel.position_2d(), lens),
     )
   })
 }

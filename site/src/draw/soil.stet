@@ -25,7 +25,7 @@ pub fn color(at: Vec2, to_wall: F32, glow: Rgb, lens: Lens) -> Rgb {
   face = earth * (glow * (2 + lining * 4) + daylight * smoothstep(-3, 2.5, distance))
 
   shade = 0.25 + 0.75 * smoothstep(0, -26, distance)
-  back_wall = (rgb(0.012, 0.008, 0.011) + glow * 0.03) * (shade * (0.75 + grit * 0.5))
+  back_wall = (rgb(0.007, 0.004, 0.008) + glow * 0.016) * (shade * (0.75 + grit * 0.5))
   face.mix(back_wall, lens.cover(distance))
 }
 

@@ -12,9 +12,12 @@ table offer(stance: Stance, load: Int) -> Int {
   :begging              | _ => 0
 }
 
-table beg(stance: Stance, room: Int) -> Int {
-  :offering | _ => 0
-  _         | _ => room
+// When she's offered a meal, a sharing ant leaves a sixth of her belly free. Otherwise a well-fed
+// colony would have no room to trade in, and its colors would stop blending.
+table beg(stance: Stance, from: Stance, belly: Vessel) -> Int {
+  :offering | _         | _ => 0
+  :sharing  | :offering | _ => max(belly.room() - belly.capacity / 6, 0)
+  _         | _         | _ => belly.room()
 }
 
 // How many drops go from one ant to another at a meeting.
@@ -24,11 +27,11 @@ pub fn portion(giver: Vessel, giver_stance: Stance, taker: Vessel, taker_stance:
 
   // An ant that has come to unload holds nothing back, so only the other's appetite can slow her.
   claim if giver_stance == :offering and taker_stance != :offering {
-    result == giver.load() or result == taker.room()
+    result == giver.load() or (taker.room() - result) * 6 <= taker.capacity
   }
 
   // A nestmate never shares herself empty.
   claim if giver_stance == :sharing and giver.load() > 0 { result < giver.load() }
 
-  min(offer(giver_stance, giver.load()), beg(taker_stance, taker.room()))
+  min(offer(giver_stance, giver.load()), beg(taker_stance, giver_stance, taker))
 }

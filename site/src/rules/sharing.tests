@@ -7,9 +7,9 @@ fn belly(load: Size, capacity: Size) -> Vessel {
   ledger.vessels[id]
 }
 
-test "a forager fills a hungry worker, and gives a full one nothing" {
-  expect portion(belly(100, 120), :offering, belly(3, 12), :sharing) == 9
-  expect portion(belly(100, 120), :offering, belly(12, 12), :sharing) == 0
+test "a forager feeds a hungry worker, and gives a sated one nothing" {
+  expect portion(belly(100, 120), :offering, belly(3, 12), :sharing) == 7
+  expect portion(belly(100, 120), :offering, belly(10, 12), :sharing) == 0
 }
 
 test "two workers trade both ways, and the emptier one gains" {

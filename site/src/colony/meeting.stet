@@ -1,0 +1,83 @@
+// Two ants, mouth to mouth. They greet each other, and then pass what they agreed a drop at a time.
+import random { Rng }
+import ../rules/drops { Dye }
+import ../rules/ledger { Ledger }
+import ../rules/sharing { portion }
+import ./ant { Ant }
+
+const greeting_ticks = 9
+pub const swallow_ticks = 12
+
+// A drop that's on its way down the taker's throat. The ledger already counts it as hers.
+pub data Swallow { giver: Size, taker: Size, dye: Dye, age: Int = 0 }
+
+// One ant's part in a meeting. She has `to_give` drops left to pass, and the next goes in `wait`
+// ticks.
+data Side { ant: Size, to_give: Size, given: Size = 0, wait: Int = greeting_ticks }
+
+pub type Meeting { first: Side, second: Side }
+
+pub fn Meeting.begin(first: Size, second: Size, edit ants: [Ant], ledger: Ledger) -> Meeting {
+  ants[first].is_meeting = true
+  ants[second].is_meeting = true
+  Meeting {
+    first: Side { ant: first, to_give: agreed(ants[first], ants[second], ledger) },
+    second: Side { ant: second, to_give: agreed(ants[second], ants[first], ledger) },
+  }
+}
+
+fn agreed(giver: Ant, taker: Ant, ledger: Ledger) -> Size {
+  portion(ledger.vessels[giver.belly], giver.stance(), ledger.vessels[taker.belly], taker.stance())
+}
+
+pub fn Meeting.step(
+  edit self,
+  edit ants: [Ant],
+  edit ledger: Ledger,
+  edit swallows: List<Swallow>,
+  edit rng: Rng,
+) {
+  (first, second) = (@first.ant, @second.ant)
+  face(first, second, edit ants)
+  face(second, first, edit ants)
+  if @first.give(second, ants, edit ledger, edit rng) is some(drop) { swallows.push(drop) }
+  if @second.give(first, ants, edit ledger, edit rng) is some(drop) { swallows.push(drop) }
+  if @is_over() {
+    ants[first].part(second, edit rng)
+    ants[second].part(first, edit rng)
+  }
+}
+
+pub fn Meeting.is_over(self) -> Bool { @first.is_done() and @second.is_done() }
+
+fn Side.is_done(self) -> Bool { @to_give == 0 and @wait == 0 }
+
+// She turns to the other, and steps forward or back until their mouths touch.
+fn face(id: Size, other: Size, edit ants: [Ant]) {
+  (target, apart) = (ants[other].body.at, ants[id].caste.reach() + ants[other].caste.reach())
+  edit body = ants[id].body
+  body.turn_toward(target)
+  toward = target - body.at
+  body.shift(toward.normalize_or_zero() * ((toward.length() - apart) * 0.2))
+}
+
+fn Side.give(edit self, taker: Size, ants: [Ant], edit ledger: Ledger, edit rng: Rng) -> Swallow? {
+  if @wait > 0 { @wait -= 1 }
+  if @wait > 0 or @to_give == 0 { return none }
+
+  @to_give -= 1
+  @wait = ticks_to_next_drop(@to_give)
+
+  // She may have digested some of what she offered, and then the ledger passes nothing.
+  dye = try ledger.pass(ants[@ant].belly, ants[taker].belly, rng.below(1_000_000))
+  @given += 1
+  Swallow { giver: @ant, taker, dye }
+}
+
+// A large portion gushes, and its last drops trickle. They stay until the last is swallowed.
+table ticks_to_next_drop(left: Size) -> Int {
+  0      => swallow_ticks
+  1..=3  => 5
+  4..=10 => 3
+  else   => 1
+}
