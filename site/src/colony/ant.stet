@@ -2,16 +2,19 @@
 import math { tau }
 import random { Rng }
 import shading { Vec2, direction }
+import ../rules/memory { Memory }
 import ../rules/sharing { Stance }
 import ./body { Body }
 import ./caste { Caste }
+import ./errand { Errand }
 import ./nest { ChamberId }
 
 // After any meeting, an ant is left alone for this long, so that she can move on.
 const ticks_left_alone = 10
 
 // She was at `was_at` before this tick, and stands still for `pause` more of them. Her last meeting
-// was with `last_met`, and she looks for another once `ticks_alone` reaches `content_for`.
+// was with `last_met`, and she looks for another once `ticks_alone` reaches `content_for`. `target`
+// is the puddle that she's bound for.
 pub data Ant {
   caste: Caste,
   belly: Size,
@@ -23,6 +26,9 @@ pub data Ant {
   last_met: Int = -1,
   ticks_alone: Int = 0,
   content_for: Int,
+  errand: Errand,
+  target: Size = 0,
+  memory: Memory = Memory {},
 }
 
 pub fn Ant.new(caste: Caste, belly: Size, home: ChamberId, at: Vec2, edit rng: Rng) -> Ant {
@@ -34,6 +40,7 @@ pub fn Ant.new(caste: Caste, belly: Size, home: ChamberId, at: Vec2, edit rng: R
     body: Body { at, facing, goal: at, chamber: home },
     was_at: at,
     content_for: rng.below(200),
+    errand: if caste == :forager { :unloading } else { :mingling },
   }
 }
 
@@ -54,19 +61,23 @@ pub fn Ant.wander(edit self, edit rng: Rng) {
 
 pub fn Ant.move(edit self) {
   @ticks_alone += 1
-  if @pause > 0 { @pause -= 1 } else { @body.walk(@caste.speed) }
+
+  // An ant hurries on the open meadow.
+  if @pause > 0 {
+    @pause -= 1
+  } else {
+    @body.walk(@caste.speed * (if @body.chamber is none { 1.5 } else { 1 }))
+  }
 }
 
-pub fn Ant.stance(self) -> Stance {
-  if @caste == :worker { :sharing } else { :offering }
+pub fn Ant.stance(self) -> Stance { @errand.stance }
+
+// Whether she's at large in a chamber, and not in a meeting or on her way out.
+pub fn Ant.is_loose(self) -> Bool {
+  not @is_meeting and not @body.is_traveling() and @body.chamber is not none
 }
 
-fn Ant.is_approachable(self) -> Bool {
-  not @is_meeting
-    and @ticks_alone >= ticks_left_alone
-    and not @body.is_traveling()
-    and @body.chamber is not none
-}
+fn Ant.is_approachable(self) -> Bool { @ticks_alone >= ticks_left_alone and @is_loose() }
 
 pub fn Ant.wants_company(self) -> Bool { @ticks_alone >= @content_for and @is_approachable() }
 
@@ -75,7 +86,8 @@ pub fn Ant.would_meet(self, other: Ant) -> Bool {
   other.is_approachable() and (@stance() != other.stance() or @stance() == :sharing)
 }
 
-pub fn Ant.part(edit self, other: Size, edit rng: Rng) {
+pub fn Ant.part(edit self, other: Size, given: Size, edit rng: Rng) {
+  @memory.remember(u8(min(given, 255)))
   (@is_meeting, @last_met, @ticks_alone, @pause) = (false, other, 0, 0)
   @content_for = if @stance() == :sharing { rng.between(90, 300) } else { 0 }
 }

@@ -51,6 +51,12 @@ pub fn Body.walk(edit self, speed: F32) {
   if @is_traveling() and @is_near_goal(10) { @pass_waypoint() }
 }
 
+// Eases her onto her goal, facing `target`.
+pub fn Body.settle(edit self, target: Vec2) {
+  @turn_toward(target)
+  @shift((@goal - @at) * 0.2)
+}
+
 // Moves her without turning her, as far as the walls allow.
 pub fn Body.shift(edit self, by: Vec2) {
   @at += by

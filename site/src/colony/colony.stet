@@ -1,9 +1,12 @@
 // The whole colony, and what happens to it in one tick.
 import random { Rng }
 import shading { Vec2 }
+import ../rules/drops { Dye }
 import ../rules/ledger { Ledger }
 import ./ant { Ant }
+import ./foraging
 import ./founding
+import ./meadow { Meadow }
 import ./meeting { Meeting, Swallow, swallow_ticks }
 import ./neighbors { Neighbors }
 import ./nest
@@ -14,6 +17,7 @@ const antenna_range: F32 = 15
 pub type Colony {
   pub readonly ledger: Ledger = Ledger(),
   pub readonly ants: List<Ant> = [],
+  pub readonly meadow: Meadow = Meadow(),
   pub readonly tick: Size = 0,
   pub readonly swallows: List<Swallow> = [],
   meetings: List<Meeting> = [],
@@ -28,27 +32,42 @@ pub fn Colony.new(seed: Int) -> Colony {
     founding.populate(id, edit colony.ants, edit colony.ledger, edit colony.rng)
   }
 
-  for ant in colony.ants {
-    founding.give_first_meal(ant, edit colony.ledger, edit colony.rng)
+  for edit ant in colony.ants {
+    founding.begin_the_day(edit ant, edit colony.ledger, edit colony.rng)
   }
 
   colony
 }
 
+// Lets a drip of syrup fall on the meadow, as near to `at` as it can.
+pub fn Colony.drip(edit self, at: Vec2, dye: Dye) { @meadow.drip(at, dye) }
+
 pub fn Colony.step(edit self) {
   @tick += 1
-  for edit ant in @ants {
-    ant.was_at = ant.body.at
-    if ant.is_meeting { continue }
-    ant.wander(edit @rng)
-    ant.move()
-  }
-
+  @meadow.step(edit @ledger)
+  @run_errands()
   @find_neighbors()
   @jostle()
   @begin_meetings()
   @hold_meetings()
   @digest()
+}
+
+pub fn Colony.foragers_out(self) -> Int { @ants.count(ant => ant.body.chamber is none) }
+
+fn Colony.run_errands(edit self) {
+  for edit ant in @ants {
+    ant.was_at = ant.body.at
+    if ant.is_meeting { continue }
+    if not ant.body.is_traveling() {
+      match ant.caste {
+        :forager => foraging.step(edit ant, @meadow, edit @ledger, edit @rng)
+        else => ant.wander(edit @rng)
+      }
+    }
+
+    ant.move()
+  }
 }
 
 fn Colony.find_neighbors(edit self) {
@@ -61,7 +80,7 @@ fn Colony.find_neighbors(edit self) {
 // Ants edge away from each other, so that a crowd spreads out. Half of them do so on each tick.
 fn Colony.jostle(edit self) {
   for id in (@tick % 2)..@ants.size by 2 {
-    if @ants[id].is_meeting or @ants[id].body.is_traveling() { continue }
+    if not @ants[id].is_loose() { continue }
     edit body = @ants[id].body
     var push = Vec2.zero()
     @neighbors.each_near(body.at, personal_space, (_, toward) => {

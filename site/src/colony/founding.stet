@@ -6,6 +6,7 @@ import ../rules/ledger { Ledger }
 import ./ant { Ant }
 import ./caste { Caste }
 import ./chamber { Purpose }
+import ./land
 import ./nest { ChamberId }
 
 table residents(purpose: Purpose, caste: Caste) -> Int {
@@ -33,9 +34,22 @@ pub fn populate(home: ChamberId, edit ants: List<Ant>, edit ledger: Ledger, edit
   }
 }
 
+// Some foragers are already out, with empty bellies, and everyone else has eaten.
+pub fn begin_the_day(edit ant: Ant, edit ledger: Ledger, edit rng: Rng) {
+  if ant.caste != :forager or rng.chance(0.65) {
+    give_first_meal(ant, edit ledger, edit rng)
+    return
+  }
+
+  (across, down) = rng.float32_pair()
+  at = land.on_meadow(vec2(ant.body.at.x + (across - 0.5) * 400, land.horizon + down * 80), 12)
+  (ant.body.at, ant.body.goal, ant.body.chamber) = (at, at, none)
+  (ant.was_at, ant.errand) = (at, :searching)
+}
+
 // The colony has been living on gold syrup, and has just found rose to the west and blue to the
 // east. So the first picture already shows colors spreading.
-pub fn give_first_meal(ant: Ant, edit ledger: Ledger, edit rng: Rng) {
+fn give_first_meal(ant: Ant, edit ledger: Ledger, edit rng: Rng) {
   rose = freshness(ant.body.at, vec2(400, 300))
   blue = freshness(ant.body.at, vec2(1200, 300))
   for _ in 0..rng.between(ant.caste.capacity / 5, ant.caste.capacity * 3 / 4) {

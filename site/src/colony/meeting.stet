@@ -43,8 +43,8 @@ pub fn Meeting.step(
   if @first.give(second, ants, edit ledger, edit rng) is some(drop) { swallows.push(drop) }
   if @second.give(first, ants, edit ledger, edit rng) is some(drop) { swallows.push(drop) }
   if @is_over() {
-    ants[first].part(second, edit rng)
-    ants[second].part(first, edit rng)
+    ants[first].part(second, @first.given, edit rng)
+    ants[second].part(first, @second.given, edit rng)
   }
 }
 

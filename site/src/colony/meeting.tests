@@ -30,6 +30,10 @@ test "a forager feeds a worker, and each drop is seen to pass" {
   expect outcome.swallows == List.filled(5, Swallow { giver: 0, taker: 1, dye: :rose })
 }
 
+test "a forager remembers how much she unloaded" {
+  expect meet(:forager, 100, 3).ants[0].memory.unloaded == [0, 0, 0, 0, 7]
+}
+
 test "two workers blend their colors" {
   expect meet(:worker, 8, 8).bellies.all(drops => drops.rose > 0 and drops.blue > 0)
 }

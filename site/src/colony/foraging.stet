@@ -1,0 +1,76 @@
+// A forager's round: she finds a puddle, drinks, and unloads in her hall until she decides to go
+// out again.
+import random { Rng }
+import shading { Vec2, vec2 }
+import ../rules/ledger { Ledger }
+import ../rules/memory { Memory, wants_to_leave }
+import ./ant { Ant }
+import ./land
+import ./meadow { Meadow, puddle_radii }
+import ./nest
+
+pub fn step(edit ant: Ant, meadow: Meadow, edit ledger: Ledger, edit rng: Rng) {
+  load = ledger.vessels[ant.belly].load()
+  match ant.errand {
+    :searching => search(edit ant, meadow, ledger, edit rng)
+    :approaching | :drinking => drink(edit ant, meadow, edit ledger, edit rng)
+    else => unload(edit ant, load, edit rng)
+  }
+}
+
+// This is the only place where a forager sets out, and it isn't told anything about the colony.
+fn unload(edit ant: Ant, load: Size, edit rng: Rng) {
+  claim ant.errand
+    == (if wants_to_leave(load, old ant.memory) { :searching } else { old ant.errand })
+
+  if wants_to_leave(load, ant.memory) {
+    ant.body.take_tunnel(nest.ways_up(ant.home)[0], true, edit rng)
+    ant.errand = :searching
+  } else {
+    ant.wander(edit rng)
+  }
+}
+
+fn search(edit ant: Ant, meadow: Meadow, ledger: Ledger, edit rng: Rng) {
+  if not ant.body.is_near_goal(12) { return }
+  if meadow.scent(ant.body.at, ledger, edit rng) is some(puddle) {
+    (ant.errand, ant.target) = (:approaching, puddle)
+  } else if ledger.vessels[ant.belly].load() > 0 {
+    go_home(edit ant, edit rng)
+  } else {
+    (across, down) = rng.float32_pair()
+    ant.body.goal =
+      land.on_meadow(ant.body.at + vec2(across - 0.5, down - 0.5) * vec2(400, 120), 12)
+  }
+}
+
+fn drink(edit ant: Ant, meadow: Meadow, edit ledger: Ledger, edit rng: Rng) {
+  puddle = meadow.puddles[ant.target]
+  (left, belly) = (ledger.vessels[puddle.vessel].load(), ledger.vessels[ant.belly])
+  if belly.room() == 0 or (left == 0 and belly.load() > belly.room()) {
+    go_home(edit ant, edit rng)
+  } else if left == 0 {
+    (ant.errand, ant.body.goal) = (:searching, ant.body.at)
+  } else {
+    ant.body.goal = place_at_rim(ant, puddle.at, puddle_radii(left))
+    ant.errand = if ant.body.is_near_goal(7) { :drinking } else { :approaching }
+    if ant.errand == :drinking {
+      ant.body.settle(puddle.at)
+      ant.pause = 1
+      _ = ledger.pass(puddle.vessel, ant.belly, rng.below(1_000_000))
+    }
+  }
+}
+
+// Each forager has her own side of a puddle, so that they spread out around it.
+fn place_at_rim(ant: Ant, center: Vec2, radii: Vec2) -> Vec2 {
+  side = shading.direction(F32(ant.belly) * 2.4)
+  land.on_meadow(center + side * (radii + ant.caste.reach() * 0.7), 9)
+}
+
+// What she learned from her last load is out of date, so she starts afresh.
+fn go_home(edit ant: Ant, edit rng: Rng) {
+  way = nest.way_down(none, ant.home) else panic("every hall has a gate")
+  ant.body.take_tunnel(way, false, edit rng)
+  (ant.errand, ant.memory) = (:unloading, Memory {})
+}

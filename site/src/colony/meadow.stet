@@ -1,0 +1,69 @@
+// The puddles of syrup on the meadow, and the drips that are falling to make them.
+import random { Rng }
+import shading { Vec2, sqrt, vec2 }
+import ../rules/drops { Dye }
+import ../rules/ledger { Ledger }
+import ./land
+
+pub const drops_per_drip = 1200
+pub const fall_ticks = 24
+const puddle_capacity = 5 * drops_per_drip
+
+// A drip isn't in the ledger until it lands, which is when its `age` reaches `fall_ticks`. It's
+// kept for as long again, for its splash.
+pub data Drip { at: Vec2, dye: Dye, age: Int = 0 }
+
+pub data Puddle { at: Vec2, vessel: Size }
+
+// The meadow is seen from a low angle, so a round puddle looks like a flat oval.
+pub fn puddle_radii(load: Int) -> Vec2 { vec2(1, 0.42) * (sqrt(F32(load)) * 0.9) }
+
+// A puddle that has been drunk dry stays in the list, and is used again by a later drip.
+pub type Meadow { pub readonly puddles: List<Puddle> = [], pub readonly drips: List<Drip> = [] }
+
+pub fn Meadow.new() -> Meadow { Meadow {} }
+
+pub fn Meadow.drip(edit self, at: Vec2, dye: Dye) {
+  @drips.push(Drip { at: land.on_meadow(at, 32), dye })
+}
+
+pub fn Meadow.step(edit self, edit ledger: Ledger) {
+  for k in 0..@drips.size {
+    @drips[k].age += 1
+    (at, dye) = (@drips[k].at, @drips[k].dye)
+    if @drips[k].age == fall_ticks { @spill(at, dye, edit ledger) }
+  }
+
+  @drips.retain(drip => drip.age < 2 * fall_ticks)
+}
+
+// Syrup that lands in or beside a puddle mixes with it.
+pub fn Meadow.spill(edit self, at: Vec2, dye: Dye, edit ledger: Ledger) {
+  touched = @puddles.find_where(puddle => {
+    load = ledger.vessels[puddle.vessel].load()
+    load > 0 and ((at - puddle.at) / (puddle_radii(load) + vec2(20, 10))).length() < 1
+  })
+
+  id = touched else @dry_puddle_at(at, edit ledger)
+  ledger.pour(@puddles[id].vessel, dye, drops_per_drip)
+}
+
+fn Meadow.dry_puddle_at(edit self, at: Vec2, edit ledger: Ledger) -> Size {
+  if @puddles.find_where(puddle => ledger.vessels[puddle.vessel].load() == 0) is some(id) {
+    @puddles[id].at = at
+    return id
+  }
+
+  @puddles.push(Puddle { at, vessel: ledger.add_vessel(puddle_capacity) })
+  @puddles.size - 1
+}
+
+// The puddle that an ant smells first. A near one is much likelier than a far one.
+pub fn Meadow.scent(self, nose: Vec2, ledger: Ledger, edit rng: Rng) -> Size? {
+  strengths = @puddles.map(puddle => {
+    is_dry = ledger.vessels[puddle.vessel].load() == 0
+    if is_dry { 0.0 } else { 1 / F64((puddle.at - nose).length() + 60).powi(4) }
+  })
+
+  Size.of(try rng.weighted(strengths))
+}

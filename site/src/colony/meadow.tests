@@ -1,0 +1,28 @@
+import ../rules/drops { Drops }
+
+fn let_fall(edit meadow: Meadow, edit ledger: Ledger, x: F32, dye: Dye) {
+  meadow.drip(vec2(x, 0), dye)
+  for _ in 0..100 { meadow.step(edit ledger) }
+}
+
+test "a drip mixes with a puddle that it touches, and otherwise makes its own" {
+  var meadow = Meadow(), ledger = Ledger()
+  let_fall(edit meadow, edit ledger, 300, :rose)
+  let_fall(edit meadow, edit ledger, 320, :blue)
+  let_fall(edit meadow, edit ledger, 500, :gold)
+  expect meadow.puddles.map(puddle => puddle.at) == [vec2(300, 172), vec2(500, 172)]
+  expect ledger.vessels.map(vessel => vessel.drops)
+    == [Drops { rose: 1200, blue: 1200 }, Drops { gold: 1200 }]
+  expect meadow.drips.is_empty()
+}
+
+test "a dry puddle has no scent, and its vessel is used again" {
+  var meadow = Meadow(), ledger = Ledger(), rng = random.new(1)
+  let_fall(edit meadow, edit ledger, 300, :rose)
+  expect meadow.scent(vec2(900, 200), ledger, edit rng) == 0
+  while ledger.digest(0, 0) is not none {}
+  expect meadow.scent(vec2(300, 200), ledger, edit rng) is none
+
+  let_fall(edit meadow, edit ledger, 900, :gold)
+  expect meadow.puddles == [Puddle { at: vec2(900, 172), vessel: 0 }]
+}
