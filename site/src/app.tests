@@ -1,7 +1,7 @@
 import shading { vec2 }
 import test_tabs { css, open_tab, wait }
 import ./colony/nest
-import ./looking { brightness, color_of, draw_frame, dye_near, open_world }
+import ./looking { brightness, color_of, draw_frame, dye_near, dye_of, open_world, tap_at }
 import ./rules/drops { Dye }
 
 with test_tabs
@@ -27,6 +27,24 @@ test "the bellies are rose in the west hall, blue in the east hall and gold in t
   expect dye_near(tab, nest.chambers[0].center - vec2(40, 0), 24) == Dye.rose
   expect dye_near(tab, nest.chambers[1].center + vec2(40, 0), 24) == Dye.blue
   expect dye_near(tab, nest.chambers[7].center, 24) == Dye.gold
+}
+
+test "a tap on the meadow brings a pipette, and leaves a puddle of the chosen syrup" {
+  set_time_limit(2m)
+  tab = open_world()
+  (spot, in_pipette) = (vec2(800, 180), vec2(803, 55))
+  draw_frame(tab)
+  expect dye_of(color_of(tab, spot)) is none and dye_of(color_of(tab, in_pipette)) is none
+
+  tab.click("Blue syrup")
+  tap_at(tab, spot)
+  draw_frame(tab)
+  expect dye_of(color_of(tab, in_pipette)) == Dye.blue
+  expect tab.attribute("Blue syrup", "aria-pressed") == "true"
+
+  wait(1s)
+  draw_frame(tab)
+  expect dye_of(color_of(tab, spot)) == Dye.blue
 }
 
 test "zooming in and dragging show the nursery close up" {

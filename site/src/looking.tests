@@ -18,6 +18,7 @@ pub fn open_world() -> BrowserTab {
 pub fn draw_frame(tab: BrowserTab) {
   tab.set_gpu_drawing(true)
   wait(200ms)
+  tab.set_gpu_drawing(false)
 }
 
 pub fn color_of(tab: BrowserTab, at: Vec2) -> TestColor {
@@ -45,4 +46,10 @@ pub fn dye_of(color: TestColor) -> Dye? {
   if r > g > b + 50 and g * 3 > r * 2 { return :gold }
   if b > r + 70 and b > g > r { return :blue }
   none
+}
+
+pub fn tap_at(tab: BrowserTab, at: Vec2) {
+  tab.point_at(css("canvas"), F64(at.x) / 2, F64(at.y) / 2)
+  tab.pointer_down()
+  tab.pointer_up()
 }

@@ -14,7 +14,7 @@ const ticks_left_alone = 10
 
 // She was at `was_at` before this tick, and stands still for `pause` more of them. Her last meeting
 // was with `last_met`, and she looks for another once `ticks_alone` reaches `content_for`. `target`
-// is the puddle that she's bound for.
+// is the puddle or the jar that she's bound for.
 pub data Ant {
   caste: Caste,
   belly: Size,
@@ -27,6 +27,7 @@ pub data Ant {
   ticks_alone: Int = 0,
   content_for: Int,
   errand: Errand,
+  ticks_at_errand: Int = 0,
   target: Size = 0,
   memory: Memory = Memory {},
 }
@@ -40,8 +41,42 @@ pub fn Ant.new(caste: Caste, belly: Size, home: ChamberId, at: Vec2, edit rng: R
     body: Body { at, facing, goal: at, chamber: home },
     was_at: at,
     content_for: rng.below(200),
-    errand: if caste == :forager { :unloading } else { :mingling },
+    errand: first_errand(caste),
   }
+}
+
+table first_errand(caste: Caste) -> Errand {
+  :worker  => :mingling
+  :porter  => :delivering
+  :forager => :unloading
+  :jar     => :hanging
+}
+
+// The chamber that she's in, or her hall if she's out on the meadow.
+pub fn Ant.chamber(self) -> ChamberId { @body.chamber else @home }
+
+pub fn Ant.mouth(self) -> Vec2 { @body.at + @body.facing * @caste.reach() }
+
+pub fn Ant.begin(edit self, errand: Errand) { (@errand, @ticks_at_errand, @pause) = (errand, 0, 0) }
+
+pub fn Ant.visit(edit self, jar: Size, errand: Errand) {
+  @begin(errand)
+  @target = jar
+}
+
+pub fn Ant.is_visiting_jar(self) -> Bool { @errand is :filling_jar | :tapping_jar }
+
+pub fn Ant.leave_jar(edit self) {
+  @begin(
+    if @errand == :filling_jar {
+      :delivering
+    } else if @chamber() == @home {
+      :returning
+    } else {
+      :fetching
+    }
+  )
+  @body.goal = @body.at
 }
 
 // A screen has more frames than the colony has ticks, so she's drawn partway through her last move.
@@ -50,7 +85,7 @@ pub fn Ant.seen_at(self, between: F32) -> Vec2 { @was_at.mix(@body.at, between) 
 // She strolls about her chamber. A worker goes only a little way, and then dawdles.
 pub fn Ant.wander(edit self, edit rng: Rng) {
   if not @body.is_near_goal(8) { return }
-  chamber = nest.chambers[@body.chamber else @home]
+  chamber = nest.chambers[@chamber()]
   if @caste == :worker {
     @body.goal = chamber.keep_inside(@body.at + direction(F32(rng.float()) * tau) * 32)
     @pause = rng.below(70)
@@ -62,22 +97,24 @@ pub fn Ant.wander(edit self, edit rng: Rng) {
 pub fn Ant.move(edit self) {
   @ticks_alone += 1
 
-  // An ant hurries on the open meadow.
-  if @pause > 0 {
-    @pause -= 1
-  } else {
-    @body.walk(@caste.speed * (if @body.chamber is none { 1.5 } else { 1 }))
-  }
+  if @pause > 0 { @pause -= 1 } else { @body.walk(@speed()) }
+}
+
+// She hurries on the open meadow, and ambles when she has nowhere to be.
+fn Ant.speed(self) -> F32 {
+  if @body.chamber is none { 90 } else if @errand == :mingling { 15 } else { @caste.speed }
 }
 
 pub fn Ant.stance(self) -> Stance { @errand.stance }
 
-// Whether she's at large in a chamber, and not in a meeting or on her way out.
+// Whether she's at large in a chamber, and not in a meeting, on her way out or hanging up.
 pub fn Ant.is_loose(self) -> Bool {
-  not @is_meeting and not @body.is_traveling() and @body.chamber is not none
+  not @is_meeting and not @body.is_traveling() and @body.chamber is not none and @caste != :jar
 }
 
-fn Ant.is_approachable(self) -> Bool { @ticks_alone >= ticks_left_alone and @is_loose() }
+fn Ant.is_approachable(self) -> Bool {
+  @ticks_alone >= ticks_left_alone and @is_loose() and not @is_visiting_jar()
+}
 
 pub fn Ant.wants_company(self) -> Bool { @ticks_alone >= @content_for and @is_approachable() }
 
@@ -89,5 +126,6 @@ pub fn Ant.would_meet(self, other: Ant) -> Bool {
 pub fn Ant.part(edit self, other: Size, given: Size, edit rng: Rng) {
   @memory.remember(u8(min(given, 255)))
   (@is_meeting, @last_met, @ticks_alone, @pause) = (false, other, 0, 0)
+  if @is_visiting_jar() { @leave_jar() }
   @content_for = if @stance() == :sharing { rng.between(90, 300) } else { 0 }
 }

@@ -8,7 +8,7 @@ const roof: F32 = 1.2
 const floor: F32 = 0.8
 
 // A crowd's chamber is sealed until the viewer opens it.
-pub type Purpose = hall | pantry | gallery | nursery | crowd
+pub type Purpose = hall | pantry | gallery | cellar | nursery | crowd
 
 // `slope` is how far the whole chamber drops for each unit to the right.
 pub data Chamber { purpose: Purpose, center: Vec2, radii: Vec2, slope: F32 }

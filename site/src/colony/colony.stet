@@ -6,6 +6,8 @@ import ../rules/ledger { Ledger }
 import ./ant { Ant }
 import ./foraging
 import ./founding
+import ./housework
+import ./jars { Jars }
 import ./meadow { Meadow }
 import ./meeting { Meeting, Swallow, swallow_ticks }
 import ./neighbors { Neighbors }
@@ -21,6 +23,7 @@ pub type Colony {
   pub readonly tick: Size = 0,
   pub readonly swallows: List<Swallow> = [],
   meetings: List<Meeting> = [],
+  jars: Jars = Jars.among([]),
   neighbors: Neighbors = Neighbors(),
   rng: Rng,
 }
@@ -32,6 +35,7 @@ pub fn Colony.new(seed: Int) -> Colony {
     founding.populate(id, edit colony.ants, edit colony.ledger, edit colony.rng)
   }
 
+  colony.jars = Jars.among(colony.ants)
   for edit ant in colony.ants {
     founding.begin_the_day(edit ant, edit colony.ledger, edit colony.rng)
   }
@@ -62,7 +66,8 @@ fn Colony.run_errands(edit self) {
     if not ant.body.is_traveling() {
       match ant.caste {
         :forager => foraging.step(edit ant, @meadow, edit @ledger, edit @rng)
-        else => ant.wander(edit @rng)
+        :worker | :porter => housework.step(edit ant, @ledger.vessels[ant.belly], @jars, edit @rng)
+        :jar => continue
       }
     }
 
@@ -93,15 +98,24 @@ fn Colony.jostle(edit self) {
 
 fn Colony.begin_meetings(edit self) {
   for id in 0..@ants.size {
-    if @ants[id].wants_company() and @partner_for(id) is some(other) {
+    partner = if @ants[id].is_visiting_jar() { @approach_jar(id) } else { @partner_for(id) }
+    if partner is some(other) {
       @meetings.push(Meeting.begin(id, other, edit @ants, @ledger))
     }
   }
 }
 
+// Steers a visitor to her jar, and returns the jar once she's there and it's her turn.
+fn Colony.approach_jar(edit self, id: Size) -> Size? {
+  jar = @ants[id].target
+  @ants[id].body.goal = jars.place_to_visit(@ants[jar], @ants[id])
+  if @ants[id].body.is_near_goal(8) and not @ants[jar].is_meeting { jar } else { none }
+}
+
 // She picks whoever is most directly ahead of her. She can't tell how full they are.
 fn Colony.partner_for(self, id: Size) -> Size? {
   ant = @ants[id]
+  if not ant.wants_company() { return none }
   var best: Size? = none, best_ahead: F32 = 0
   @neighbors.each_near(ant.body.at, antenna_range, (other, toward) => {
     ahead = toward.dot(ant.body.facing)

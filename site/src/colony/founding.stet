@@ -6,20 +6,29 @@ import ../rules/ledger { Ledger }
 import ./ant { Ant }
 import ./caste { Caste }
 import ./chamber { Purpose }
+import ./errand { Errand }
+import ./jars
 import ./land
 import ./nest { ChamberId }
 
+// A chamber that has others below it needs more porters, since their syrup passes through it.
 table residents(purpose: Purpose, caste: Caste) -> Int {
-  :hall    | :forager => 26
-  :hall    | :worker  => 110
-  :pantry  | :worker  => 170
-  :pantry  | :porter  => 70
-  :gallery | :worker  => 290
-  :gallery | :porter  => 44
+  :hall    | :forager => 28
+  :hall    | :worker  => 130
+  :pantry  | :worker  => 200
+  :pantry  | :porter  => 60
+  :pantry  | :jar     => 6
+  :gallery | :worker  => 270
+  :gallery | :porter  => 70
+  :gallery | :jar     => 4
+  :cellar  | :worker  => 260
+  :cellar  | :porter  => 36
+  :cellar  | :jar     => 3
   :nursery | :worker  => 200
   :nursery | :porter  => 36
-  :crowd   | :worker  => 250
+  :crowd   | :worker  => 260
   :crowd   | :porter  => 60
+  :crowd   | :jar     => 2
   _        | _        => 0
 }
 
@@ -27,24 +36,39 @@ table residents(purpose: Purpose, caste: Caste) -> Int {
 pub fn populate(home: ChamberId, edit ants: List<Ant>, edit ledger: Ledger, edit rng: Rng) {
   chamber = nest.chambers[home]
   for caste in Caste.all {
-    for _ in 0..residents(chamber.purpose, caste) {
+    count = residents(chamber.purpose, caste)
+    for k in 0..count {
       at = chamber.random_place(edit rng)
-      ants.push(Ant.new(caste, ledger.add_vessel(caste.capacity), home, at, edit rng))
+      var ant = Ant.new(caste, ledger.add_vessel(caste.capacity), home, at, edit rng)
+      if caste == :jar { jars.hang(edit ant, chamber, k, count) }
+      ants.push(ant)
     }
   }
 }
 
-// Some foragers are already out, with empty bellies, and everyone else has eaten.
+// The day is already under way, or everyone would set out on her first errand at the same moment.
+// Some foragers are outside with empty bellies, and some porters are fetching.
 pub fn begin_the_day(edit ant: Ant, edit ledger: Ledger, edit rng: Rng) {
-  if ant.caste != :forager or rng.chance(0.65) {
-    give_first_meal(ant, edit ledger, edit rng)
+  if ant.caste == :forager and rng.chance(0.35) {
+    (across, down) = rng.float32_pair()
+    outside = vec2(ant.body.at.x + (across - 0.5) * 400, land.horizon + down * 80)
+    send(edit ant, none, land.on_meadow(outside, 12), :searching)
     return
   }
 
-  (across, down) = rng.float32_pair()
-  at = land.on_meadow(vec2(ant.body.at.x + (across - 0.5) * 400, land.horizon + down * 80), 12)
-  (ant.body.at, ant.body.goal, ant.body.chamber) = (at, at, none)
-  (ant.was_at, ant.errand) = (at, :searching)
+  if ant.caste == :porter
+      and rng.chance(0.5)
+      and rng.choice(nest.ways_up(ant.home)) is some(way)
+      and nest.tunnels[way].upper is some(above) {
+    send(edit ant, above, nest.chambers[above].random_place(edit rng), :fetching)
+  }
+
+  give_first_meal(ant, edit ledger, edit rng)
+}
+
+fn send(edit ant: Ant, chamber: ChamberId?, at: Vec2, errand: Errand) {
+  (ant.body.chamber, ant.body.at, ant.body.goal, ant.was_at) = (chamber, at, at, at)
+  ant.begin(errand)
 }
 
 // The colony has been living on gold syrup, and has just found rose to the west and blue to the
@@ -52,10 +76,10 @@ pub fn begin_the_day(edit ant: Ant, edit ledger: Ledger, edit rng: Rng) {
 fn give_first_meal(ant: Ant, edit ledger: Ledger, edit rng: Rng) {
   rose = freshness(ant.body.at, vec2(400, 300))
   blue = freshness(ant.body.at, vec2(1200, 300))
-  for _ in 0..rng.between(ant.caste.capacity / 5, ant.caste.capacity * 3 / 4) {
+  for _ in 0..rng.between(ant.caste.capacity / 4, ant.caste.capacity * 7 / 8) {
     dye: Dye = if rng.chance(rose) { :rose } else if rng.chance(blue) { :blue } else { :gold }
     ledger.pour(ant.belly, dye, 1)
   }
 }
 
-fn freshness(at: Vec2, source: Vec2) -> F64 { saturate(1.4 - (at - source).length() / 380) }
+fn freshness(at: Vec2, source: Vec2) -> F64 { saturate(1.4 - (at - source).length() / 360) }

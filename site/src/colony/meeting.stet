@@ -52,13 +52,22 @@ pub fn Meeting.is_over(self) -> Bool { @first.is_done() and @second.is_done() }
 
 fn Side.is_done(self) -> Bool { @to_give == 0 and @wait == 0 }
 
-// She turns to the other, and steps forward or back until their mouths touch.
+// She turns to the other, and steps forward or back until their mouths touch. A jar can't move, so
+// her visitor goes the whole way.
 fn face(id: Size, other: Size, edit ants: [Ant]) {
-  (target, apart) = (ants[other].body.at, ants[id].caste.reach() + ants[other].caste.reach())
-  edit body = ants[id].body
-  body.turn_toward(target)
-  toward = target - body.at
-  body.shift(toward.normalize_or_zero() * ((toward.length() - apart) * 0.2))
+  if ants[id].caste == :jar { return }
+  (target, beyond) = if ants[other].caste == :jar {
+    (ants[other].mouth(), F32(0))
+  } else {
+    (ants[other].body.at, ants[other].caste.reach())
+  }
+
+  edit ant = ants[id]
+  toward = target - ant.body.at
+  ant.body.turn_toward(target)
+  ant.body.shift(
+    toward.normalize_or_zero() * ((toward.length() - beyond - ant.caste.reach()) * 0.2)
+  )
 }
 
 fn Side.give(edit self, taker: Size, ants: [Ant], edit ledger: Ledger, edit rng: Rng) -> Swallow? {

@@ -19,8 +19,8 @@ pub const chambers: List<Chamber> = [
   oval(:pantry, 800, 530, 180, 82, 0.0),
   oval(:gallery, 335, 535, 175, 68, -0.08),
   oval(:gallery, 1275, 545, 175, 68, 0.07),
-  oval(:gallery, 545, 718, 160, 62, 0.07),
-  oval(:gallery, 1070, 724, 160, 62, -0.06),
+  oval(:cellar, 545, 718, 160, 62, 0.07),
+  oval(:cellar, 1070, 724, 160, 62, -0.06),
   oval(:nursery, 805, 868, 165, 56, 0.0),
   oval(:crowd, 158, 362, 125, 60, 0.08),
   oval(:crowd, 1446, 372, 125, 60, -0.07),

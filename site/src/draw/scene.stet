@@ -12,6 +12,7 @@ import ./figure { Figure }
 import ./hollows
 import ./lens { Lens }
 import ./outdoors
+import ./puddles
 import ./soil
 
 // An F32 would lose the fractions of a long time, so the shaders' clock starts again each hour.
@@ -23,7 +24,7 @@ pub fn draw(canvas: HTMLCanvasElement, session: Session) {
   var frame = Frame.new(canvas)
   lens = Lens { camera, pixel: camera.size.y / F32(frame.height), time }
   ants = colony.ants.map(ant => Figure.of(ant, colony.ledger.vessels[ant.belly], between))
-  figures = gpu.Buffer.of(ants)
+  (figures, pools) = (gpu.Buffer.of(ants), gpu.Buffer.of(puddles.pools(colony)))
 
   walls = draw_layer(edit frame, camera, 2, (edit pass) => {
     hollows.draw(edit pass, nest.chambers.map(chamber => chamber.purpose != :crowd))
@@ -36,12 +37,19 @@ pub fn draw(canvas: HTMLCanvasElement, session: Session) {
       figure => figure.glow_quad(),
       (pixel, figure) => figure.glow_at(pixel.uv),
     )
+    pass.draw_quads(pools, :add, pool => pool.glow_quad(), (pixel, pool) => pool.glow_at(pixel.uv))
   })
 
   frame.render_to_screen(black, (edit pass) => {
     pass.camera = camera
     pass.fill(pixel => backdrop(pixel, walls, light, lens))
     outdoors.draw_grass(edit pass, lens)
+    pass.draw_quads(
+      pools,
+      :premultiplied,
+      pool => pool.quad(),
+      (pixel, pool) => pool.color_at(pixel.position_2d(), lens),
+    )
     pass.draw_quads(
       figures,
       :premultiplied,
@@ -54,6 +62,7 @@ pub fn draw(canvas: HTMLCanvasElement, session: Session) {
       bead => bead.quad(),
       (pixel, bead) => bead.color_at(pixel.position_2d(), lens),
     )
+    puddles.draw_pipettes(edit pass, colony, between, lens)
   })
 }
 

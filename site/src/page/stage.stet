@@ -72,7 +72,7 @@ pub view Stage() {
     on.mount={@screen = element}
     on.pointerdown={if event.button == 0 { @pointers.press(event) }}
     on.pointermove={if @pointers.move(event) is some(motion) { ask(:move(motion)) }}
-    on.pointerup={@pointers.lift(event)}
+    on.pointerup={if @pointers.lift(event) { ask(:tap(event.x, event.y)) }}
     on.pointercancel={@pointers.cancel(event)}
     on.wheel={
       event.prevent_default()

@@ -18,11 +18,11 @@ pub fn Memory.remember(edit self, drops: u8) {
   @unloaded[meetings_remembered - 1] = drops
 }
 
+pub fn Memory.total(self) -> Int { @unloaded.sum(drops => Int(drops)) }
+
 // She leaves once her load is down to this. When nestmates take syrup eagerly, a fresh load is
 // worth more to them than the dregs of this one.
-pub fn Memory.leaving_load(self) -> Int {
-  min(@unloaded.sum(drops => Int(drops)) / 2, most_carried_out)
-}
+pub fn Memory.leaving_load(self) -> Int { min(@total() / 2, most_carried_out) }
 
 pub fn wants_to_leave(load: Size, memory: Memory) -> Bool {
   // She never waits indoors with nothing to give, and never carries most of a load back out.

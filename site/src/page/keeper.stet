@@ -1,0 +1,50 @@
+// Puts out syrup when the viewer doesn't, so that a colony that's only watched still gets fed. It
+// goes through the dyes in turn, which sends waves of color down each side of the nest.
+import shading { random, vec2 }
+import ../colony/colony { Colony }
+import ../colony/land
+import ../colony/time { ticks_per_second }
+import ../rules/drops { Dye }
+
+// Each half of the meadow is checked this often, which is longer than a drip takes to land.
+const ticks_between_checks = 2 * ticks_per_second
+const low_on_drops = 400
+
+// A dye stays on each side for long enough to reach the deepest chambers.
+const ticks_per_dye = 100 * ticks_per_second
+
+pub fn top_up(edit colony: Colony) {
+  if colony.tick % ticks_between_checks != 0 { return }
+  for is_east in [false, true] {
+    if drops_on_side(colony, is_east) >= low_on_drops { continue }
+    from_edge = 170 + random(2 * colony.tick) * 230
+    x = if is_east { land.width - from_edge } else { from_edge }
+    y = land.horizon + random(2 * colony.tick + 1) * (land.surface - land.horizon)
+    colony.drip(vec2(x, y), dye_in_season(colony.tick, is_east))
+  }
+}
+
+// The sides change at different times, so they're sometimes alike and sometimes not.
+fn dye_in_season(tick: Size, is_east: Bool) -> Dye {
+  season = if is_east { 2 + tick * 4 / 5 / ticks_per_dye } else { tick / ticks_per_dye }
+  Dye.all[season % Dye.all.size]
+}
+
+fn drops_on_side(colony: Colony, is_east: Bool) -> Int {
+  colony.meadow.puddles
+    .filter(puddle => (puddle.at.x > land.width / 2) == is_east)
+    .sum(puddle => colony.ledger.vessels[puddle.vessel].load())
+}
+
+test "it begins with rose in the west and blue in the east, and adds no more while there's plenty" {
+  var colony = Colony(1)
+  for _ in 0..5 * ticks_per_second {
+    top_up(edit colony)
+    colony.step()
+  }
+
+  puddles = colony.meadow.puddles.map(puddle => colony.ledger.vessels[puddle.vessel].drops)
+  expect puddles.map(drops => drops.pick(0)) == [some(Dye.rose), some(Dye.blue)]
+  expect colony.meadow.puddles[0].at.x < 500 and colony.meadow.puddles[1].at.x > 1100
+  expect puddles.all(drops => drops.total() <= 1200)
+}

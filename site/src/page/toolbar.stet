@@ -1,0 +1,31 @@
+// The controls along the bottom of the window.
+import ../rules/drops { Dye }
+import ./report { Report }
+import ./stage { ask }
+
+pub view Toolbar(report: Report) {
+  <div class="toolbar panel" role="toolbar" aria-label="Controls">
+    <div class="dyes" role="group" aria-label="Syrup">
+      for dye in Dye.all {
+        <button
+          class="ghost"
+          aria-label="{dye.label} syrup"
+          aria-pressed={report.dye == dye}
+          on.click={ask(:choose(dye))}
+        >
+          <span class="drop dye-{dye.name}"></span>
+          <span class="wide-only">{dye.label}</span>
+        </button>
+      }
+    </div>
+    <label class="refill">
+      <input
+        type="checkbox"
+        role="switch"
+        checked={report.is_refilling}
+        on.change={ask(:refill(checked))}
+      />
+      "Refill"
+    </label>
+  </div>
+}
