@@ -47,6 +47,21 @@ test "a tap on the meadow brings a pipette, and leaves a puddle of the chosen sy
   expect dye_of(color_of(tab, spot)) == Dye.blue
 }
 
+test "a sealed chamber is marked, and a tap opens it on a crowd with empty bellies" {
+  set_time_limit(2m)
+  tab = open_world()
+  (center, tunnel) = (nest.chambers[10].center, nest.tunnels[11].path[4])
+  draw_frame(tab)
+  expect brightness(color_of(tab, center)) > brightness(color_of(tab, center + vec2(40, 0))) + 30
+  soil = brightness(color_of(tab, tunnel))
+
+  tap_at(tab, center)
+  wait(2s)
+  draw_frame(tab)
+  expect brightness(color_of(tab, tunnel + vec2(-6, -6))) < soil - 15
+  expect dye_near(tab, center, 30) is none
+}
+
 test "zooming in and dragging show the nursery close up" {
   set_time_limit(2m)
   tab = open_world()

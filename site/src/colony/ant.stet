@@ -10,7 +10,7 @@ import ./errand { Errand }
 import ./nest { ChamberId }
 
 // After any meeting, an ant is left alone for this long, so that she can move on.
-const ticks_left_alone = 10
+const ticks_left_alone = 8
 
 // She was at `was_at` before this tick, and stands still for `pause` more of them. Her last meeting
 // was with `last_met`, and she looks for another once `ticks_alone` reaches `content_for`. `target`
@@ -118,9 +118,21 @@ fn Ant.is_approachable(self) -> Bool {
 
 pub fn Ant.wants_company(self) -> Bool { @ticks_alone >= @content_for and @is_approachable() }
 
-// Two ants that both offer, or both beg, have nothing to say to each other.
-pub fn Ant.would_meet(self, other: Ant) -> Bool {
-  other.is_approachable() and (@stance() != other.stance() or @stance() == :sharing)
+// An ant on an errand casts about more widely than one who's passing the time.
+pub fn Ant.antenna_range(self) -> F32 {
+  if @stance() == :sharing { 15 } else { 22 }
+}
+
+// How much she'd like to meet another ant, or 0.0 if she wouldn't. She can tell whether the other
+// is offering or begging, but not how full she is.
+pub fn Ant.appeal_of(self, other: Ant, toward: Vec2) -> F32 {
+  if not other.is_approachable() { return 0 }
+  ahead = toward.dot(@body.facing)
+  match (@stance(), other.stance()) {
+    (:offering, :begging) | (:begging, :offering) => 100 + ahead
+    (_, :sharing) if @ticks_alone >= @errand.ticks_choosy => ahead
+    else => 0
+  }
 }
 
 pub fn Ant.part(edit self, other: Size, given: Size, edit rng: Rng) {

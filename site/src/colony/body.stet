@@ -48,7 +48,7 @@ pub fn Body.walk(edit self, speed: F32) {
   step = speed * tick_seconds * max(@turn_toward(@goal), 0.1)
   @walked += step
   @shift(@facing * step)
-  if @is_traveling() and @is_near_goal(10) { @pass_waypoint() }
+  if @crossing is some(crossing) and @is_near_goal(crossing.slack()) { @pass_waypoint() }
 }
 
 // Eases her onto her goal, facing `target`.
@@ -80,13 +80,18 @@ fn Body.pass_waypoint(edit self) {
   if reached < nest.waypoint_count {
     next = passed.waypoint(reached)
     right = (next - passed.waypoint(passed.reached)).normalize_or_zero().perpendicular()
-    @goal = next + right * passed.lane
+    @goal = if reached == nest.waypoint_count - 1 { next } else { next + right * passed.lane }
     @crossing = Crossing { ..passed, reached }
   } else {
     tunnel = nest.tunnels[passed.way]
     @chamber = if passed.is_going_up { tunnel.upper } else { tunnel.lower }
     @crossing = none
   }
+}
+
+// She cuts the corners, but has to go right to the end, or she'd arrive outside the chamber's wall.
+fn Crossing.slack(self) -> F32 {
+  if @reached == nest.waypoint_count - 1 { 4 } else { 10 }
 }
 
 fn Crossing.waypoint(self, k: Int) -> Vec2 {

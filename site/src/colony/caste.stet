@@ -4,10 +4,10 @@ import shading { sqrt }
 import ../rules/memory { forager_capacity }
 
 pub table Caste | label: Str   | capacity: Size   | size: F32 | speed: F32 | ticks_per_drop: Int {
-  worker        | "Worker"     | 12               | 1.0       | 36         | 600
-  porter        | "Porter"     | 36               | 1.2       | 46         | 600
-  forager       | "Forager"    | forager_capacity | 1.8       | 60         | 600
-  jar           | "Living jar" | 800              | 1.7       | 0          | 600
+  worker        | "Worker"     | 12               | 1.0       | 36         | 720
+  porter        | "Porter"     | 36               | 1.2       | 46         | 720
+  forager       | "Forager"    | forager_capacity | 1.8       | 60         | 720
+  jar           | "Living jar" | 800              | 1.7       | 0          | 720
 }
 
 // A belly's area on the screen is in proportion to what it holds, but an empty one is still there.

@@ -11,17 +11,18 @@ import ./jars { Jars }
 import ./meadow { Meadow }
 import ./meeting { Meeting, Swallow, swallow_ticks }
 import ./neighbors { Neighbors }
-import ./nest
+import ./nest { ChamberId }
 
 const personal_space: F32 = 10
-const antenna_range: F32 = 15
 
+// `opened_at` has the tick at which each chamber was opened, or none while it's sealed.
 pub type Colony {
   pub readonly ledger: Ledger = Ledger(),
   pub readonly ants: List<Ant> = [],
   pub readonly meadow: Meadow = Meadow(),
   pub readonly tick: Size = 0,
   pub readonly swallows: List<Swallow> = [],
+  pub readonly opened_at: List<Size?> = List.filled(nest.chamber_count, none),
   meetings: List<Meeting> = [],
   jars: Jars = Jars.among([]),
   neighbors: Neighbors = Neighbors(),
@@ -31,16 +32,31 @@ pub type Colony {
 pub fn Colony.new(seed: Int) -> Colony {
   var colony = Colony { rng: random.new(seed) }
   for id, chamber in nest.chambers {
-    if chamber.purpose == :crowd { continue }
-    founding.populate(id, edit colony.ants, edit colony.ledger, edit colony.rng)
+    if chamber.purpose != :crowd { colony.open(id) }
   }
 
-  colony.jars = Jars.among(colony.ants)
   for edit ant in colony.ants {
     founding.begin_the_day(edit ant, edit colony.ledger, edit colony.rng)
   }
 
   colony
+}
+
+// Opens a sealed chamber, which is full of hungry ants. Nobody else is told that they've come.
+pub fn Colony.open(edit self, id: ChamberId) {
+  if @opened_at[id] is not none { return }
+  @opened_at[id] = @tick
+  founding.populate(id, edit @ants, edit @ledger, edit @rng)
+  @jars = Jars.among(@ants)
+}
+
+pub fn Colony.sealed_chambers(self) -> List<ChamberId> {
+  var sealed = List<ChamberId>()
+  for id in 0..nest.chamber_count {
+    if @opened_at[id] is none { sealed.push(id) }
+  }
+
+  sealed
 }
 
 // Lets a drip of syrup fall on the meadow, as near to `at` as it can.
@@ -57,7 +73,10 @@ pub fn Colony.step(edit self) {
   @digest()
 }
 
-pub fn Colony.foragers_out(self) -> Int { @ants.count(ant => ant.body.chamber is none) }
+// A forager counts from when she decides to leave until she's back in her hall.
+pub fn Colony.foragers_out(self) -> Int {
+  @ants.count(ant => ant.errand == :searching or ant.body.chamber is none)
+}
 
 fn Colony.run_errands(edit self) {
   for edit ant in @ants {
@@ -112,19 +131,14 @@ fn Colony.approach_jar(edit self, id: Size) -> Size? {
   if @ants[id].body.is_near_goal(8) and not @ants[jar].is_meeting { jar } else { none }
 }
 
-// She picks whoever is most directly ahead of her. She can't tell how full they are.
 fn Colony.partner_for(self, id: Size) -> Size? {
   ant = @ants[id]
   if not ant.wants_company() { return none }
-  var best: Size? = none, best_ahead: F32 = 0
-  @neighbors.each_near(ant.body.at, antenna_range, (other, toward) => {
-    ahead = toward.dot(ant.body.facing)
-    if ahead > best_ahead
-        and other != id
-        and other != ant.last_met
-        and ant.would_meet(@ants[other]) {
-      (best, best_ahead) = (other, ahead)
-    }
+  var best: Size? = none, best_appeal: F32 = 0
+  @neighbors.each_near(ant.body.at, ant.antenna_range(), (other, toward) => {
+    if other == id or other == ant.last_met { return }
+    appeal = ant.appeal_of(@ants[other], toward)
+    if appeal > best_appeal { (best, best_appeal) = (other, appeal) }
   })
 
   best

@@ -5,11 +5,11 @@ fn run_for(edit colony: Colony, seconds: Int) {
   for _ in 0..seconds * ticks_per_second { colony.step() }
 }
 
-test "thousands of ants live indoors, and each that has eaten digests a drop in 20 seconds" {
+test "thousands of ants live indoors, and each that has eaten digests a drop in 24 seconds" {
   var colony = Colony(1)
   expect colony.ants.count(ant => ant.caste != :forager) >= 2000
   fed = colony.ants.count(ant => colony.ledger.vessels[ant.belly].load() > 0)
-  for _ in 0..20 * ticks_per_second {
+  for _ in 0..24 * ticks_per_second {
     colony.tick += 1
     colony.digest()
   }
@@ -33,14 +33,6 @@ fn held_by_workers(colony: Colony, home: Int, dye: Dye) -> Int {
     .sum(ant => colony.ledger.vessels[ant.belly].drops.count(dye))
 }
 
-test "foragers bring a new color from a puddle to the workers in their hall" {
-  var colony = Colony(1)
-  expect held_by_workers(colony, 0, :blue) == 0
-  for _ in 0..2 { colony.drip(vec2(400, 180), :blue) }
-  run_for(edit colony, 90)
-  expect held_by_workers(colony, 0, :blue) > 50
-}
-
 // Runs the colony with a puddle beside each gate that never dries up.
 fn feast(edit colony: Colony, dye: Dye, seconds: Int) {
   for _ in 0..seconds / 5 {
@@ -51,6 +43,13 @@ fn feast(edit colony: Colony, dye: Dye, seconds: Int) {
 
 fn stored(colony: Colony) -> Int {
   colony.ants.filter(ant => ant.caste == :jar).sum(ant => colony.ledger.vessels[ant.belly].load())
+}
+
+test "foragers bring a new color from a puddle to the workers in their hall" {
+  var colony = Colony(1)
+  expect held_by_workers(colony, 0, :blue) == 0
+  feast(edit colony, :blue, 90)
+  expect held_by_workers(colony, 0, :blue) > 50
 }
 
 test "porters carry a new color to every chamber, and the jars swell with the surplus" {
@@ -69,7 +68,67 @@ test "when the syrup runs out, the jars give theirs back" {
   var colony = Colony(1)
   before = stored(colony)
 
-  // The workers have over two minutes of their own syrup to get through first.
-  run_for(edit colony, 300)
+  // The workers have about four minutes of their own syrup to get through first.
+  run_for(edit colony, 380)
   expect stored(colony) < before / 4
+}
+
+// The mean number of foragers that are out, over a feast of this many seconds.
+fn traffic(edit colony: Colony, seconds: Int) -> Int {
+  var total = 0
+  for _ in 0..seconds / 5 {
+    feast(edit colony, :gold, 5)
+    total += colony.foragers_out()
+  }
+
+  total / (seconds / 5)
+}
+
+test "traffic rises when a crowd arrives, and falls again once it's fed" {
+  set_time_limit(3m)
+  var colony = Colony(each(1, 2))
+  feast(edit colony, :gold, 120)
+  sated = traffic(edit colony, 40)
+
+  colony.open(8)
+  hungry = traffic(edit colony, 80)
+  feast(edit colony, :gold, 70)
+  fed = traffic(edit colony, 40)
+
+  expect hungry * 2 > sated * 3
+  expect fed * 4 < hungry * 3
+  expect held_by_workers(colony, 8, :gold) > 240 * 5
+}
+
+test "a crowd brings no syrup, and its chamber only opens once" {
+  var colony = Colony(1)
+  (ants, poured) = (colony.ants.size, colony.ledger.poured)
+  for _ in 0..2 { colony.open(11) }
+  expect colony.ants.size == ants + 323 and colony.ledger.poured == poured
+  expect colony.sealed_chambers() == [8, 9, 10, 12, 13]
+}
+
+// Whether she's in a chamber that's open, in a tunnel that leads to one, or a forager outside.
+fn is_where_she_may_be(ant: Ant, colony: Colony) -> Bool {
+  id = ant.body.chamber else return ant.caste == :forager
+  colony.opened_at[id] is not none
+    and (ant.body.is_in_tunnel() or nest.chambers[id].distance(ant.body.at) < 0.1)
+}
+
+test "through crowds, famine and plenty, ants keep their own bellies and only foragers go out" {
+  set_time_limit(3m)
+  var colony = Colony(3), rng = random.new(3)
+  for second in 0..240 {
+    if second % 30 == 10 { colony.open(8 + rng.below(6)) }
+    if second > 150 {
+      colony.drip(vec2(F32(rng.below(1600)), 180), Dye.all[second % 3])
+    }
+
+    run_for(edit colony, 1)
+    expect colony.ants.all(ant => is_where_she_may_be(ant, colony))
+  }
+
+  owned = colony.ants.map(ant => ant.belly) + colony.meadow.puddles.map(puddle => puddle.vessel)
+  expect owned.sorted() == List.filled_by(colony.ledger.vessels.size, id => id)
+  expect colony.ants.all(ant => colony.ledger.vessels[ant.belly].capacity == ant.caste.capacity)
 }

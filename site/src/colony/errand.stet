@@ -1,16 +1,18 @@
 // What an ant is busy with.
 import ../rules/sharing { Stance }
 
-pub table Errand | stance: Stance | label: Str {
-  mingling       | :sharing       | "Sharing with her neighbors"
-  searching      | :begging       | "Out looking for syrup"
-  approaching    | :begging       | "Following a scent"
-  drinking       | :begging       | "Drinking"
-  unloading      | :offering      | "Offering her load"
-  fetching       | :begging       | "Begging for syrup to take home"
-  returning      | :begging       | "On her way home"
-  delivering     | :offering      | "Handing out syrup"
-  filling_jar    | :offering      | "Taking the surplus to a jar"
-  tapping_jar    | :begging       | "Going to beg from a jar"
-  hanging        | :storing       | "Keeping the surplus"
+// An ant who's offering looks for a beggar, and a beggar for someone who's offering. After
+// `ticks_choosy` of that, she turns to any nestmate.
+pub table Errand | stance: Stance | ticks_choosy: Int | label: Str {
+  mingling       | :sharing       | 0                 | "Sharing with her neighbors"
+  searching      | :begging       | 0                 | "Out looking for syrup"
+  approaching    | :begging       | 0                 | "Following a scent"
+  drinking       | :begging       | 0                 | "Drinking"
+  unloading      | :offering      | 40                | "Offering her load"
+  fetching       | :begging       | 75                | "Begging for syrup to take home"
+  returning      | :begging       | 75                | "On her way home"
+  delivering     | :offering      | 0                 | "Handing out syrup"
+  filling_jar    | :offering      | 0                 | "Taking the surplus to a jar"
+  tapping_jar    | :begging       | 0                 | "Going to beg from a jar"
+  hanging        | :storing       | 0                 | "Keeping the surplus"
 }

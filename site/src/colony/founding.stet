@@ -13,7 +13,7 @@ import ./nest { ChamberId }
 
 // A chamber that has others below it needs more porters, since their syrup passes through it.
 table residents(purpose: Purpose, caste: Caste) -> Int {
-  :hall    | :forager => 28
+  :hall    | :forager => 32
   :hall    | :worker  => 130
   :pantry  | :worker  => 200
   :pantry  | :porter  => 60
@@ -26,9 +26,9 @@ table residents(purpose: Purpose, caste: Caste) -> Int {
   :cellar  | :jar     => 3
   :nursery | :worker  => 200
   :nursery | :porter  => 36
-  :crowd   | :worker  => 260
-  :crowd   | :porter  => 60
-  :crowd   | :jar     => 2
+  :crowd   | :worker  => 240
+  :crowd   | :porter  => 80
+  :crowd   | :jar     => 3
   _        | _        => 0
 }
 
@@ -76,7 +76,8 @@ fn send(edit ant: Ant, chamber: ChamberId?, at: Vec2, errand: Errand) {
 fn give_first_meal(ant: Ant, edit ledger: Ledger, edit rng: Rng) {
   rose = freshness(ant.body.at, vec2(400, 300))
   blue = freshness(ant.body.at, vec2(1200, 300))
-  for _ in 0..rng.between(ant.caste.capacity / 4, ant.caste.capacity * 7 / 8) {
+  eighths = if ant.caste == :worker { 6 } else { 3 }
+  for _ in 0..rng.between(ant.caste.capacity * eighths / 8, ant.caste.capacity * 7 / 8) {
     dye: Dye = if rng.chance(rose) { :rose } else if rng.chance(blue) { :blue } else { :gold }
     ledger.pour(ant.belly, dye, 1)
   }

@@ -24,9 +24,9 @@ pub fn step(edit ant: Ant, belly: Vessel, jars: Jars, edit rng: Rng) {
 // Workers differ in how long they'll bear an empty belly, so a chamber doesn't empty all at once.
 fn mingle(edit ant: Ant, belly: Vessel, jars: Jars, edit rng: Rng) {
   if belly.load() > 0 { ant.ticks_at_errand = 0 }
-  if ant.ticks_at_errand <= (1 + ant.belly % 60) * ticks_per_second {
+  if ant.ticks_at_errand <= (1 + ant.belly % 20) * ticks_per_second {
     ant.wander(edit rng)
-  } else if rng.chance(0.5) and jars.choose(ant.home, edit rng) is some(jar) {
+  } else if rng.chance(0.2) and jars.choose(ant.home, edit rng) is some(jar) {
     ant.visit(jar, :tapping_jar)
   } else {
     go_up(edit ant, edit rng)

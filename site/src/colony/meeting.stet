@@ -85,8 +85,8 @@ fn Side.give(edit self, taker: Size, ants: [Ant], edit ledger: Ledger, edit rng:
 
 // A large portion gushes, and its last drops trickle. They stay until the last is swallowed.
 table ticks_to_next_drop(left: Size) -> Int {
-  0      => swallow_ticks
-  1..=3  => 5
-  4..=10 => 3
-  else   => 1
+  0     => swallow_ticks
+  1..=2 => 5
+  3..=5 => 3
+  else  => 1
 }

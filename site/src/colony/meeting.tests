@@ -25,13 +25,13 @@ fn meet(caste: Caste, rose: Size, blue: Size) -> Outcome {
 }
 
 test "a forager feeds a worker, and each drop is seen to pass" {
-  outcome = meet(:forager, 100, 5)
-  expect outcome.bellies == [Drops { rose: 95 }, Drops { rose: 5, blue: 5 }]
+  outcome = meet(:forager, 90, 5)
+  expect outcome.bellies == [Drops { rose: 85 }, Drops { rose: 5, blue: 5 }]
   expect outcome.swallows == List.filled(5, Swallow { giver: 0, taker: 1, dye: :rose })
 }
 
 test "a forager remembers how much she unloaded" {
-  expect meet(:forager, 100, 3).ants[0].memory.unloaded == [0, 0, 0, 0, 7]
+  expect meet(:forager, 90, 3).ants[0].memory.unloaded == [0, 0, 0, 0, 7]
 }
 
 test "two workers blend their colors" {
@@ -39,7 +39,7 @@ test "two workers blend their colors" {
 }
 
 test "they end up mouth to mouth, and then part" {
-  ants = meet(:forager, 100, 5).ants
+  ants = meet(:forager, 90, 5).ants
   mouths = ants.map(ant => ant.body.at + ant.body.facing * ant.caste.reach())
   expect (mouths[0] - mouths[1]).length() < 0.1
   expect ants.all(ant => not ant.is_meeting)

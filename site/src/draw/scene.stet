@@ -4,7 +4,6 @@ import browser
 import gpu
 import graphics { Fragment, Frame, RenderPass, Texture }
 import shading { Camera2d, Rgb, black, transparent }
-import ../colony/nest
 import ../colony/time { tick_seconds, ticks_per_second }
 import ../page/session { Session }
 import ./beads { beads }
@@ -13,6 +12,7 @@ import ./hollows
 import ./lens { Lens }
 import ./outdoors
 import ./puddles
+import ./seals
 import ./soil
 
 // An F32 would lose the fractions of a long time, so the shaders' clock starts again each hour.
@@ -27,7 +27,7 @@ pub fn draw(canvas: HTMLCanvasElement, session: Session) {
   (figures, pools) = (gpu.Buffer.of(ants), gpu.Buffer.of(puddles.pools(colony)))
 
   walls = draw_layer(edit frame, camera, 2, (edit pass) => {
-    hollows.draw(edit pass, nest.chambers.map(chamber => chamber.purpose != :crowd))
+    hollows.draw(edit pass, colony.opened_at.map(tick => tick is not none))
   })
 
   light = draw_layer(edit frame, camera, 8, (edit pass) => {
@@ -62,6 +62,7 @@ pub fn draw(canvas: HTMLCanvasElement, session: Session) {
       bead => bead.quad(),
       (pixel, bead) => bead.color_at(pixel.position_2d(), lens),
     )
+    seals.draw(edit pass, colony, between, lens)
     puddles.draw_pipettes(edit pass, colony, between, lens)
   })
 }

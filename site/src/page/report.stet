@@ -3,7 +3,13 @@
 import ../rules/drops { Dye }
 import ./session { Session }
 
-pub data Report { can_zoom_in: Bool, can_zoom_out: Bool, dye: Dye, is_refilling: Bool }
+pub data Report {
+  can_zoom_in: Bool,
+  can_zoom_out: Bool,
+  dye: Dye,
+  is_refilling: Bool,
+  has_sealed_chamber: Bool,
+}
 
 pub fn Report.of(session: Session) -> Report {
   Report {
@@ -11,5 +17,6 @@ pub fn Report.of(session: Session) -> Report {
     can_zoom_out: session.viewpoint.can_zoom_out(),
     dye: session.dye,
     is_refilling: session.is_refilling,
+    has_sealed_chamber: not session.colony.sealed_chambers().is_empty(),
   }
 }

@@ -1,4 +1,5 @@
 // The controls along the bottom of the window.
+import icons { Icon }
 import ../rules/drops { Dye }
 import ./report { Report }
 import ./stage { ask }
@@ -27,5 +28,9 @@ pub view Toolbar(report: Report) {
       />
       "Refill"
     </label>
+    <button class="primary" disabled={not report.has_sealed_chamber} on.click={ask(:add_crowd)}>
+      <Icon name={icons.users}/>
+      "Add a crowd"
+    </button>
   </div>
 }

@@ -2,7 +2,7 @@
 // on the colony, the puddles or the time. It has only her load and her last few meetings.
 
 pub const meetings_remembered = 5
-pub const forager_capacity = 120
+pub const forager_capacity = 96
 
 // However eager her nestmates are, she doesn't carry more than this back out.
 pub const most_carried_out = forager_capacity / 3
