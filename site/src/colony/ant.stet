@@ -9,9 +9,6 @@ import ./caste { Caste }
 import ./errand { Errand }
 import ./nest { ChamberId }
 
-// After any meeting, an ant is left alone for this long, so that she can move on.
-const ticks_left_alone = 8
-
 // She was at `was_at` before this tick, and stands still for `pause` more of them. Her last meeting
 // was with `last_met`, and she looks for another once `ticks_alone` reaches `content_for`. `target`
 // is the puddle or the jar that she's bound for.
@@ -46,16 +43,19 @@ pub fn Ant.new(caste: Caste, belly: Size, home: ChamberId, at: Vec2, edit rng: R
 }
 
 table first_errand(caste: Caste) -> Errand {
-  :worker  => :mingling
-  :porter  => :delivering
-  :forager => :unloading
-  :jar     => :hanging
+  :worker          => :mingling
+  :porter          => :delivering
+  :forager         => :unloading
+  :jar             => :hanging
+  :larva or :queen => :waiting
 }
 
 // The chamber that she's in, or her hall if she's out on the meadow.
 pub fn Ant.chamber(self) -> ChamberId { @body.chamber else @home }
 
 pub fn Ant.mouth(self) -> Vec2 { @body.at + @body.facing * @caste.reach() }
+
+pub fn Ant.put(edit self, at: Vec2) { (@body.at, @body.goal, @was_at) = (at, at, at) }
 
 pub fn Ant.begin(edit self, errand: Errand) { (@errand, @ticks_at_errand, @pause) = (errand, 0, 0) }
 
@@ -97,7 +97,7 @@ pub fn Ant.wander(edit self, edit rng: Rng) {
 pub fn Ant.move(edit self) {
   @ticks_alone += 1
 
-  if @pause > 0 { @pause -= 1 } else { @body.walk(@speed()) }
+  if @pause > 0 { @pause -= 1 } else if @caste.can_walk() { @body.walk(@speed()) }
 }
 
 // She hurries on the open meadow, and ambles when she has nowhere to be.
@@ -113,14 +113,14 @@ pub fn Ant.is_loose(self) -> Bool {
 }
 
 fn Ant.is_approachable(self) -> Bool {
-  @ticks_alone >= ticks_left_alone and @is_loose() and not @is_visiting_jar()
+  @ticks_alone >= @caste.ticks_apart and @is_loose() and not @is_visiting_jar()
 }
 
 pub fn Ant.wants_company(self) -> Bool { @ticks_alone >= @content_for and @is_approachable() }
 
 // An ant on an errand casts about more widely than one who's passing the time.
 pub fn Ant.antenna_range(self) -> F32 {
-  if @stance() == :sharing { 15 } else { 22 }
+  @caste.reach() + (if @stance() == :sharing { 11 } else { 16 })
 }
 
 // How much she'd like to meet another ant, or 0.0 if she wouldn't. She can tell whether the other

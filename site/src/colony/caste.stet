@@ -1,14 +1,20 @@
-// The kinds of ant. `size` is measured against a worker, `speed` is in units a second on an errand
-// indoors, and `ticks_per_drop` is how long she takes to digest one.
+// The kinds of ant. `size` is measured against a worker, and `speed` is in units a second on an
+// errand indoors. She takes `ticks_per_drop` to digest a drop, and is left alone for `ticks_apart`
+// after a meeting.
 import shading { sqrt }
 import ../rules/memory { forager_capacity }
 
-pub table Caste | label: Str   | capacity: Size   | size: F32 | speed: F32 | ticks_per_drop: Int {
-  worker        | "Worker"     | 12               | 1.0       | 36         | 720
-  porter        | "Porter"     | 36               | 1.2       | 46         | 720
-  forager       | "Forager"    | forager_capacity | 1.8       | 60         | 720
-  jar           | "Living jar" | 800              | 1.7       | 0          | 720
+pub table Caste | label: Str | capacity: Size | size: F32 | speed: F32 | ticks_per_drop: Int
+    | ticks_apart: Int {
+  larva   | "Larva"      | 16               | 1.3 | 0  | 240 | 150
+  worker  | "Worker"     | 12               | 1.0 | 36 | 720 | 8
+  porter  | "Porter"     | 36               | 1.2 | 46 | 720 | 8
+  forager | "Forager"    | forager_capacity | 1.8 | 60 | 720 | 8
+  jar     | "Living jar" | 800              | 1.7 | 0  | 720 | 0
+  queen   | "Queen"      | 300              | 4.2 | 0  | 20  | 30
 }
+
+pub fn Caste.can_walk(self) -> Bool { @speed > 0 }
 
 // A belly's area on the screen is in proportion to what it holds, but an empty one is still there.
 pub fn Caste.belly_radius(self, load: Int) -> F32 { sqrt(F32(load) * 0.7 + @size * @size * 1.9) }

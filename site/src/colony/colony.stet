@@ -86,7 +86,7 @@ fn Colony.run_errands(edit self) {
       match ant.caste {
         :forager => foraging.step(edit ant, @meadow, edit @ledger, edit @rng)
         :worker | :porter => housework.step(edit ant, @ledger.vessels[ant.belly], @jars, edit @rng)
-        :jar => continue
+        :larva | :jar | :queen => {}
       }
     }
 
@@ -104,7 +104,7 @@ fn Colony.find_neighbors(edit self) {
 // Ants edge away from each other, so that a crowd spreads out. Half of them do so on each tick.
 fn Colony.jostle(edit self) {
   for id in (@tick % 2)..@ants.size by 2 {
-    if not @ants[id].is_loose() { continue }
+    if not @ants[id].is_loose() or not @ants[id].caste.can_walk() { continue }
     edit body = @ants[id].body
     var push = Vec2.zero()
     @neighbors.each_near(body.at, personal_space, (_, toward) => {

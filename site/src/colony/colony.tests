@@ -5,16 +5,18 @@ fn run_for(edit colony: Colony, seconds: Int) {
   for _ in 0..seconds * ticks_per_second { colony.step() }
 }
 
-test "thousands of ants live indoors, and each that has eaten digests a drop in 24 seconds" {
+test "thousands of ants live indoors, and each worker that has eaten digests a drop in 24 seconds" {
   var colony = Colony(1)
   expect colony.ants.count(ant => ant.caste != :forager) >= 2000
-  fed = colony.ants.count(ant => colony.ledger.vessels[ant.belly].load() > 0)
+  adults = colony.ants.filter(ant => ant.caste is not :larva | :queen)
+  fed = adults.count(ant => colony.ledger.vessels[ant.belly].load() > 0)
   for _ in 0..24 * ticks_per_second {
     colony.tick += 1
     colony.digest()
   }
 
-  expect colony.ledger.digested.total() == fed
+  // In that time each of the 56 larvae digests 3 drops, and the queen 36.
+  expect colony.ledger.digested.total() == fed + 56 * 3 + 36
 }
 
 test "hundreds of ants meet at once, and none is in two meetings" {
@@ -52,7 +54,7 @@ test "foragers bring a new color from a puddle to the workers in their hall" {
   expect held_by_workers(colony, 0, :blue) > 50
 }
 
-test "porters carry a new color to every chamber, and the jars swell with the surplus" {
+test "porters carry a new color to every chamber and larva, and the jars swell with the surplus" {
   set_time_limit(2m)
   var colony = Colony(1)
   before = stored(colony)
@@ -61,6 +63,9 @@ test "porters carry a new color to every chamber, and the jars swell with the su
 
   for home in 0..8 { expect held_by_workers(colony, home, :blue) > 500 }
   expect stored(colony) > before * 5 / 4
+  for ant in colony.ants.filter(ant => ant.caste is :larva | :queen) {
+    expect colony.ledger.vessels[ant.belly].drops.blue > 0
+  }
 }
 
 test "when the syrup runs out, the jars give theirs back" {
@@ -87,13 +92,16 @@ fn traffic(edit colony: Colony, seconds: Int) -> Int {
 test "traffic rises when a crowd arrives, and falls again once it's fed" {
   set_time_limit(3m)
   var colony = Colony(each(1, 2))
-  feast(edit colony, :gold, 120)
-  sated = traffic(edit colony, 40)
+  feast(edit colony, :gold, 80)
+
+  // A sated colony's foragers go out in waves about 90 seconds apart, so each mean covers a whole
+  // one.
+  sated = traffic(edit colony, 90)
 
   colony.open(8)
-  hungry = traffic(edit colony, 80)
-  feast(edit colony, :gold, 70)
-  fed = traffic(edit colony, 40)
+  hungry = traffic(edit colony, 90)
+  feast(edit colony, :gold, 60)
+  fed = traffic(edit colony, 90)
 
   expect hungry * 2 > sated * 3
   expect fed * 4 < hungry * 3

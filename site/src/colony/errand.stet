@@ -15,4 +15,5 @@ pub table Errand | stance: Stance | ticks_choosy: Int | label: Str {
   filling_jar    | :offering      | 0                 | "Taking the surplus to a jar"
   tapping_jar    | :begging       | 0                 | "Going to beg from a jar"
   hanging        | :storing       | 0                 | "Keeping the surplus"
+  waiting        | :begging       | 0                 | "Waiting to be fed"
 }

@@ -1,6 +1,6 @@
 // Who lives in each chamber, and what they've eaten before the viewer arrives.
 import random { Rng }
-import shading { Vec2, saturate, vec2 }
+import shading { Vec2, direction, saturate, sqrt, vec2 }
 import ../rules/drops { Dye }
 import ../rules/ledger { Ledger }
 import ./ant { Ant }
@@ -24,7 +24,9 @@ table residents(purpose: Purpose, caste: Caste) -> Int {
   :cellar  | :worker  => 260
   :cellar  | :porter  => 36
   :cellar  | :jar     => 3
-  :nursery | :worker  => 200
+  :nursery | :larva   => 56
+  :nursery | :queen   => 1
+  :nursery | :worker  => 170
   :nursery | :porter  => 36
   :crowd   | :worker  => 240
   :crowd   | :porter  => 80
@@ -40,10 +42,25 @@ pub fn populate(home: ChamberId, edit ants: List<Ant>, edit ledger: Ledger, edit
     for k in 0..count {
       at = chamber.random_place(edit rng)
       var ant = Ant.new(caste, ledger.add_vessel(caste.capacity), home, at, edit rng)
-      if caste == :jar { jars.hang(edit ant, chamber, k, count) }
+      match caste {
+        :jar => jars.hang(edit ant, chamber, k, count)
+        :larva => ant.put(chamber.place(place_in_brood(k)))
+        :queen => {
+          ant.put(chamber.place(vec2(0.05, -0.15)))
+          ant.body.facing = direction(0.12)
+        }
+        else => {}
+      }
+
       ants.push(ant)
     }
   }
+}
+
+// The larvae lie in two heaps, one on each side of the queen. Each heap is packed like a sunflower.
+fn place_in_brood(k: Int) -> Vec2 {
+  heap = vec2(if k % 2 == 0 { -0.62 } else { 0.58 }, 0)
+  heap + direction(F32(k / 2) * 2.4) * vec2(0.056, 0.125) * sqrt(F32(k / 2) + 0.5)
 }
 
 // The day is already under way, or everyone would set out on her first errand at the same moment.
@@ -67,7 +84,8 @@ pub fn begin_the_day(edit ant: Ant, edit ledger: Ledger, edit rng: Rng) {
 }
 
 fn send(edit ant: Ant, chamber: ChamberId?, at: Vec2, errand: Errand) {
-  (ant.body.chamber, ant.body.at, ant.body.goal, ant.was_at) = (chamber, at, at, at)
+  ant.body.chamber = chamber
+  ant.put(at)
   ant.begin(errand)
 }
 

@@ -9,8 +9,7 @@ import ./nest { ChamberId }
 // Hangs the `k`th of a chamber's `count` jars by her legs, with her belly below her.
 pub fn hang(edit jar: Ant, chamber: Chamber, k: Int, count: Int) {
   across = (F32(k) + 0.5) / F32(count) * 1.7 - 0.85
-  at = chamber.place(vec2(across, -sqrt(1 - across * across) * 0.96))
-  (jar.body.at, jar.was_at) = (at, at)
+  jar.put(chamber.place(vec2(across, -sqrt(1 - across * across) * 0.96)))
   jar.body.facing = direction(across * 0.3 - pi / 2)
 }
 

@@ -52,11 +52,11 @@ pub fn Meeting.is_over(self) -> Bool { @first.is_done() and @second.is_done() }
 
 fn Side.is_done(self) -> Bool { @to_give == 0 and @wait == 0 }
 
-// She turns to the other, and steps forward or back until their mouths touch. A jar can't move, so
-// her visitor goes the whole way.
+// She turns to the other, and steps forward or back until their mouths touch. If the other can't
+// walk, she goes the whole way.
 fn face(id: Size, other: Size, edit ants: [Ant]) {
-  if ants[id].caste == :jar { return }
-  (target, beyond) = if ants[other].caste == :jar {
+  if not ants[id].caste.can_walk() { return }
+  (target, beyond) = if not ants[other].caste.can_walk() {
     (ants[other].mouth(), F32(0))
   } else {
     (ants[other].body.at, ants[other].caste.reach())

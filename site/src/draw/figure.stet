@@ -6,6 +6,7 @@ import shading {
 }
 import ../colony/ant { Ant }
 import ../rules/ledger { Vessel }
+import ./grub
 import ./lens { Lens, distance_to_segment, paint }
 import ./syrup
 
@@ -24,6 +25,7 @@ pub data Figure {
   stride: F32,
   quirk: F32,
   is_meeting: Bool,
+  is_larva: Bool,
 }
 
 // `between` is how far the frame is from one tick to the next.
@@ -39,10 +41,13 @@ pub fn Figure.of(ant: Ant, belly: Vessel, between: F32) -> Figure {
     stride: ant.body.walked * 1.1 / ant.caste.size,
     quirk: F32(ant.belly % 97),
     is_meeting: ant.is_meeting,
+    is_larva: ant.caste == :larva,
   }
 }
 
-fn Figure.belly_x(self) -> F32 { -1.6 - @radius * 1.1 }
+fn Figure.belly_x(self) -> F32 {
+  if @is_larva { 0 } else { -1.6 - @radius * 1.1 }
+}
 
 pub fn Figure.belly_at(self) -> Vec2 { @at + @facing * (@belly_x() * @size) }
 
@@ -63,6 +68,8 @@ pub fn Figure.color_at(self, place: Vec2, world_lens: Lens) -> Rgba {
   at = (place - @at).rotate(unturn) / @size
   lens = Lens { ..world_lens, pixel: world_lens.pixel / @size }
   toward_light = vec2(-0.5, -0.85).rotate(unturn)
+
+  if @is_larva { return grub.color_at(self, at, toward_light, lens) }
 
   // The syrup lights her from inside, so a hungry ant is pale and dim.
   skin = chitin.mix(syrup.blend(@shares), @filled * 0.1)
@@ -126,17 +133,19 @@ fn Figure.with_belly(self, under: Rgba, at: Vec2, toward_light: Vec2, lens: Lens
   cover = lens.cover((out - 1) * @radius)
   if cover == 0 { return under }
 
-  // Light that enters on one side gathers on the other, as it does in a drop of water.
+  // Light that enters on one side gathers on the other, as it does in a drop of water. A belly
+  // that's only a few pixels across is lit more evenly, so that its color shows.
   depth = sqrt(saturate(1 - (out / (@filled + 0.001)).powi(2)))
   gathered = smoothstep(0.9, 0, (on_belly + toward_light * 0.35).length())
-  inside =
-    syrup.marbled(@shares, on_belly + @quirk, lens.time) * (0.35 + depth * 0.5 + gathered * 0.5)
+  closeness = smoothstep(3, 14, @radius / lens.pixel)
+  inside = syrup.marbled(@shares, on_belly + @quirk, lens.time)
+    * mix(0.35 + depth * 0.5 + gathered * 0.5, 0.14 + depth * 0.42 + gathered * 0.85, closeness)
   wet = lens.cover((out - @filled) * @radius) * smoothstep(0, 0.2, @filled)
 
   glass = paint(under, chitin * 0.9, cover * (0.16 + saturate(out).powi(6) * 0.5))
   plated =
-    paint(paint(glass, inside, wet * 0.94), chitin * 0.16, @plates(on_belly, lens) * cover * 0.5)
-  shine = smoothstep(0.27, 0.08, (on_belly - toward_light * 0.52).length())
+    paint(paint(glass, inside, wet * 0.9), chitin * 0.16, @plates(on_belly, lens) * cover * 0.5)
+  shine = smoothstep(0.27 - closeness * 0.13, 0.08, (on_belly - toward_light * 0.58).length())
   paint(plated, white, shine * cover * 0.55)
 }
 

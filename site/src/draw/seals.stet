@@ -63,7 +63,11 @@ fn Seal.cloud_at(self, at: Vec2) -> Rgba {
     * smoothstep(spread * 130 - 110, spread * 130 - 80, distance)
   flash = exp(-((@chamber.distance(at) - spread * 90) / 2.5).powi(2)) * (1 - @burst).powi(3)
   paint(
-    paint(transparent, dust * (0.3 + billow * 1.2), saturate(thickness * (1 - @burst) * (0.3 + billow * 1.2))),
+    paint(
+      transparent,
+      dust * (0.3 + billow * 1.2),
+      saturate(thickness * (1 - @burst) * (0.3 + billow * 1.2)),
+    ),
     chalk,
     flash * 0.6,
   )

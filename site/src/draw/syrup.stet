@@ -43,8 +43,12 @@ fn between(first: Rgb, middle: Rgb, second: Rgb, of_first: F32, of_second: F32) 
 
 // The same blend with slow swirls in it, where one dye or another is stronger.
 pub fn marbled(shares: Vec3, at: Vec2, time: F32) -> Rgb {
-  swirl = at.x * 2.1 + sin(at.y * 2.6 + time * 0.7) * 1.3 + time * 0.5
-  blend(shares * (vec3(sin(swirl), sin(swirl + 2.1), sin(swirl + 4.2)) * 0.4 + 1))
+  swirl = at.x * 1.6
+    + at.y
+    + sin(at.y * 2.6 + time * 0.7) * 0.9
+    + sin(at.x * 3.1 - time * 0.4) * 0.7
+    + time * 0.5
+  blend(shares * (vec3(sin(swirl), sin(swirl + 2.1), sin(swirl + 4.2)) * 0.3 + 1))
 }
 
 fn looks_like(drops: Drops, color: Rgb) -> Bool {
