@@ -22,3 +22,19 @@ canvas { position: absolute; inset: 0; width: 100%; height: 100%; touch-action: 
 .dyes { display: flex; gap: 2px; }
 .dyes [aria-pressed="true"] { background: #ffffff24; }
 .refill { display: flex; align-items: center; gap: 6px; padding: 0 8px; }
+
+.panel h2 { margin: 0; font-size: 1.05rem; }
+.panel h3 { margin: 6px 0 0; font-size: 12px; font-weight: 500; color: var(--muted-foreground); }
+.panel p { margin: 0; }
+
+.ant-card { left: 12px; bottom: 66px; width: 270px; display: grid; gap: 6px; padding: 8px 14px 14px; }
+.ant-card header { display: flex; align-items: center; justify-content: space-between; margin-right: -8px; }
+.ant-card .holding { font-size: 12px; }
+.gauge { display: flex; height: 10px; overflow: hidden; border-radius: 5px; background: #ffffff1c; }
+.gauge span { background: var(--dye); transition: width 0.2s linear; }
+.meetings { display: flex; gap: 4px; margin: 0; padding: 0; list-style: none; }
+.meetings li { flex: 1; margin: 0; padding: 2px 0; text-align: center; border-radius: 6px; background: #ffffff14; font-variant-numeric: tabular-nums; }
+.meetings .eager { color: #1a1208; background: var(--primary); }
+.story { display: grid; gap: 4px; margin-top: 4px; padding-top: 10px; border-top: 1px solid #ffffff1c; }
+.story .drop { margin-right: 8px; }
+.story .mouths { font-size: 12px; }

@@ -1,5 +1,5 @@
 import shading { vec2 }
-import test_tabs { css, open_tab, wait }
+import test_tabs { becomes_true, css, open_tab, wait }
 import ./colony/nest
 import ./looking { brightness, color_of, draw_frame, dye_near, dye_of, open_world, tap_at }
 import ./rules/drops { Dye }
@@ -52,7 +52,8 @@ test "a sealed chamber is marked, and a tap opens it on a crowd with empty belli
   tab = open_world()
   (center, tunnel) = (nest.chambers[10].center, nest.tunnels[11].path[4])
   draw_frame(tab)
-  expect brightness(color_of(tab, center)) > brightness(color_of(tab, center + vec2(40, 0))) + 30
+  plus = nest.chambers[10].place(vec2(0, -0.17))
+  expect brightness(color_of(tab, plus)) > brightness(color_of(tab, plus + vec2(40, 0))) + 30
   soil = brightness(color_of(tab, tunnel))
 
   tap_at(tab, center)
@@ -60,6 +61,41 @@ test "a sealed chamber is marked, and a tap opens it on a crowd with empty belli
   draw_frame(tab)
   expect brightness(color_of(tab, tunnel + vec2(-6, -6))) < soil - 15
   expect dye_near(tab, center, 30) is none
+}
+
+test "a tap on a jar brings her to the middle, in a spotlight and with a card" {
+  set_time_limit(2m)
+  tab = open_world()
+  wait(200ms)
+  tap_at(tab, nest.chambers[5].place(vec2(0, -0.7)))
+  wait(3s)
+  draw_frame(tab)
+  expect tab.texts(css(".ant-card h2")) == ["Living jar"]
+  expect tab.has_text(css(".holding"), " of 800 drops: ")
+
+  // Her thorax is in the middle of the window, and her belly hangs below it.
+  belly = color_of(tab, vec2(800, 640))
+  expect belly.r > 200 and belly.b < 110
+  expect brightness(color_of(tab, vec2(1300, 60))) < 50
+
+  tab.click("Stop following")
+  wait(200ms)
+  expect tab.count(css(".ant-card")) == 0
+}
+
+test "a followed drop starts in a forager, who passes it to a porter" {
+  set_time_limit(2m)
+  tab = open_world()
+  wait(5s)
+  tab.click("Rose syrup")
+  tab.click("Follow a drop")
+  wait(200ms)
+  expect tab.texts(css(".ant-card h2")) == ["Forager"]
+  expect tab.texts(css(".story p")) == ["One rose drop, 1 mouth so far", "Forager"]
+
+  expect becomes_true(10s, () => tab.is_visible("Offering her load"))
+  expect tab.count(css(".meetings li")) == 5
+  expect becomes_true(60s, () => tab.has_text(css(".mouths"), "Forager → Porter"))
 }
 
 test "zooming in and dragging show the nursery close up" {

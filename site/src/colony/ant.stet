@@ -55,6 +55,8 @@ pub fn Ant.chamber(self) -> ChamberId { @body.chamber else @home }
 
 pub fn Ant.mouth(self) -> Vec2 { @body.at + @body.facing * @caste.reach() }
 
+pub fn Ant.belly_at(self, load: Int) -> Vec2 { @body.at - @body.facing * @caste.belly_offset(load) }
+
 pub fn Ant.put(edit self, at: Vec2) { (@body.at, @body.goal, @was_at) = (at, at, at) }
 
 pub fn Ant.begin(edit self, errand: Errand) { (@errand, @ticks_at_errand, @pause) = (errand, 0, 0) }
@@ -95,8 +97,8 @@ pub fn Ant.wander(edit self, edit rng: Rng) {
 }
 
 pub fn Ant.move(edit self) {
-  @ticks_alone += 1
-
+  // She walks some way into a chamber before she stops for anyone, which keeps its doorways clear.
+  @ticks_alone = if @body.is_traveling() { 0 } else { @ticks_alone + 1 }
   if @pause > 0 { @pause -= 1 } else if @caste.can_walk() { @body.walk(@speed()) }
 }
 

@@ -19,5 +19,10 @@ pub fn Caste.can_walk(self) -> Bool { @speed > 0 }
 // A belly's area on the screen is in proportion to what it holds, but an empty one is still there.
 pub fn Caste.belly_radius(self, load: Int) -> F32 { sqrt(F32(load) * 0.7 + @size * @size * 1.9) }
 
+// How far the center of her belly is behind her middle. A larva is all belly.
+pub fn Caste.belly_offset(self, load: Int) -> F32 {
+  if self == :larva { 0 } else { @size * 1.6 + @belly_radius(load) * 1.1 }
+}
+
 // How far her mouth is from her middle.
 pub fn Caste.reach(self) -> F32 { @size * 4.4 }

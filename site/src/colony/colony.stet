@@ -1,7 +1,7 @@
 // The whole colony, and what happens to it in one tick.
 import random { Rng }
 import shading { Vec2 }
-import ../rules/drops { Dye }
+import ../rules/drops { Drops, Dye }
 import ../rules/ledger { Ledger }
 import ./ant { Ant }
 import ./foraging
@@ -15,13 +15,17 @@ import ./nest { ChamberId }
 
 const personal_space: F32 = 10
 
-// `opened_at` has the tick at which each chamber was opened, or none while it's sealed.
+pub data Digestion { eater: Size, dye: Dye }
+
+// `digestions` has just the last tick's. `opened_at` has the tick at which each chamber was opened,
+// or none while it's sealed.
 pub type Colony {
   pub readonly ledger: Ledger = Ledger(),
   pub readonly ants: List<Ant> = [],
   pub readonly meadow: Meadow = Meadow(),
   pub readonly tick: Size = 0,
   pub readonly swallows: List<Swallow> = [],
+  pub readonly digestions: List<Digestion> = [],
   pub readonly opened_at: List<Size?> = List.filled(nest.chamber_count, none),
   meetings: List<Meeting> = [],
   jars: Jars = Jars.among([]),
@@ -71,6 +75,20 @@ pub fn Colony.step(edit self) {
   @begin_meetings()
   @hold_meetings()
   @digest()
+}
+
+pub fn Colony.drops_in(self, ant: Size) -> Drops { @ledger.vessels[@ants[ant].belly].drops }
+
+// The ant whose belly is nearest to a place, if it's within `slack` of it.
+pub fn Colony.ant_at(self, at: Vec2, slack: F32) -> Size? {
+  var nearest: Size? = none, least = slack
+  for id, ant in @ants {
+    load = @drops_in(id).total()
+    distance = (ant.belly_at(load) - at).length() - ant.caste.belly_radius(load)
+    if distance < least { (nearest, least) = (id, distance) }
+  }
+
+  nearest
 }
 
 // A forager counts from when she decides to leave until she's back in her hall.
@@ -156,9 +174,11 @@ fn Colony.hold_meetings(edit self) {
 
 // Each ant keeps her own time, so that they don't all get hungry at once.
 fn Colony.digest(edit self) {
+  @digestions.clear()
   for id, ant in @ants {
-    if (@tick + id * 37) % ant.caste.ticks_per_drop == 0 {
-      _ = @ledger.digest(ant.belly, @rng.below(1_000_000))
+    if (@tick + id * 37) % ant.caste.ticks_per_drop != 0 { continue }
+    if @ledger.digest(ant.belly, @rng.below(1_000_000)) is some(dye) {
+      @digestions.push(Digestion { eater: id, dye })
     }
   }
 }

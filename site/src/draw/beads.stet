@@ -30,6 +30,6 @@ pub fn Bead.quad(self) -> Quad { Quad.square(@at, @radius * 3.5) }
 pub fn Bead.color_at(self, place: Vec2, lens: Lens) -> Rgba {
   out = (place - @at).length() / @radius
   cover = lens.cover((out - 1) * @radius)
-  halo = exp(-out * 0.9) * smoothstep(3.5, 2, out)
+  halo = 0.5 * exp(-out * 0.9) * smoothstep(3.5, 2, out)
   (@color.mix(white, smoothstep(0.8, 0, out) * 0.5) * cover + @color * halo).with_alpha(cover)
 }

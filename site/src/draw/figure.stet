@@ -1,4 +1,6 @@
 // An ant as she's drawn: a glassy body, and a belly that shows what's in it.
+import gpu
+import graphics { RenderPass }
 import math { pi }
 import shading {
   Quad, Rgb, Rgba, Vec2, Vec3, mix, rgb, saturate, sign, sin, smoothstep, sqrt, transparent, vec2,
@@ -20,6 +22,7 @@ pub data Figure {
   facing: Vec2,
   size: F32,
   radius: F32,
+  belly_x: F32,
   filled: F32,
   shares: Vec3,
   stride: F32,
@@ -36,6 +39,7 @@ pub fn Figure.of(ant: Ant, belly: Vessel, between: F32) -> Figure {
     facing: ant.body.facing,
     size: ant.caste.size,
     radius: radius / ant.caste.size,
+    belly_x: -ant.caste.belly_offset(belly.load()) / ant.caste.size,
     filled: sqrt(saturate(1 - (when_empty / radius).powi(2))),
     shares: syrup.shares_of(belly.drops),
     stride: ant.body.walked * 1.1 / ant.caste.size,
@@ -45,16 +49,12 @@ pub fn Figure.of(ant: Ant, belly: Vessel, between: F32) -> Figure {
   }
 }
 
-fn Figure.belly_x(self) -> F32 {
-  if @is_larva { 0 } else { -1.6 - @radius * 1.1 }
-}
-
-pub fn Figure.belly_at(self) -> Vec2 { @at + @facing * (@belly_x() * @size) }
+pub fn Figure.belly_at(self) -> Vec2 { @at + @facing * (@belly_x * @size) }
 
 pub fn Figure.mouth_at(self) -> Vec2 { @at + @facing * (4.4 * @size) }
 
-pub fn Figure.quad(self, lens: Lens) -> Quad {
-  (front, back) = (F32(7), min(@belly_x() - @radius * 1.1, -5.5))
+fn Figure.quad(self, lens: Lens) -> Quad {
+  (front, back) = (F32(7), min(@belly_x - @radius * 1.1, -5.5))
   Quad {
     center: @at + @facing * ((front + back) / 2 * @size),
     across: @facing * ((front - back) / 2 * @size + lens.pixel),
@@ -62,8 +62,16 @@ pub fn Figure.quad(self, lens: Lens) -> Quad {
   }
 }
 
-// The result is premultiplied.
-pub fn Figure.color_at(self, place: Vec2, world_lens: Lens) -> Rgba {
+pub fn draw(edit pass: RenderPass, figures: gpu.Buffer<Figure>, lens: Lens) {
+  pass.draw_quads(
+    figures,
+    :premultiplied,
+    figure => figure.quad(lens),
+    (pixel, figure) => figure.color_at(pixel.position_2d(), lens),
+  )
+}
+
+fn Figure.color_at(self, place: Vec2, world_lens: Lens) -> Rgba {
   unturn = vec2(@facing.x, -@facing.y)
   at = (place - @at).rotate(unturn) / @size
   lens = Lens { ..world_lens, pixel: world_lens.pixel / @size }
@@ -128,7 +136,7 @@ fn with_head_and_thorax(under: Rgba, at: Vec2, skin: Rgb, toward_light: Vec2, le
 }
 
 fn Figure.with_belly(self, under: Rgba, at: Vec2, toward_light: Vec2, lens: Lens) -> Rgba {
-  on_belly = (at - vec2(@belly_x(), 0)) / (vec2(1.1, 0.93) * @radius)
+  on_belly = (at - vec2(@belly_x, 0)) / (vec2(1.1, 0.93) * @radius)
   out = on_belly.length()
   cover = lens.cover((out - 1) * @radius)
   if cover == 0 { return under }
@@ -138,7 +146,8 @@ fn Figure.with_belly(self, under: Rgba, at: Vec2, toward_light: Vec2, lens: Lens
   depth = sqrt(saturate(1 - (out / (@filled + 0.001)).powi(2)))
   gathered = smoothstep(0.9, 0, (on_belly + toward_light * 0.35).length())
   closeness = smoothstep(3, 14, @radius / lens.pixel)
-  inside = syrup.marbled(@shares, on_belly + @quirk, lens.time)
+  tint = syrup.marbled(@shares, on_belly + @quirk, lens.time)
+  inside = tint.mix(tint * tint, (1 - gathered) * 0.5)
     * mix(0.35 + depth * 0.5 + gathered * 0.5, 0.14 + depth * 0.42 + gathered * 0.85, closeness)
   wet = lens.cover((out - @filled) * @radius) * smoothstep(0, 0.2, @filled)
 

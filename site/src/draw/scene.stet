@@ -14,6 +14,8 @@ import ./outdoors
 import ./puddles
 import ./seals
 import ./soil
+import ./spotlight
+import ./thread
 
 // An F32 would lose the fractions of a long time, so the shaders' clock starts again each hour.
 const ticks_per_hour = 3600 * ticks_per_second
@@ -31,12 +33,7 @@ pub fn draw(canvas: HTMLCanvasElement, session: Session) {
   })
 
   light = draw_layer(edit frame, camera, 8, (edit pass) => {
-    pass.draw_quads(
-      figures,
-      :add,
-      figure => figure.glow_quad(),
-      (pixel, figure) => figure.glow_at(pixel.uv),
-    )
+    pass.draw_quads(figures, :add, ant => ant.glow_quad(), (pixel, ant) => ant.glow_at(pixel.uv))
     pass.draw_quads(pools, :add, pool => pool.glow_quad(), (pixel, pool) => pool.glow_at(pixel.uv))
   })
 
@@ -50,12 +47,13 @@ pub fn draw(canvas: HTMLCanvasElement, session: Session) {
       pool => pool.quad(),
       (pixel, pool) => pool.color_at(pixel.position_2d(), lens),
     )
-    pass.draw_quads(
-      figures,
-      :premultiplied,
-      figure => figure.quad(lens),
-      (pixel, figure) => figure.color_at(pixel.position_2d(), lens),
-    )
+    figure.draw(edit pass, figures, lens)
+    if session.followed is some(id) {
+      spotlight.draw(edit pass, ants[id], lens)
+      if session.tracer is some(tracer) { thread.draw(edit pass, tracer, lens) }
+      figure.draw(edit pass, gpu.Buffer.of([ants[id]]), lens)
+    }
+
     pass.draw_quads(
       gpu.Buffer.of(beads(colony, ants, between)),
       :premultiplied,

@@ -1,7 +1,14 @@
 // What the page's words and controls show. The colony is large and changes at every frame, so the
 // views read this small summary of it.
-import ../rules/drops { Dye }
+import ../colony/ant { Ant }
+import ../colony/caste { Caste }
+import ../rules/drops { Drops, Dye }
 import ./session { Session }
+
+// The life of a drop so far.
+pub data Story { dye: Dye, mouths: List<Caste>, is_digested: Bool }
+
+pub data Followed { ant: Ant, belly: Drops, story: Story? }
 
 pub data Report {
   can_zoom_in: Bool,
@@ -9,6 +16,7 @@ pub data Report {
   dye: Dye,
   is_refilling: Bool,
   has_sealed_chamber: Bool,
+  followed: Followed?,
 }
 
 pub fn Report.of(session: Session) -> Report {
@@ -18,5 +26,14 @@ pub fn Report.of(session: Session) -> Report {
     dye: session.dye,
     is_refilling: session.is_refilling,
     has_sealed_chamber: not session.colony.sealed_chambers().is_empty(),
+    followed: session.followed.map(id => Followed {
+      ant: session.colony.ants[id],
+      belly: session.colony.drops_in(id),
+      story: session.tracer.map(drop => Story {
+        dye: drop.dye,
+        mouths: drop.mouths,
+        is_digested: drop.is_digested,
+      }),
+    }),
   }
 }

@@ -5,9 +5,13 @@ import ../colony/colony { Colony }
 import ../colony/land
 import ../colony/nest
 import ../colony/time { ticks_per_second }
+import ../colony/tracer { Tracer }
 import ../rules/drops { Dye }
+import ./director { Director }
 import ./keeper
 import ./viewpoint { Viewpoint }
+
+const fingertip_pixels: F32 = 12
 
 pub type Wish =
   | move(Motion)
@@ -16,22 +20,37 @@ pub type Wish =
   | choose(Dye)
   | refill(Bool)
   | add_crowd
+  | follow_drop
+  | let_go
 
-// `unspent` is the part of a tick that has gone by since the last one.
+// `unspent` is the part of a tick that has gone by since the last one, and `followed` is an ant.
 pub type Session {
   pub readonly colony: Colony,
   pub viewpoint: Viewpoint,
   pub readonly unspent: F64 = 0,
   pub readonly dye: Dye = :gold,
   pub readonly is_refilling: Bool = true,
+  pub readonly followed: Size? = none,
+  pub readonly tracer: Tracer? = none,
+  director: Director = Director(),
 }
 
 pub fn Session.new(viewpoint: Viewpoint) -> Session { Session { colony: Colony(1), viewpoint } }
 
 pub fn Session.grant(edit self, wish: Wish) {
   match wish {
-    :move(motion) => @viewpoint.move(motion)
-    :zoom(scale) => @viewpoint.zoom_by(scale)
+    :move(motion) => {
+      if motion.scale == 1 or motion.scale == 0 {
+        @director.yield_all()
+      } else {
+        @director.yield_zoom()
+      }
+
+      @viewpoint.move(motion)
+    }
+    :zoom(scale) => @grant(:move(@viewpoint.zoom_about_middle(scale)))
+    :follow_drop => @follow_drop()
+    :let_go => @let_go()
     :tap(x, y) => @touch(@viewpoint.place_under(x, y))
     :choose(dye) => @dye = dye
     :refill(is_on) => @is_refilling = is_on
@@ -39,19 +58,54 @@ pub fn Session.grant(edit self, wish: Wish) {
   }
 }
 
+// On the meadow a tap has to hit an ant squarely to follow her, since it's more likely meant to
+// pour.
 fn Session.touch(edit self, at: Vec2) {
-  if at.y < land.surface {
+  is_outdoors = at.y < land.surface
+  slack = if is_outdoors { 0 } else { fingertip_pixels / @viewpoint.pixels_per_unit() }
+  if @colony.ant_at(at, slack) is some(id) {
+    @follow(id)
+  } else if is_outdoors {
     @colony.drip(at, @dye)
   } else if @colony.sealed_chambers().first_where(id => nest.chambers[id].has(at)) is some(id) {
     @colony.open(id)
+  } else {
+    @let_go()
   }
+}
+
+fn Session.follow(edit self, ant: Size) {
+  (@followed, @tracer) = (ant, none)
+  @director.close_in(@viewpoint)
+}
+
+fn Session.follow_drop(edit self) {
+  tracer = Tracer.begin(@colony, @dye) else return
+  @follow(tracer.holder)
+  @tracer = tracer
+}
+
+fn Session.let_go(edit self) {
+  (@followed, @tracer) = (none, none)
+  @director.pull_back()
 }
 
 pub fn Session.advance(edit self, seconds: F64) {
   @unspent += seconds * ticks_per_second
   while @unspent >= 1 {
-    if @is_refilling { keeper.top_up(edit @colony) }
-    @colony.step()
+    @tick()
     @unspent -= 1
+  }
+
+  subject = @followed.map(id => @colony.ants[id].seen_at(F32(@unspent)))
+  @director.aim(edit @viewpoint, subject, seconds)
+}
+
+fn Session.tick(edit self) {
+  if @is_refilling { keeper.top_up(edit @colony) }
+  @colony.step()
+  if edit @tracer is some(tracer) {
+    tracer.watch(@colony)
+    @followed = tracer.holder
   }
 }

@@ -28,6 +28,10 @@ pub view Toolbar(report: Report) {
       />
       "Refill"
     </label>
+    <button class="ghost" on.click={ask(:follow_drop)}>
+      <Icon name={icons.locate_fixed}/>
+      "Follow a drop"
+    </button>
     <button class="primary" disabled={not report.has_sealed_chamber} on.click={ask(:add_crowd)}>
       <Icon name={icons.users}/>
       "Add a crowd"

@@ -30,7 +30,7 @@ pub fn Viewpoint.resize(edit self, width: F64, height: F64) {
 // How many CSS pixels there are to each of the world's units, when all of it is shown.
 fn Viewpoint.fit(self) -> F32 { min(@window.x / land.width, @window.y / land.height) }
 
-fn Viewpoint.pixels_per_unit(self) -> F32 { @fit() * F32(@zoom.scale) }
+pub fn Viewpoint.pixels_per_unit(self) -> F32 { @fit() * F32(@zoom.scale) }
 
 fn Viewpoint.center(self) -> Vec2 { vec2(F32(@zoom.x), F32(@zoom.y)) * world_size }
 
@@ -50,9 +50,25 @@ pub fn Viewpoint.move(edit self, motion: Motion) {
   @zoom.follow(motion, across, down, closest / @fit())
 }
 
-// Zooms about the middle of the window. A scale of 0 goes all the way out.
-pub fn Viewpoint.zoom_by(edit self, scale: F64) {
-  @move(Motion { x: @window.x / 2, y: @window.y / 2, scale })
+// A scale of 0 goes all the way out.
+pub fn Viewpoint.zoom_about_middle(self, scale: F64) -> Motion {
+  Motion { x: @window.x / 2, y: @window.y / 2, scale }
+}
+
+// Goes this share of the way toward having `place` in the middle, at this many pixels to the unit.
+pub fn Viewpoint.glide(edit self, place: Vec2, pixels_per_unit: F32, share: F32) {
+  center = @center().mix(place, share) / world_size
+  scale = F32(@zoom.scale) * (pixels_per_unit / @pixels_per_unit()).pow(share)
+  @zoom = Zoom(scale, x: center.x, y: center.y)
+}
+
+// Glides toward an earlier view, and returns true once it's there.
+pub fn Viewpoint.return_to(edit self, earlier: Viewpoint, share: F32) -> Bool {
+  @glide(earlier.center(), @fit() * F32(earlier.zoom.scale), share)
+  is_there = (@center() - earlier.center()).length() < 0.5
+    and (@zoom.scale / earlier.zoom.scale - 1).abs() < 0.002
+  if is_there { @zoom = earlier.zoom }
+  is_there
 }
 
 pub fn Viewpoint.can_zoom_in(self) -> Bool { @pixels_per_unit() < closest * 0.99 }

@@ -1,0 +1,80 @@
+// Follows one drop from mouth to mouth, until it's digested. It only watches the colony.
+//
+// Drops of one dye are all alike, so any of them can stand for the one that's followed. Whenever
+// one leaves the holder, the tracer is free to choose whether that was it, unless it was her last.
+// It chooses so as to keep the story moving.
+import shading { Vec2 }
+import ../rules/drops { Dye }
+import ./caste { Caste }
+import ./colony { Colony, Digestion }
+import ./time { ticks_per_second }
+
+// It rests for this long in each ant if it can, so that the viewer has time to see where it went.
+const ticks_to_rest = 2 * ticks_per_second
+const trail_spacing: F32 = 4
+const longest_trail = 1500
+
+// `mouths` has the caste of each ant that has held the drop, and `holder` is the last of them.
+pub type Tracer {
+  pub readonly dye: Dye,
+  pub readonly holder: Size,
+  pub readonly mouths: List<Caste>,
+  pub readonly is_digested: Bool = false,
+  pub readonly trail: List<Vec2> = [],
+  pub readonly handoffs: List<Vec2> = [],
+  held_since: Size,
+}
+
+// Starts with a forager who's at a puddle or bringing a load home, or else with whoever has most to
+// give. It's none if nobody has a drop.
+pub fn Tracer.begin(colony: Colony, favorite: Dye) -> Tracer? {
+  ids = List.filled_by(colony.ants.size, id => Size(id))
+  holder = try ids.filter(id => colony.drops_in(id).total() > 0).max_by(id => {
+    (ant, drops) = (colony.ants[id], colony.drops_in(id))
+    is_inbound = ant.body.chamber is none and ant.errand is :drinking | :unloading
+    (is_inbound, is_inbound and drops.count(favorite) > 0, ant.caste.can_walk(), drops.total())
+  })
+
+  drops = colony.drops_in(holder)
+  dye = if drops.count(favorite) > 0 {
+    favorite
+  } else {
+    try Dye.all.max_by(dye => drops.count(dye))
+  }
+
+  Tracer { dye, holder, mouths: [colony.ants[holder].caste], held_since: colony.tick }
+}
+
+// Call this after each of the colony's ticks.
+pub fn Tracer.watch(edit self, colony: Colony) {
+  if @is_digested { return }
+  for drop in colony.swallows {
+    if drop.age > 0 or drop.giver != @holder or drop.dye != @dye { continue }
+    taker = colony.ants[drop.taker]
+    if @goes(colony, is_a_good_turn(colony.ants[@holder].caste, taker.caste)) {
+      (@holder, @held_since) = (drop.taker, colony.tick)
+      @mouths.push(taker.caste)
+      @handoffs.push(taker.mouth())
+    }
+  }
+
+  if colony.digestions.has(Digestion { eater: @holder, dye: @dye }) {
+    @is_digested = @goes(colony, colony.ants[@holder].caste is not :forager | :porter)
+  }
+
+  @extend_trail(colony.ants[@holder].body.at)
+}
+
+// A forager saves it for a porter, who'll take it deeper.
+fn is_a_good_turn(giver: Caste, taker: Caste) -> Bool { giver != :forager or taker == :porter }
+
+fn Tracer.goes(self, colony: Colony, is_wanted: Bool) -> Bool {
+  has_rested = colony.tick - @held_since >= ticks_to_rest
+  (is_wanted and has_rested) or colony.drops_in(@holder).count(@dye) == 0
+}
+
+fn Tracer.extend_trail(edit self, at: Vec2) {
+  if @trail.last() is some(last) and (at - last).length() < trail_spacing { return }
+  if @trail.size == longest_trail { _ = @trail.remove(0) }
+  @trail.push(at)
+}

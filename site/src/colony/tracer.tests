@@ -1,0 +1,34 @@
+import shading { vec2 }
+
+// Steps a colony that has rose to the west and blue to the east, and never runs short.
+fn step_with_syrup(edit colony: Colony) {
+  if colony.tick % (5 * ticks_per_second) == 0 {
+    colony.drip(vec2(400, 180), :rose)
+    colony.drip(vec2(1200, 180), :blue)
+  }
+
+  colony.step()
+}
+
+test "a drop starts in a forager, is always in an ant who has its dye, and ends up digested" {
+  set_time_limit(2m)
+  var colony = Colony(1)
+  for _ in 0..5 * ticks_per_second { step_with_syrup(edit colony) }
+  var tracers = List<Tracer>()
+  for tick in 0..180 * ticks_per_second {
+    if tick % 60 == 0 and tracers.size < 20 {
+      favorite: Dye = if tracers.size % 2 == 0 { :rose } else { :blue }
+      tracers.push(Tracer.begin(colony, favorite) else panic("the colony is empty"))
+    }
+
+    step_with_syrup(edit colony)
+    for edit tracer in tracers {
+      tracer.watch(colony)
+      expect tracer.is_digested or colony.drops_in(tracer.holder).count(tracer.dye) > 0
+    }
+  }
+
+  expect (tracers[0].dye, tracers[1].dye) == (Dye.rose, Dye.blue)
+  expect tracers.all(tracer => tracer.mouths[0] == :forager)
+  expect tracers.count(tracer => tracer.is_digested and tracer.mouths.size >= 3) >= 10
+}

@@ -1,0 +1,41 @@
+// Moves the camera for the viewer: in after an ant, and back out to where it was when they let her
+// go.
+import shading { Vec2, exp }
+import ./viewpoint { Viewpoint }
+
+const close_up_pixels_per_unit: F32 = 4.5
+
+// The viewer's own zoom takes over from `closing_in`, and their drag from any of these.
+type Shot = still | closing_in | tracking | pulling_back
+
+// `before` is the view that the viewer had before the camera went in.
+pub type Director { shot: Shot = :still, before: Viewpoint? = none }
+
+pub fn Director.new() -> Director { Director {} }
+
+pub fn Director.close_in(edit self, viewpoint: Viewpoint) {
+  if @shot == :still { @before = viewpoint }
+  @shot = :closing_in
+}
+
+pub fn Director.pull_back(edit self) {
+  if @shot != :still { @shot = :pulling_back }
+}
+
+pub fn Director.yield_zoom(edit self) {
+  @shot = if @shot is :closing_in | :tracking { :tracking } else { :still }
+}
+
+pub fn Director.yield_all(edit self) { @shot = :still }
+
+pub fn Director.aim(edit self, edit viewpoint: Viewpoint, subject: Vec2?, seconds: F64) {
+  (share, scale) = (1 - exp(F32(seconds) * -4), viewpoint.pixels_per_unit())
+  match (@shot, subject, @before) {
+    (:closing_in, some(at), _) => viewpoint.glide(at, max(scale, close_up_pixels_per_unit), share)
+    (:tracking, some(at), _) => viewpoint.glide(at, scale, share)
+    (:pulling_back, _, some(before)) => {
+      if viewpoint.return_to(before, share) { @shot = :still }
+    }
+    else => {}
+  }
+}

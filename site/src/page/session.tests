@@ -1,0 +1,48 @@
+import shading { vec2 }
+
+// The window is the same size as the world, so a tap's pixels are the world's units.
+fn new_session() -> Session { Session(Viewpoint(1600, 1000)) }
+
+fn watch(edit session: Session, seconds: Int) {
+  for _ in 0..seconds * 10 { session.advance(0.1) }
+}
+
+fn middle_of(session: Session) -> Vec2 { session.viewpoint.place_under(800, 500) }
+
+fn tap_a_porter(edit session: Session) -> Size {
+  id = session.colony.ants.find_where(ant => ant.caste == :porter)
+    else panic("there are no porters")
+  at = session.colony.ants[id].body.at
+  session.grant(:tap(at.x, at.y))
+  session.followed else panic("the tap missed")
+}
+
+test "the camera closes in on a tapped ant, and goes back when she's let go" {
+  var session = new_session()
+  id = tap_a_porter(edit session)
+  watch(edit session, 4)
+  expect (middle_of(session) - session.colony.ants[id].body.at).length() < 20
+  expect session.viewpoint.camera().size.x < 360
+
+  session.grant(:let_go)
+  watch(edit session, 4)
+  expect session.followed is none
+  expect middle_of(session) == vec2(800, 500) and not session.viewpoint.can_zoom_out()
+}
+
+test "a drag takes the camera back from the ant" {
+  var session = new_session()
+  _ = tap_a_porter(edit session)
+  watch(edit session, 2)
+  session.grant(:move(Motion { x: 800, y: 500, dx: 300, pointer_count: 1 }))
+  dragged_to = middle_of(session)
+  watch(edit session, 2)
+  expect middle_of(session) == dragged_to
+}
+
+test "a tap on bare soil pours nothing, and lets the ant go" {
+  var session = new_session()
+  _ = tap_a_porter(edit session)
+  session.grant(:tap(800, 300))
+  expect session.followed is none and session.colony.meadow.drips.is_empty()
+}
