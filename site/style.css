@@ -38,3 +38,14 @@ canvas { position: absolute; inset: 0; width: 100%; height: 100%; touch-action: 
 .story { display: grid; gap: 4px; margin-top: 4px; padding-top: 10px; border-top: 1px solid #ffffff1c; }
 .story .drop { margin-right: 8px; }
 .story .mouths { font-size: 12px; }
+
+.pulse { top: 10px; right: 12px; width: 270px; padding: 6px 12px 10px; pointer-events: none; }
+.pulse p { display: flex; justify-content: space-between; font-variant-numeric: tabular-nums; }
+.pulse svg { display: block; width: 100%; height: 44px; margin-top: 3px; overflow: visible; border-bottom: 1px solid #ffffff30; }
+.pulse .traffic { color: #ffd98a; }
+.pulse .hunger { color: #c0a6f0; }
+.pulse polygon { fill: currentColor; fill-opacity: 0.45; }
+.pulse polyline { fill: none; stroke: currentColor; stroke-width: 2; stroke-linejoin: round; vector-effect: non-scaling-stroke; }
+
+dialog.accounts { width: min(640px, 100vw - 24px); max-width: none; font-variant-numeric: tabular-nums; }
+dialog::backdrop { background: #0006; backdrop-filter: none; }

@@ -1,5 +1,5 @@
 import shading { vec2 }
-import test_tabs { becomes_true, css, open_tab, wait }
+import test_tabs { BrowserTab, becomes_true, css, open_tab, wait }
 import ./colony/nest
 import ./looking { brightness, color_of, draw_frame, dye_near, dye_of, open_world, tap_at }
 import ./rules/drops { Dye }
@@ -96,6 +96,50 @@ test "a followed drop starts in a forager, who passes it to a porter" {
   expect becomes_true(10s, () => tab.is_visible("Offering her load"))
   expect tab.count(css(".meetings li")) == 5
   expect becomes_true(60s, () => tab.has_text(css(".mouths"), "Forager → Porter"))
+}
+
+// The numbers in the table of drops, a row for each dye.
+fn counted(tab: BrowserTab) -> List<List<Int>> {
+  tab.click("Count every drop")
+  cells = tab.texts(css("tbody td")).filter_map(text => text.replace(",", "").to_int())
+  tab.click("Close")
+  expect cells.size == 15
+  List.filled_by(3, row => cells[row * 5..row * 5 + 5].map(n => n))
+}
+
+test "the table accounts for every drop, including those that the viewer pours" {
+  set_time_limit(2m)
+  tab = open_world()
+  wait(2s)
+  tab.click("Refill")
+  wait(200ms)
+  before = counted(tab)
+  tap_at(tab, vec2(800, 100))
+  wait(3s)
+  after = counted(tab)
+
+  expect List.filled_by(3, dye => after[dye][0] - before[dye][0]) == [0, 1200, 0]
+  expect before[1][1] == 0 and after[1][1] > 0
+  expect after[1][4] > before[1][4]
+  for row in after { expect row[1..].sum() == row[0] }
+}
+
+fn figure(tab: BrowserTab, selector: Str) -> Int {
+  tab.texts(css(selector))[0].to_int() else panic("it isn't a number")
+}
+
+test "the chart counts a crowd as hungry, and the button stops when every chamber is open" {
+  set_time_limit(2m)
+  tab = open_world()
+  wait(2s)
+  expect 10 < figure(tab, ".traffic b") < 40 and figure(tab, ".hunger b") < 40
+  tab.click("Add a crowd")
+  wait(1200ms)
+  expect 240 <= figure(tab, ".hunger b") < 280
+
+  for _ in 0..5 { tab.click("Add a crowd") }
+  wait(200ms)
+  expect tab.is_disabled("Add a crowd")
 }
 
 test "zooming in and dragging show the nursery close up" {

@@ -91,11 +91,6 @@ pub fn Colony.ant_at(self, at: Vec2, slack: F32) -> Size? {
   nearest
 }
 
-// A forager counts from when she decides to leave until she's back in her hall.
-pub fn Colony.foragers_out(self) -> Int {
-  @ants.count(ant => ant.errand == :searching or ant.body.chamber is none)
-}
-
 fn Colony.run_errands(edit self) {
   for edit ant in @ants {
     ant.was_at = ant.body.at

@@ -1,4 +1,5 @@
 import shading { vec2 }
+import ./census
 import ./time { ticks_per_second }
 
 fn run_for(edit colony: Colony, seconds: Int) {
@@ -83,7 +84,7 @@ fn traffic(edit colony: Colony, seconds: Int) -> Int {
   var total = 0
   for _ in 0..seconds / 5 {
     feast(edit colony, :gold, 5)
-    total += colony.foragers_out()
+    total += census.foragers_out(colony)
   }
 
   total / (seconds / 5)
@@ -134,6 +135,11 @@ test "through crowds, famine and plenty, ants keep their own bellies and only fo
 
     run_for(edit colony, 1)
     expect colony.ants.all(ant => is_where_she_may_be(ant, colony))
+  }
+
+  for dye in Dye.all {
+    found = census.account(colony, dye)
+    expect found.in_puddles + found.in_ants + found.in_jars + found.digested == found.poured
   }
 
   owned = colony.ants.map(ant => ant.belly) + colony.meadow.puddles.map(puddle => puddle.vessel)

@@ -2,7 +2,9 @@
 // views read this small summary of it.
 import ../colony/ant { Ant }
 import ../colony/caste { Caste }
+import ../colony/census { Account }
 import ../rules/drops { Drops, Dye }
+import ./history { History }
 import ./session { Session }
 
 // The life of a drop so far.
@@ -17,6 +19,8 @@ pub data Report {
   is_refilling: Bool,
   has_sealed_chamber: Bool,
   followed: Followed?,
+  history: History,
+  accounts: List<Account>,
 }
 
 pub fn Report.of(session: Session) -> Report {
@@ -26,6 +30,8 @@ pub fn Report.of(session: Session) -> Report {
     dye: session.dye,
     is_refilling: session.is_refilling,
     has_sealed_chamber: not session.colony.sealed_chambers().is_empty(),
+    history: session.history,
+    accounts: Dye.all.map(dye => census.account(session.colony, dye)),
     followed: session.followed.map(id => Followed {
       ant: session.colony.ants[id],
       belly: session.colony.drops_in(id),

@@ -8,6 +8,7 @@ import ../colony/time { ticks_per_second }
 import ../colony/tracer { Tracer }
 import ../rules/drops { Dye }
 import ./director { Director }
+import ./history { History }
 import ./keeper
 import ./viewpoint { Viewpoint }
 
@@ -32,6 +33,7 @@ pub type Session {
   pub readonly is_refilling: Bool = true,
   pub readonly followed: Size? = none,
   pub readonly tracer: Tracer? = none,
+  pub readonly history: History = History {},
   director: Director = Director(),
 }
 
@@ -102,6 +104,7 @@ pub fn Session.advance(edit self, seconds: F64) {
 }
 
 fn Session.tick(edit self) {
+  @history.watch(@colony)
   if @is_refilling { keeper.top_up(edit @colony) }
   @colony.step()
   if edit @tracer is some(tracer) {

@@ -4,7 +4,7 @@ import ../rules/drops { Dye }
 import ./report { Report }
 import ./stage { ask }
 
-pub view Toolbar(report: Report) {
+pub view Toolbar(report: Report, on.count) {
   <div class="toolbar panel" role="toolbar" aria-label="Controls">
     <div class="dyes" role="group" aria-label="Syrup">
       for dye in Dye.all {
@@ -35,6 +35,9 @@ pub view Toolbar(report: Report) {
     <button class="primary" disabled={not report.has_sealed_chamber} on.click={ask(:add_crowd)}>
       <Icon name={icons.users}/>
       "Add a crowd"
+    </button>
+    <button class="ghost icon" aria-label="Count every drop" on.click={on.count()}>
+      <Icon name={icons.scale}/>
     </button>
   </div>
 }
