@@ -18,10 +18,15 @@ canvas { position: absolute; inset: 0; width: 100%; height: 100%; touch-action: 
 
 .panel { position: absolute; color: var(--foreground); background: #140d14d9; border: 1px solid #ffffff1c; border-radius: 14px; }
 
-.toolbar { bottom: 10px; left: 50%; translate: -50%; display: flex; align-items: center; gap: 6px; padding: 5px; white-space: nowrap; }
-.dyes { display: flex; gap: 2px; }
-.dyes [aria-pressed="true"] { background: #ffffff24; }
-.refill { display: flex; align-items: center; gap: 6px; padding: 0 8px; }
+.title { position: absolute; top: 10px; left: 18px; color: #fff3e2; text-shadow: 0 1px 3px #000, 0 0 14px #140d20; pointer-events: none; }
+.title h1 { margin: 0; font: italic 500 clamp(19px, 2vw, 28px) / 1.25 Georgia, "Iowan Old Style", serif; letter-spacing: 0; }
+.title p { margin: 0; }
+
+.toolbar { inset: auto 0 10px; width: fit-content; margin: 0 auto; display: flex; justify-content: center; gap: 4px 10px; padding: 5px; white-space: nowrap; }
+.cluster { display: flex; align-items: center; gap: 4px; }
+.toolbar [aria-pressed="true"] { background: #ffffff2b; }
+.refill { display: flex; align-items: center; gap: 6px; padding: 0 6px; }
+.zoom { position: absolute; right: 4px; bottom: 7px; width: 130px; }
 
 .panel h2 { margin: 0; font-size: 1.05rem; }
 .panel h3 { margin: 6px 0 0; font-size: 12px; font-weight: 500; color: var(--muted-foreground); }
@@ -48,4 +53,29 @@ canvas { position: absolute; inset: 0; width: 100%; height: 100%; touch-action: 
 .pulse polyline { fill: none; stroke: currentColor; stroke-width: 2; stroke-linejoin: round; vector-effect: non-scaling-stroke; }
 
 dialog.accounts { width: min(640px, 100vw - 24px); max-width: none; font-variant-numeric: tabular-nums; }
+dialog { background: #1c141b; }
 dialog::backdrop { background: #0006; backdrop-filter: none; }
+dialog.help { width: min(600px, 100vw - 24px); max-width: none; }
+.help h2 { outline: none; }
+.help dl { display: block; columns: 2; column-gap: 32px; }
+
+@media (width < 1100px) {
+  .zoom { bottom: 58px; }
+}
+
+@media (width < 860px) {
+  .dye-label { display: none; }
+}
+
+/* On a phone the toolbar takes two rows, and a pinch does the zooming. */
+@media (width < 700px) {
+  .title p { font-size: 12px; }
+  .pulse { top: 60px; left: 12px; width: auto; padding-bottom: 6px; }
+  .pulse svg { height: 22px; }
+  .toolbar { flex-wrap: wrap; max-width: calc(100% - 12px); column-gap: 0; }
+  .cluster { gap: 0; }
+  .cluster:nth-child(2) { order: 1; gap: 6px; }
+  .refill { padding: 0 2px; }
+  .ant-card { right: 12px; bottom: 104px; width: auto; }
+  .zoom { display: none; }
+}

@@ -1,30 +1,53 @@
 // The page: the world fills the window, and the words and controls lie over it.
 import extra/zoomable/buttons { Buttons }
+import widgets/shortcuts
+import widgets/tooltips
 import ./page/accounts { Accounts }
 import ./page/ant_card { AntCard }
+import ./page/commands
+import ./page/help { Help }
 import ./page/pulse { Pulse }
+import ./page/report { Report }
 import ./page/stage { Stage }
 import ./page/toolbar { Toolbar }
 
-var shows_accounts = false
+var keyboard = shortcuts.Listener()
 
 view Page() {
-  <main class="dark">
+  <main
+    class="dark"
+    on.keydown={
+      if @keyboard.press(event, commands.commands) is some(action) { commands.run(action) }
+    }
+  >
     <Stage/>
+    <header class="title">
+      <h1>"Feeding the Unexpected Crowd"</h1>
+      <p>"Tap the meadow to pour syrup, or an ant to follow her."</p>
+    </header>
     if stage.has_gpu == false {
       <p class="no-gpu">"This page needs WebGPU."</p>
     } else if stage.latest is some(report) {
-      if report.followed is some(followed) { <AntCard followed={followed}/> }
-      <Pulse history={report.history}/>
-      <Toolbar report={report} on.count={@shows_accounts = true}/>
-      if @shows_accounts {
-        <Accounts accounts={report.accounts} on.close={@shows_accounts = false}/>
-      }
-      <Buttons
-        can_zoom_in={report.can_zoom_in}
-        can_zoom_out={report.can_zoom_out}
-        on.zoom={stage.ask(:zoom(value))}
-      />
+      <Overlay report={report}/>
     }
+    <tooltips.Tooltips/>
   </main>
+}
+
+view Overlay(report: Report) {
+  <Pulse history={report.history}/>
+  if report.followed is some(followed) { <AntCard followed={followed}/> }
+  <Toolbar report={report}/>
+  <div class="zoom">
+    <Buttons
+      can_zoom_in={report.can_zoom_in}
+      can_zoom_out={report.can_zoom_out}
+      on.zoom={stage.ask(:zoom(value))}
+    />
+  </div>
+  match commands.popup {
+    some(:accounts) => <Accounts accounts={report.accounts} on.close={commands.close_popup()}/>
+    some(:help) => <Help/>
+    none => {}
+  }
 }

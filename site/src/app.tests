@@ -142,6 +142,40 @@ test "the chart counts a crowd as hungry, and the button stops when every chambe
   expect tab.is_disabled("Add a crowd")
 }
 
+test "the keys choose a syrup, follow a drop, pause, and open the help" {
+  set_time_limit(2m)
+  tab = open_world()
+  wait(200ms)
+  expect tab.texts(css("h1")) == ["Feeding the Unexpected Crowd"]
+  for key in ["3", "f", "p"] { tab.press(key) }
+  wait(200ms)
+  expect tab.attribute("Blue syrup", "aria-pressed") == "true"
+  expect tab.attribute("Pause", "aria-pressed") == "true"
+  expect tab.count(css(".story")) == 1
+
+  tab.press("?")
+  expect tab.has_text(css("dialog"), "Nobody knows how hungry the colony is.")
+  tab.click("Start a new colony")
+  wait(200ms)
+  expect tab.count(css(".story")) == 0 and tab.attribute("Pause", "aria-pressed") == "false"
+}
+
+test "the panels fit a phone and a small laptop, and keep clear of each other" {
+  set_time_limit(2m)
+  tab = open_world()
+  wait(200ms)
+  tab.click("Follow a drop")
+  for (width, height) in [(360, 700), (800, 500), (1024, 640)] {
+    tab.resize(width, height)
+    wait(200ms)
+    boxes = tab.bounding_boxes(css(".panel, h1, .zoom button"))
+    for k, box in boxes {
+      expect box.x >= 0 and box.x + box.width <= F64(width) and box.y + box.height <= F64(height)
+      expect not boxes[..k].any(other => other.overlaps(box))
+    }
+  }
+}
+
 test "zooming in and dragging show the nursery close up" {
   set_time_limit(2m)
   tab = open_world()

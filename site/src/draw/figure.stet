@@ -163,7 +163,7 @@ fn Figure.plates(self, on_belly: Vec2, lens: Lens) -> F32 {
   row = (on_belly.x + on_belly.y * on_belly.y * -0.35) / 0.44
   along = (row - row.round().clamp(-1, 2)) * 0.44 * @radius
   thickness = 0.12 + @radius * 0.035
-  half_width = 1.3 + @radius * 0.16
+  half_width = 1.1 + @radius * 0.3
   lens.cover(
     ((vec2(along / thickness, on_belly.y * @radius / half_width)).length() - 1) * thickness
   ) * saturate(thickness * 2 / lens.pixel)

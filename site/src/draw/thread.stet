@@ -12,13 +12,13 @@ data Piece { from: Vec2, to: Vec2, width: F32 }
 pub fn draw(edit pass: RenderPass, tracer: Tracer, lens: Lens) {
   var pieces = List<Piece>()
   for k in 1..tracer.trail.size {
-    pieces.push(Piece { from: tracer.trail[k - 1], to: tracer.trail[k], width: 0.45 })
+    pieces.push(Piece { from: tracer.trail[k - 1], to: tracer.trail[k], width: 0.3 })
   }
 
-  for at in tracer.handoffs { pieces.push(Piece { from: at, to: at + 0.01, width: 1.5 }) }
+  for at in tracer.handoffs { pieces.push(Piece { from: at, to: at + 0.01, width: 1.2 }) }
 
   // Zoomed out, the thread is kept thick enough to see.
-  scale = max(lens.pixel * 2, 1)
+  scale = max(lens.pixel * 3, 1)
   color = syrup.dye_color(tracer.dye).mix(white, 0.55)
   pass.draw_quads(
     gpu.Buffer.of(pieces),

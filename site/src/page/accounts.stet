@@ -4,12 +4,26 @@ import extra/data_table
 import widgets/dialog
 import ../colony/census { Account }
 
-data Line { syrup: Text, poured: Int, in_puddles: Int, in_ants: Int, in_jars: Int, digested: Int }
+data Line {
+  syrup: Text,
+  poured: Text,
+  in_puddles: Text,
+  in_ants: Text,
+  in_jars: Text,
+  digested: Text,
+}
+
 Line is fields.Fields
 
 fn line_of(account: Account) -> Line {
-  Account { dye, poured, in_puddles, in_ants, in_jars, digested } = account
-  Line { syrup: dye.label, poured, in_puddles, in_ants, in_jars, digested }
+  Line {
+    syrup: account.dye.label,
+    poured: account.poured.with_commas(),
+    in_puddles: account.in_puddles.with_commas(),
+    in_ants: account.in_ants.with_commas(),
+    in_jars: account.in_jars.with_commas(),
+    digested: account.digested.with_commas(),
+  }
 }
 
 pub view Accounts(accounts: List<Account>, on.close) {
@@ -29,7 +43,7 @@ pub view Accounts(accounts: List<Account>, on.close) {
       "In each row, the other four numbers add up to what was poured. That includes what the colony had eaten before you came."
     </p>
     <data_table.Table table={@table} label="Drops of each syrup"/>
-    <footer><button on.click={on.close()}>"Close"</button></footer>
+    <footer><button autofocus on.click={on.close()}>"Close"</button></footer>
   </dialog.Dialog>
 }
 

@@ -5,7 +5,7 @@ import ../colony/caste { Caste }
 import ../colony/census { Account }
 import ../rules/drops { Drops, Dye }
 import ./history { History }
-import ./session { Session }
+import ./session { Pace, Session }
 
 // The life of a drop so far.
 pub data Story { dye: Dye, mouths: List<Caste>, is_digested: Bool }
@@ -17,6 +17,7 @@ pub data Report {
   can_zoom_out: Bool,
   dye: Dye,
   is_refilling: Bool,
+  pace: Pace,
   has_sealed_chamber: Bool,
   followed: Followed?,
   history: History,
@@ -29,6 +30,7 @@ pub fn Report.of(session: Session) -> Report {
     can_zoom_out: session.viewpoint.can_zoom_out(),
     dye: session.dye,
     is_refilling: session.is_refilling,
+    pace: session.pace,
     has_sealed_chamber: not session.colony.sealed_chambers().is_empty(),
     history: session.history,
     accounts: Dye.all.map(dye => census.account(session.colony, dye)),

@@ -1,5 +1,5 @@
 // A colony and the person who's watching it. The page passes on their wishes, and the time.
-import shading { Vec2 }
+import shading { Vec2, random, vec2 }
 import extra/gestures { Motion }
 import ../colony/colony { Colony }
 import ../colony/land
@@ -14,6 +14,12 @@ import ./viewpoint { Viewpoint }
 
 const fingertip_pixels: F32 = 12
 
+pub table Pace | factor: F64 {
+  paused       | 0
+  normal       | 1
+  fast         | 4
+}
+
 pub type Wish =
   | move(Motion)
   | zoom(F64)
@@ -23,6 +29,9 @@ pub type Wish =
   | add_crowd
   | follow_drop
   | let_go
+  | drip
+  | toggle(Pace)
+  | start_over
 
 // `unspent` is the part of a tick that has gone by since the last one, and `followed` is an ant.
 pub type Session {
@@ -34,10 +43,14 @@ pub type Session {
   pub readonly followed: Size? = none,
   pub readonly tracer: Tracer? = none,
   pub readonly history: History = History {},
+  pub readonly pace: Pace = :normal,
+  seed: Int,
   director: Director = Director(),
 }
 
-pub fn Session.new(viewpoint: Viewpoint) -> Session { Session { colony: Colony(1), viewpoint } }
+pub fn Session.new(viewpoint: Viewpoint, seed: Int = 1) -> Session {
+  Session { colony: Colony(seed), viewpoint, seed }
+}
 
 pub fn Session.grant(edit self, wish: Wish) {
   match wish {
@@ -53,10 +66,13 @@ pub fn Session.grant(edit self, wish: Wish) {
     :zoom(scale) => @grant(:move(@viewpoint.zoom_about_middle(scale)))
     :follow_drop => @follow_drop()
     :let_go => @let_go()
+    :drip => @drip_in_view()
+    :toggle(pace) => @pace = if @pace == pace { :normal } else { pace }
+    :start_over => self = Session(@viewpoint.reset(), seed: @seed + 1)
     :tap(x, y) => @touch(@viewpoint.place_under(x, y))
     :choose(dye) => @dye = dye
     :refill(is_on) => @is_refilling = is_on
-    :add_crowd => if @colony.sealed_chambers().first() is some(id) { @colony.open(id) }
+    :add_crowd => @add_crowd()
   }
 }
 
@@ -76,6 +92,20 @@ fn Session.touch(edit self, at: Vec2) {
   }
 }
 
+// It opens a chamber that the viewer can see, if there is one.
+fn Session.add_crowd(edit self) {
+  sealed = @colony.sealed_chambers()
+  in_view = sealed.filter(id => @viewpoint.shows(nest.chambers[id].center))
+  if (in_view + sealed).first() is some(id) { @colony.open(id) }
+}
+
+// The keyboard has no pointer, so its drip falls somewhere in the part of the meadow that's shown.
+fn Session.drip_in_view(edit self) {
+  camera = @viewpoint.camera()
+  x = camera.top_left.x + camera.size.x * (0.1 + random(@colony.tick) * 0.8)
+  @colony.drip(vec2(x, land.horizon), @dye)
+}
+
 fn Session.follow(edit self, ant: Size) {
   (@followed, @tracer) = (ant, none)
   @director.close_in(@viewpoint)
@@ -93,14 +123,14 @@ fn Session.let_go(edit self) {
 }
 
 pub fn Session.advance(edit self, seconds: F64) {
-  @unspent += seconds * ticks_per_second
+  @unspent += seconds * @pace.factor * ticks_per_second
   while @unspent >= 1 {
     @tick()
     @unspent -= 1
   }
 
-  subject = @followed.map(id => @colony.ants[id].seen_at(F32(@unspent)))
-  @director.aim(edit @viewpoint, subject, seconds)
+  subject = @followed.map(id => @viewpoint.aim_for(@colony.ants[id].seen_at(F32(@unspent))))
+  @director.aim(edit @viewpoint, subject, seconds * max(@pace.factor, 1))
 }
 
 fn Session.tick(edit self) {

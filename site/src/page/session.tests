@@ -46,3 +46,44 @@ test "a tap on bare soil pours nothing, and lets the ant go" {
   session.grant(:tap(800, 300))
   expect session.followed is none and session.colony.meadow.drips.is_empty()
 }
+
+test "time stands still when it's paused, and runs at four times the rate when it's sped up" {
+  var session = new_session()
+  watch(edit session, 1)
+  expect session.colony.tick == 30
+  session.grant(:toggle(:paused))
+  watch(edit session, 1)
+  expect session.colony.tick == 30
+  session.grant(:toggle(:fast))
+  watch(edit session, 1)
+  expect session.colony.tick == 150
+  session.grant(:toggle(:fast))
+  expect session.pace == :normal
+}
+
+test "a new colony has its chambers sealed again, and nobody is followed" {
+  var session = new_session()
+  session.grant(:add_crowd)
+  session.grant(:follow_drop)
+  watch(edit session, 2)
+  session.grant(:start_over)
+  expect session.colony.sealed_chambers().size == 6
+  expect session.followed is none and not session.viewpoint.can_zoom_out()
+}
+
+test "watching the ants doesn't change what they do" {
+  var watched = new_session(), ignored = new_session()
+  for wish in [Wish.follow_drop, :zoom(2), :let_go, :follow_drop] {
+    watched.grant(wish)
+    watch(edit watched, 2)
+    watch(edit ignored, 2)
+  }
+
+  expect watched.colony.ants == ignored.colony.ants
+}
+
+test "on a phone, a crowd arrives in the part of the nest that's shown" {
+  var session = Session(Viewpoint(375, 740))
+  session.grant(:add_crowd)
+  expect session.colony.sealed_chambers() == [8, 9, 10, 11, 13]
+}

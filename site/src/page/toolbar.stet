@@ -1,43 +1,66 @@
 // The controls along the bottom of the window.
 import icons { Icon }
 import ../rules/drops { Dye }
+import ./commands { Action, run }
 import ./report { Report }
 import ./stage { ask }
 
-pub view Toolbar(report: Report, on.count) {
-  <div class="toolbar panel" role="toolbar" aria-label="Controls">
-    <div class="dyes" role="group" aria-label="Syrup">
-      for dye in Dye.all {
-        <button
-          class="ghost"
-          aria-label="{dye.label} syrup"
-          aria-pressed={report.dye == dye}
-          on.click={ask(:choose(dye))}
-        >
-          <span class="drop dye-{dye.name}"></span>
-          <span class="wide-only">{dye.label}</span>
-        </button>
-      }
+pub view Toolbar(report: Report) {
+  <div class="toolbar panel" role="group" aria-label="Controls">
+    <Syrups chosen={report.dye} is_refilling={report.is_refilling}/>
+    <div class="cluster">
+      <button class="primary" disabled={not report.has_sealed_chamber} on.click={ask(:add_crowd)}>
+        <Icon name={icons.users}/>
+        "Add a crowd"
+      </button>
+      <button on.click={ask(:follow_drop)}><Icon name={icons.locate_fixed}/>"Follow a drop"</button>
     </div>
-    <label class="refill">
+    <div class="cluster">
+      <Tool label="Pause" action={:ask(:toggle(:paused))} is_on={report.pace == :paused}>
+        <Icon name={icons.pause}/>
+      </Tool>
+      <Tool label="Speed up" action={:ask(:toggle(:fast))} is_on={report.pace == :fast}>
+        <Icon name={icons.fast_forward}/>
+      </Tool>
+      <Tool label="Count every drop" action={:show(:accounts)}><Icon name={icons.scale}/></Tool>
+      <Tool label="How it works" action={:show(:help)}><Icon name={icons.info}/></Tool>
+    </div>
+  </div>
+}
+
+view Syrups(chosen: Dye, is_refilling: Bool) {
+  <div class="cluster" role="group" aria-label="Syrup">
+    for dye in Dye.all {
+      <button
+        class="ghost"
+        aria-label="{dye.label} syrup"
+        aria-pressed={chosen == dye}
+        on.click={ask(:choose(dye))}
+      >
+        <span class="drop dye-{dye.name}"></span>
+        <span class="dye-label">{dye.label}</span>
+      </button>
+    }
+    <label class="refill" data-tip="Put out more syrup whenever it runs low">
       <input
         type="checkbox"
         role="switch"
-        checked={report.is_refilling}
+        checked={is_refilling}
         on.change={ask(:refill(checked))}
       />
       "Refill"
     </label>
-    <button class="ghost" on.click={ask(:follow_drop)}>
-      <Icon name={icons.locate_fixed}/>
-      "Follow a drop"
-    </button>
-    <button class="primary" disabled={not report.has_sealed_chamber} on.click={ask(:add_crowd)}>
-      <Icon name={icons.users}/>
-      "Add a crowd"
-    </button>
-    <button class="ghost icon" aria-label="Count every drop" on.click={on.count()}>
-      <Icon name={icons.scale}/>
-    </button>
   </div>
+}
+
+view Tool(label: Str, action: Action, children: view(), is_on: Bool? = none) {
+  <button
+    class="ghost icon"
+    aria-label={label}
+    data-tip={label}
+    aria-pressed={is_on}
+    on.click={run(action)}
+  >
+    children()
+  </button>
 }

@@ -23,6 +23,8 @@ pub fn Viewpoint.new(width: F64, height: F64) -> Viewpoint {
   viewpoint
 }
 
+pub fn Viewpoint.reset(self) -> Viewpoint { Viewpoint(@window.x, @window.y) }
+
 pub fn Viewpoint.resize(edit self, width: F64, height: F64) {
   @window = vec2(F32(max(width, 1)), F32(max(height, 1)))
 }
@@ -42,6 +44,15 @@ pub fn Viewpoint.camera(self) -> Camera2d {
 // The place in the world that's under a point of the window.
 pub fn Viewpoint.place_under(self, x: F64, y: F64) -> Vec2 {
   @camera().top_left + vec2(F32(x), F32(y)) / @pixels_per_unit()
+}
+
+pub fn Viewpoint.shows(self, at: Vec2) -> Bool {
+  ((at - @center()) / @camera().size).max_abs_component() < 0.5
+}
+
+// Where to aim so that a place is clear of the panels. In a tall window they cover the lower part.
+pub fn Viewpoint.aim_for(self, at: Vec2) -> Vec2 {
+  if @window.y > @window.x { at + vec2(0, @camera().size.y * 0.15) } else { at }
 }
 
 pub fn Viewpoint.move(edit self, motion: Motion) {

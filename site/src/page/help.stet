@@ -1,0 +1,32 @@
+// What's going on, and what the viewer can do about it.
+import widgets/dialog
+import widgets/shortcuts
+import ./commands { close_popup }
+import ./stage
+
+pub view Help() {
+  <dialog.Dialog class="help" aria-label="How it works" on.close={close_popup()}>
+    <h2 tabindex="-1" autofocus>"How it works"</h2>
+    <p>
+      "Only the big foragers go outside. They pass syrup to porters, who carry it down to the workers, the larvae and the queen. What nobody wants goes to the living jars that hang from the roofs."
+    </p>
+    <p>
+      "Nobody knows how hungry the colony is. A forager just offers her load, and goes out again once it's nearly gone. Add a crowd, and watch the gates."
+    </p>
+    <p>
+      "Tap the meadow to pour, a dashed chamber to open it, or an ant to follow her. Drag to look around, and scroll or pinch to look closer. Turn off Refill, and the ants get only what you give them."
+    </p>
+    <shortcuts.Sheet class="wide-only" commands={commands.commands}/>
+    <footer>
+      <button
+        on.click={
+          stage.ask(:start_over)
+          close_popup()
+        }
+      >
+        "Start a new colony"
+      </button>
+      <button class="primary" on.click={close_popup()}>"Close"</button>
+    </footer>
+  </dialog.Dialog>
+}
