@@ -73,8 +73,9 @@ test "a tap on a jar brings her to the middle, in a spotlight and with a card" {
   expect tab.texts(css(".ant-card h2")) == ["Living jar"]
   expect tab.has_text(css(".holding"), " of 800 drops: ")
 
-  // Her thorax is in the middle of the window, and her belly hangs below it.
-  belly = color_of(tab, vec2(800, 640))
+  // Her thorax is in the middle of the window, and her belly hangs below it. This looks to one side
+  // of the dark plates down its middle.
+  belly = color_of(tab, vec2(890, 700))
   expect belly.r > 200 and belly.b < 110
   expect brightness(color_of(tab, vec2(1300, 60))) < 50
 
@@ -132,7 +133,9 @@ test "the chart counts a crowd as hungry, and the button stops when every chambe
   set_time_limit(2m)
   tab = open_world()
   wait(2s)
-  expect 10 < figure(tab, ".traffic b") < 40 and figure(tab, ".hunger b") < 40
+
+  // About a fifth of the 64 foragers start outside.
+  expect 6 < figure(tab, ".traffic b") < 20 and figure(tab, ".hunger b") < 40
   tab.click("Add a crowd")
   wait(1200ms)
   expect 240 <= figure(tab, ".hunger b") < 280

@@ -63,7 +63,9 @@ test "porters carry a new color to every chamber and larva, and the jars swell w
   feast(edit colony, :blue, 180)
 
   for home in 0..8 { expect held_by_workers(colony, home, :blue) > 500 }
-  expect stored(colony) > before * 5 / 4
+
+  // The 20 jars have room for 16,000 drops.
+  expect before < 13_500 and stored(colony) > 15_800
   for ant in colony.ants.filter(ant => ant.caste is :larva | :queen) {
     expect colony.ledger.vessels[ant.belly].drops.blue > 0
   }

@@ -66,7 +66,7 @@ fn place_in_brood(k: Int) -> Vec2 {
 // The day is already under way, or everyone would set out on her first errand at the same moment.
 // Some foragers are outside with empty bellies, and some porters are fetching.
 pub fn begin_the_day(edit ant: Ant, edit ledger: Ledger, edit rng: Rng) {
-  if ant.caste == :forager and rng.chance(0.35) {
+  if ant.caste == :forager and rng.chance(0.2) {
     (across, down) = rng.float32_pair()
     outside = vec2(ant.body.at.x + (across - 0.5) * 400, land.horizon + down * 80)
     send(edit ant, none, land.on_meadow(outside, 12), :searching)
@@ -74,7 +74,7 @@ pub fn begin_the_day(edit ant: Ant, edit ledger: Ledger, edit rng: Rng) {
   }
 
   if ant.caste == :porter
-      and rng.chance(0.5)
+      and rng.chance(0.2)
       and rng.choice(nest.ways_up(ant.home)) is some(way)
       and nest.tunnels[way].upper is some(above) {
     send(edit ant, above, nest.chambers[above].random_place(edit rng), :fetching)
@@ -94,8 +94,9 @@ fn send(edit ant: Ant, chamber: ChamberId?, at: Vec2, errand: Errand) {
 fn give_first_meal(ant: Ant, edit ledger: Ledger, edit rng: Rng) {
   rose = freshness(ant.body.at, vec2(400, 300))
   blue = freshness(ant.body.at, vec2(1200, 300))
-  eighths = if ant.caste == :worker { 6 } else { 3 }
-  for _ in 0..rng.between(ant.caste.capacity * eighths / 8, ant.caste.capacity * 7 / 8) {
+  capacity = ant.caste.capacity
+  least = if ant.caste is :porter | :forager { capacity / 8 } else { capacity * 2 / 3 }
+  for _ in 0..rng.between(least, capacity * 11 / 12) {
     dye: Dye = if rng.chance(rose) { :rose } else if rng.chance(blue) { :blue } else { :gold }
     ledger.pour(ant.belly, dye, 1)
   }

@@ -64,6 +64,7 @@ fn go_home(edit ant: Ant, belly: Vessel, jars: Jars, edit rng: Rng) {
     ant.body.take_tunnel(way, false, edit rng)
   } else if ant.caste == :worker {
     ant.begin(:mingling)
+    ant.body.goal = nest.chambers[ant.home].random_place(edit rng)
   } else if belly.load() * 4 < belly.capacity
       and rng.chance(0.6)
       and jars.choose(ant.home, edit rng) is some(jar) {
@@ -73,9 +74,11 @@ fn go_home(edit ant: Ant, belly: Vessel, jars: Jars, edit rng: Rng) {
   }
 }
 
-// What her neighbors won't take goes to a jar.
+// What her neighbors won't take goes to a jar. Porters differ in how long they keep offering it
+// first, so the jars swell slowly, and don't make a sated colony seem hungry.
 fn deliver(edit ant: Ant, belly: Vessel, jars: Jars, edit rng: Rng) {
-  is_unwanted = ant.ticks_at_errand > patience and ant.memory.total() <= 5
+  has_tried_enough = ant.ticks_at_errand > (6 + ant.belly % 24) * ticks_per_second
+  is_unwanted = has_tried_enough and ant.memory.total() <= 5
   if belly.load() == 0 {
     go_up(edit ant, edit rng)
   } else if is_unwanted and jars.choose(ant.home, edit rng) is some(jar) {

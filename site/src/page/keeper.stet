@@ -8,26 +8,26 @@ import ../rules/drops { Dye }
 
 // Each half of the meadow is checked this often, which is longer than a drip takes to land.
 const ticks_between_checks = 2 * ticks_per_second
-const low_on_drops = 400
+const low_on_drops = 900
 
 // A dye stays on each side for long enough to reach the deepest chambers.
-const ticks_per_dye = 100 * ticks_per_second
+const ticks_per_dye = 220 * ticks_per_second
 
 pub fn top_up(edit colony: Colony) {
   if colony.tick % ticks_between_checks != 0 { return }
   for is_east in [false, true] {
     if drops_on_side(colony, is_east) >= low_on_drops { continue }
-    from_edge = 170 + random(2 * colony.tick) * 230
+    from_edge = 290 + random(2 * colony.tick) * 160
     x = if is_east { land.width - from_edge } else { from_edge }
     y = land.horizon + random(2 * colony.tick + 1) * (land.surface - land.horizon)
     colony.drip(vec2(x, y), dye_in_season(colony.tick, is_east))
   }
 }
 
-// The sides change at different times, so they're sometimes alike and sometimes not.
+// The sides change at different times, and each begins partway through its first dye.
 fn dye_in_season(tick: Size, is_east: Bool) -> Dye {
-  season = if is_east { 2 + tick * 4 / 5 / ticks_per_dye } else { tick / ticks_per_dye }
-  Dye.all[season % Dye.all.size]
+  head_start = if is_east { ticks_per_dye * 9 / 4 } else { ticks_per_dye * 3 / 4 }
+  Dye.all[(tick + head_start) / ticks_per_dye % Dye.all.size]
 }
 
 fn drops_on_side(colony: Colony, is_east: Bool) -> Int {
