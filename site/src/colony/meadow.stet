@@ -4,16 +4,19 @@ import shading { Vec2, sqrt, vec2 }
 import ../rules/drops { Dye }
 import ../rules/ledger { Ledger }
 import ./land
+import ./time { ticks_per_second }
 
 pub const drops_per_drip = 1200
 pub const fall_ticks = 24
+const fresh_ticks = 20 * ticks_per_second
 const puddle_capacity = 5 * drops_per_drip
 
 // A drip isn't in the ledger until it lands, which is when its `age` reaches `fall_ticks`. It's
 // kept for as long again, for its splash.
 pub data Drip { at: Vec2, dye: Dye, age: Int = 0 }
 
-pub data Puddle { at: Vec2, vessel: Size }
+// A puddle smells stronger for `fresh_for` more ticks.
+pub data Puddle { at: Vec2, vessel: Size, fresh_for: Int = 0 }
 
 // The meadow is seen from a low angle, so a round puddle looks like a flat oval.
 pub fn puddle_radii(load: Int) -> Vec2 { vec2(1, 0.42) * (sqrt(F32(load)) * 0.9) }
@@ -28,6 +31,7 @@ pub fn Meadow.drip(edit self, at: Vec2, dye: Dye) {
 }
 
 pub fn Meadow.step(edit self, edit ledger: Ledger) {
+  for edit puddle in @puddles { puddle.fresh_for = max(puddle.fresh_for - 1, 0) }
   for k in 0..@drips.size {
     @drips[k].age += 1
     (at, dye) = (@drips[k].at, @drips[k].dye)
@@ -38,13 +42,14 @@ pub fn Meadow.step(edit self, edit ledger: Ledger) {
 }
 
 // Syrup that lands in or beside a puddle mixes with it.
-pub fn Meadow.spill(edit self, at: Vec2, dye: Dye, edit ledger: Ledger) {
+fn Meadow.spill(edit self, at: Vec2, dye: Dye, edit ledger: Ledger) {
   touched = @puddles.find_where(puddle => {
     load = ledger.vessels[puddle.vessel].load()
     load > 0 and ((at - puddle.at) / (puddle_radii(load) + vec2(20, 10))).length() < 1
   })
 
   id = touched else @dry_puddle_at(at, edit ledger)
+  @puddles[id].fresh_for = fresh_ticks
   ledger.pour(@puddles[id].vessel, dye, drops_per_drip)
 }
 
@@ -58,11 +63,13 @@ fn Meadow.dry_puddle_at(edit self, at: Vec2, edit ledger: Ledger) -> Size {
   @puddles.size - 1
 }
 
-// The puddle that an ant smells first. A near one is much likelier than a far one.
+// The puddle that an ant smells first. A near one is much likelier than a far one, and a fresh
+// one is likelier too, so that what the viewer pours is soon found.
 pub fn Meadow.scent(self, nose: Vec2, ledger: Ledger, edit rng: Rng) -> Size? {
   strengths = @puddles.map(puddle => {
     is_dry = ledger.vessels[puddle.vessel].load() == 0
-    if is_dry { 0.0 } else { 1 / F64((puddle.at - nose).length() + 60).powi(4) }
+    freshness = if puddle.fresh_for > 0 { 6.0 } else { 1.0 }
+    if is_dry { 0.0 } else { freshness / F64((puddle.at - nose).length() + 60).powi(4) }
   })
 
   Size.of(try rng.weighted(strengths))

@@ -24,5 +24,27 @@ test "a dry puddle has no scent, and its vessel is used again" {
   expect meadow.scent(vec2(300, 200), ledger, edit rng) is none
 
   let_fall(edit meadow, edit ledger, 900, :gold)
-  expect meadow.puddles == [Puddle { at: vec2(900, 172), vessel: 0 }]
+  expect meadow.puddles.map(puddle => (puddle.at, puddle.vessel)) == [(vec2(900, 172), 0)]
+}
+
+// How many of 1,000 ants at `x` would choose the first puddle.
+fn share_of_first(meadow: Meadow, ledger: Ledger, x: F32) -> Int {
+  var rng = random.new(1), count = 0
+  for _ in 0..1000 {
+    if meadow.scent(vec2(x, 172), ledger, edit rng) == 0 { count += 1 }
+  }
+
+  count
+}
+
+test "ants prefer a near puddle, and a fresh one" {
+  var meadow = Meadow(), ledger = Ledger()
+  let_fall(edit meadow, edit ledger, 300, :rose)
+  for _ in 0..fresh_ticks { meadow.step(edit ledger) }
+  let_fall(edit meadow, edit ledger, 900, :gold)
+  expect share_of_first(meadow, ledger, 350) > 950
+  expect 100 < share_of_first(meadow, ledger, 600) < 190
+
+  for _ in 0..fresh_ticks { meadow.step(edit ledger) }
+  expect 450 < share_of_first(meadow, ledger, 600) < 550
 }
