@@ -10,6 +10,18 @@ import ./meadow { Meadow, puddle_radii }
 import ./nest
 
 pub fn step(edit ant: Ant, meadow: Meadow, edit ledger: Ledger, edit rng: Rng) {
+  spec was_unloading = old ant.errand == :unloading
+  spec chose_to_leave = wants_to_leave(old ledger.vessels[ant.belly].load(), old ant.memory)
+
+  // Whether she sets out is settled by her own load and her own memory, whatever else is going on.
+  claim if was_unloading {
+    ant.errand == (if chose_to_leave { :searching } else { :unloading })
+  }
+
+  claim if was_unloading and not chose_to_leave {
+    ant.body.is_traveling() == old ant.body.is_traveling()
+  }
+
   load = ledger.vessels[ant.belly].load()
   match ant.errand {
     :searching => search(edit ant, meadow, ledger, edit rng)
@@ -20,9 +32,6 @@ pub fn step(edit ant: Ant, meadow: Meadow, edit ledger: Ledger, edit rng: Rng) {
 
 // This is the only place where a forager sets out, and it isn't told anything about the colony.
 fn unload(edit ant: Ant, load: Size, edit rng: Rng) {
-  claim ant.errand
-    == (if wants_to_leave(load, old ant.memory) { :searching } else { old ant.errand })
-
   if wants_to_leave(load, ant.memory) {
     ant.body.take_tunnel(nest.ways_up(ant.home)[0], true, edit rng)
     ant.errand = :searching
