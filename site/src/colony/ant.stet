@@ -1,11 +1,11 @@
 // One ant. Her syrup isn't here but in the ledger, in the vessel that `belly` names.
-import math { tau }
 import random { Rng }
-import shading { Vec2, direction }
+import shading { Vec2 }
 import ../rules/memory { Memory }
 import ../rules/sharing { Stance }
 import ./body { Body }
 import ./caste { Caste }
+import ./chance { any_direction }
 import ./errand { Errand }
 import ./nest { ChamberId }
 
@@ -30,7 +30,7 @@ pub data Ant {
 }
 
 pub fn Ant.new(caste: Caste, belly: Size, home: ChamberId, at: Vec2, edit rng: Rng) -> Ant {
-  facing = direction(F32(rng.float()) * tau)
+  facing = any_direction(edit rng)
   Ant {
     caste,
     belly,
@@ -89,7 +89,7 @@ pub fn Ant.wander(edit self, edit rng: Rng) {
   if not @body.is_near_goal(8) { return }
   chamber = nest.chambers[@chamber()]
   if @caste == :worker {
-    @body.goal = chamber.keep_inside(@body.at + direction(F32(rng.float()) * tau) * 32)
+    @body.goal = chamber.keep_inside(@body.at + any_direction(edit rng) * 32)
     @pause = rng.below(70)
   } else {
     @body.goal = chamber.random_place(edit rng)

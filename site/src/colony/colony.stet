@@ -4,6 +4,7 @@ import shading { Vec2 }
 import ../rules/drops { Drops, Dye }
 import ../rules/ledger { Ledger }
 import ./ant { Ant }
+import ./chance { luck }
 import ./foraging
 import ./founding
 import ./housework
@@ -172,7 +173,7 @@ fn Colony.digest(edit self) {
   @digestions.clear()
   for id, ant in @ants {
     if (@tick + id * 37) % ant.caste.ticks_per_drop != 0 { continue }
-    if @ledger.digest(ant.belly, @rng.below(1_000_000)) is some(dye) {
+    if @ledger.digest(ant.belly, luck(edit @rng)) is some(dye) {
       @digestions.push(Digestion { eater: id, dye })
     }
   }

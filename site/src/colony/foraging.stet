@@ -1,10 +1,11 @@
 // A forager's round: she finds a puddle, drinks, and unloads in her hall until she decides to go
 // out again.
 import random { Rng }
-import shading { Vec2, vec2 }
+import shading { Vec2, direction, vec2 }
 import ../rules/ledger { Ledger }
 import ../rules/memory { Memory, wants_to_leave }
 import ./ant { Ant }
+import ./chance { luck }
 import ./land
 import ./meadow { Meadow, puddle_radii }
 import ./nest
@@ -66,14 +67,14 @@ fn drink(edit ant: Ant, meadow: Meadow, edit ledger: Ledger, edit rng: Rng) {
     if ant.errand == :drinking {
       ant.body.settle(puddle.at)
       ant.pause = 1
-      _ = ledger.pass(puddle.vessel, ant.belly, rng.below(1_000_000))
+      _ = ledger.pass(puddle.vessel, ant.belly, luck(edit rng))
     }
   }
 }
 
 // Each forager has her own side of a puddle, so that they spread out around it.
 fn place_at_rim(ant: Ant, center: Vec2, radii: Vec2) -> Vec2 {
-  side = shading.direction(F32(ant.belly) * 2.4)
+  side = direction(F32(ant.belly) * 2.4)
   land.on_meadow(center + side * (radii + ant.caste.reach() * 0.7), 9)
 }
 

@@ -4,6 +4,7 @@ import ../rules/drops { Dye }
 import ../rules/ledger { Ledger }
 import ../rules/sharing { portion }
 import ./ant { Ant }
+import ./chance { luck }
 
 const greeting_ticks = 9
 pub const swallow_ticks = 12
@@ -78,7 +79,7 @@ fn Side.give(edit self, taker: Size, ants: [Ant], edit ledger: Ledger, edit rng:
   @wait = ticks_to_next_drop(@to_give)
 
   // She may have digested some of what she offered, and then the ledger passes nothing.
-  dye = try ledger.pass(ants[@ant].belly, ants[taker].belly, rng.below(1_000_000))
+  dye = try ledger.pass(ants[@ant].belly, ants[taker].belly, luck(edit rng))
   @given += 1
   Swallow { giver: @ant, taker, dye }
 }

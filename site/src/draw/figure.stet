@@ -31,7 +31,6 @@ pub data Figure {
   is_larva: Bool,
 }
 
-// `between` is how far the frame is from one tick to the next.
 pub fn Figure.of(ant: Ant, belly: Vessel, between: F32) -> Figure {
   (radius, when_empty) = (ant.caste.belly_radius(belly.load()), ant.caste.belly_radius(0))
   Figure {
@@ -170,9 +169,13 @@ fn Figure.plates(self, on_belly: Vec2, lens: Lens) -> F32 {
 }
 
 // The light that her belly sheds on the walls and on her neighbors.
-pub fn Figure.glow_quad(self) -> Quad { Quad.square(@belly_at(), 30 + @radius * @size * 3) }
+pub fn draw_glow(edit pass: RenderPass, figures: gpu.Buffer<Figure>) {
+  pass.draw_quads(figures, :add, ant => ant.glow_quad(), (pixel, ant) => ant.glow_at(pixel.uv))
+}
 
-pub fn Figure.glow_at(self, uv: Vec2) -> Rgba {
+fn Figure.glow_quad(self) -> Quad { Quad.square(@belly_at(), 30 + @radius * @size * 3) }
+
+fn Figure.glow_at(self, uv: Vec2) -> Rgba {
   falloff = saturate(1 - (uv - 0.5).length() * 2).powi(2)
   syrup.blend(@shares).with_alpha(falloff * sqrt(@radius * @size) * @filled * @filled * 0.2)
 }

@@ -6,6 +6,7 @@ import gpu
 import graphics { RenderPass }
 import shading { Quad, Rgba, Vec2, exp, ln, rgba, smoothstep, vec2 }
 import ../colony/chamber { Chamber }
+import ../colony/colony { Colony }
 import ../colony/nest
 import ./lens { distance_to_segment }
 
@@ -17,7 +18,8 @@ const headroom: F32 = 6
 
 data Stretch { from: Vec2, to: Vec2 }
 
-pub fn draw(edit pass: RenderPass, is_open: [Bool]) {
+pub fn draw(edit pass: RenderPass, colony: Colony) {
+  is_open = colony.opened_at.map(tick => tick is not none)
   var chambers = List<Chamber>(), stretches = List<Stretch>()
   for id, chamber in nest.chambers {
     if is_open[id] { chambers.push(chamber) }

@@ -48,11 +48,11 @@ fn meadow(at: Vec2, glow: Rgb) -> Rgb {
 // `distance` is 0.0 for the nearest blades and 1.0 for the farthest.
 data Blade { root: Vec2, height: F32, lean: F32, distance: F32 }
 
-const blade_count = 1100
+const blade_count = 1500
 const blades: List<Blade> = List.filled_by(blade_count, k => blade(k))
 
 fn blade(k: Int) -> Blade {
-  x = random(4 * k) * (land.width + 1200) - 600
+  x = random(4 * k) * (land.width + 2200) - 1100
   tuft = noise(vec2(x * 0.011, 2)).powi(2)
   distance = 1 - F32(k) / F32(blade_count)
   Blade {

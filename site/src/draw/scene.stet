@@ -5,12 +5,14 @@ import gpu
 import graphics { Fragment, Frame, RenderPass, Texture }
 import shading { Camera2d, Rgb, black, transparent }
 import ../colony/time { tick_seconds, ticks_per_second }
+import ../colony/tracer { Tracer }
 import ../page/session { Session }
-import ./beads { beads }
+import ./beads
 import ./figure { Figure }
 import ./hollows
 import ./lens { Lens }
 import ./outdoors
+import ./pipettes
 import ./puddles
 import ./seals
 import ./soil
@@ -21,48 +23,41 @@ import ./thread
 const ticks_per_hour = 3600 * ticks_per_second
 
 pub fn draw(canvas: HTMLCanvasElement, session: Session) {
-  (colony, camera, between) = (session.colony, session.viewpoint.camera(), F32(session.unspent))
-  time = (F32(colony.tick % ticks_per_hour) + between) * tick_seconds
   var frame = Frame.new(canvas)
-  lens = Lens { camera, pixel: camera.size.y / F32(frame.height), time }
-  ants = colony.ants.map(ant => Figure.of(ant, colony.ledger.vessels[ant.belly], between))
+  (colony, lens) = (session.colony, lens_for(session, frame))
+  ants = colony.ants.map(ant => Figure.of(ant, colony.ledger.vessels[ant.belly], lens.between))
   (figures, pools) = (gpu.Buffer.of(ants), gpu.Buffer.of(puddles.pools(colony)))
 
-  walls = draw_layer(edit frame, camera, 2, (edit pass) => {
-    hollows.draw(edit pass, colony.opened_at.map(tick => tick is not none))
-  })
-
-  light = draw_layer(edit frame, camera, 8, (edit pass) => {
-    pass.draw_quads(figures, :add, ant => ant.glow_quad(), (pixel, ant) => ant.glow_at(pixel.uv))
-    pass.draw_quads(pools, :add, pool => pool.glow_quad(), (pixel, pool) => pool.glow_at(pixel.uv))
+  walls = draw_layer(edit frame, lens.camera, 2, (edit pass) => hollows.draw(edit pass, colony))
+  light = draw_layer(edit frame, lens.camera, 8, (edit pass) => {
+    figure.draw_glow(edit pass, figures)
+    puddles.draw_glow(edit pass, pools)
   })
 
   frame.render_to_screen(black, (edit pass) => {
-    pass.camera = camera
+    pass.camera = lens.camera
     pass.fill(pixel => backdrop(pixel, walls, light, lens))
     outdoors.draw_grass(edit pass, lens)
-    pass.draw_quads(
-      pools,
-      :premultiplied,
-      pool => pool.quad(),
-      (pixel, pool) => pool.color_at(pixel.position_2d(), lens),
-    )
+    puddles.draw(edit pass, pools, lens)
     figure.draw(edit pass, figures, lens)
-    if session.followed is some(id) {
-      spotlight.draw(edit pass, ants[id], lens)
-      if session.tracer is some(tracer) { thread.draw(edit pass, tracer, lens) }
-      figure.draw(edit pass, gpu.Buffer.of([ants[id]]), lens)
-    }
-
-    pass.draw_quads(
-      gpu.Buffer.of(beads(colony, ants, between)),
-      :premultiplied,
-      bead => bead.quad(),
-      (pixel, bead) => bead.color_at(pixel.position_2d(), lens),
-    )
-    seals.draw(edit pass, colony, between, lens)
-    puddles.draw_pipettes(edit pass, colony, between, lens)
+    if session.followed is some(id) { draw_followed(edit pass, ants[id], session.tracer, lens) }
+    beads.draw(edit pass, colony.swallows, ants, lens)
+    seals.draw(edit pass, colony, lens)
+    pipettes.draw(edit pass, colony.meadow.drips, lens)
   })
+}
+
+fn lens_for(session: Session, frame: Frame) -> Lens {
+  (camera, between) = (session.viewpoint.camera(), F32(session.unspent))
+  time = (F32(session.colony.tick % ticks_per_hour) + between) * tick_seconds
+  Lens { camera, pixel: camera.size.y / F32(frame.height), time, between }
+}
+
+// She's drawn a second time, so that nothing can hide her.
+fn draw_followed(edit pass: RenderPass, ant: Figure, tracer: Tracer?, lens: Lens) {
+  spotlight.draw(edit pass, ant, lens)
+  if tracer is some(drop) { thread.draw(edit pass, drop, lens) }
+  figure.draw(edit pass, gpu.Buffer.of([ant]), lens)
 }
 
 // A layer has no sharp detail, so each of its pixels can be `coarseness` of the screen's across.

@@ -17,12 +17,13 @@ const burst_seconds: F32 = 1.6
 // `burst` runs from 0.0 to 1.0 once the seal is broken.
 data Seal { chamber: Chamber, is_broken: Bool, burst: F32 }
 
-pub fn draw(edit pass: RenderPass, colony: Colony, between: F32, lens: Lens) {
+pub fn draw(edit pass: RenderPass, colony: Colony, lens: Lens) {
   var seals = List<Seal>()
   for id, chamber in nest.chambers {
     if chamber.purpose != :crowd { continue }
     opened = colony.opened_at[id]
-    burst = (F32(colony.tick - (opened else colony.tick)) + between) * tick_seconds / burst_seconds
+    burst =
+      (F32(colony.tick - (opened else colony.tick)) + lens.between) * tick_seconds / burst_seconds
     if burst < 1 {
       seals.push(Seal { chamber, is_broken: opened is not none, burst })
     }

@@ -1,11 +1,11 @@
 // Moves the camera for the viewer: in after an ant, and back out to where it was when they let her
 // go.
 import shading { Vec2, exp }
+import extra/gestures { Motion }
 import ./viewpoint { Viewpoint }
 
 const close_up_pixels_per_unit: F32 = 4.5
 
-// The viewer's own zoom takes over from `closing_in`, and their drag from any of these.
 type Shot = still | closing_in | tracking | pulling_back
 
 // `before` is the view that the viewer had before the camera went in.
@@ -22,11 +22,12 @@ pub fn Director.pull_back(edit self) {
   if @shot != :still { @shot = :pulling_back }
 }
 
-pub fn Director.yield_zoom(edit self) {
-  @shot = if @shot is :closing_in | :tracking { :tracking } else { :still }
+// If the viewer zooms, the camera stays on the ant. If they drag, or go all the way out, it's
+// theirs.
+pub fn Director.yield_to(edit self, motion: Motion) {
+  is_zoom = motion.scale != 1 and motion.scale != 0
+  @shot = if is_zoom and @shot is :closing_in | :tracking { :tracking } else { :still }
 }
-
-pub fn Director.yield_all(edit self) { @shot = :still }
 
 pub fn Director.aim(edit self, edit viewpoint: Viewpoint, subject: Vec2?, seconds: F64) {
   (share, scale) = (1 - exp(F32(seconds) * -4), viewpoint.pixels_per_unit())

@@ -55,12 +55,7 @@ pub fn Session.new(viewpoint: Viewpoint, seed: Int = 1) -> Session {
 pub fn Session.grant(edit self, wish: Wish) {
   match wish {
     :move(motion) => {
-      if motion.scale == 1 or motion.scale == 0 {
-        @director.yield_all()
-      } else {
-        @director.yield_zoom()
-      }
-
+      @director.yield_to(motion)
       @viewpoint.move(motion)
     }
     :zoom(scale) => @grant(:move(@viewpoint.zoom_about_middle(scale)))
