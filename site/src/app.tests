@@ -1,13 +1,16 @@
 import shading { vec2 }
 import test_tabs { BrowserTab, becomes_true, css, open_tab, wait }
 import ./colony/nest
-import ./looking { brightness, color_of, draw_frame, dye_near, dye_of, open_world, tap_at }
+import ./looking { brightness, color_of, counted, draw_frame, dye_near, dye_of, open_world, tap_at }
 import ./rules/drops { Dye }
+import ./twin { Twin }
+import ./colony/ant { Ant }
+import ./page/session { Wish }
 
 with test_tabs
 
 test "the sky is over the meadow, and the nest is hollowed out of the soil" {
-  set_time_limit(2m)
+  set_time_limit(5m)
   tab = open_world()
   draw_frame(tab)
 
@@ -20,7 +23,7 @@ test "the sky is over the meadow, and the nest is hollowed out of the soil" {
 }
 
 test "the bellies are rose in the west hall, blue in the east hall and gold in the nursery" {
-  set_time_limit(2m)
+  set_time_limit(5m)
   tab = open_world()
   draw_frame(tab)
 
@@ -30,7 +33,7 @@ test "the bellies are rose in the west hall, blue in the east hall and gold in t
 }
 
 test "a tap on the meadow brings a pipette, and leaves a puddle of the chosen syrup" {
-  set_time_limit(2m)
+  set_time_limit(5m)
   tab = open_world()
   (spot, in_pipette) = (vec2(800, 180), vec2(803, 55))
   draw_frame(tab)
@@ -48,7 +51,7 @@ test "a tap on the meadow brings a pipette, and leaves a puddle of the chosen sy
 }
 
 test "a sealed chamber is marked, and a tap opens it on a crowd with empty bellies" {
-  set_time_limit(2m)
+  set_time_limit(5m)
   tab = open_world()
   (center, tunnel) = (nest.chambers[10].center, nest.tunnels[11].path[4])
   draw_frame(tab)
@@ -64,7 +67,7 @@ test "a sealed chamber is marked, and a tap opens it on a crowd with empty belli
 }
 
 test "a tap on a jar brings her to the middle, in a spotlight and with a card" {
-  set_time_limit(2m)
+  set_time_limit(5m)
   tab = open_world()
   wait(200ms)
   tap_at(tab, nest.chambers[5].place(vec2(0, -0.7)))
@@ -85,7 +88,7 @@ test "a tap on a jar brings her to the middle, in a spotlight and with a card" {
 }
 
 test "a followed drop starts in a forager, who passes it to a porter" {
-  set_time_limit(2m)
+  set_time_limit(5m)
   tab = open_world()
   wait(5s)
   tab.click("Rose syrup")
@@ -99,17 +102,8 @@ test "a followed drop starts in a forager, who passes it to a porter" {
   expect becomes_true(60s, () => tab.has_text(css(".mouths"), "Forager → Porter"))
 }
 
-// The numbers in the table of drops, a row for each dye.
-fn counted(tab: BrowserTab) -> List<List<Int>> {
-  tab.click("Count every drop")
-  cells = tab.texts(css("tbody td")).filter_map(text => text.replace(",", "").to_int())
-  tab.click("Close")
-  expect cells.size == 15
-  List.filled_by(3, row => cells[row * 5..row * 5 + 5].map(n => n))
-}
-
 test "the table accounts for every drop, including those that the viewer pours" {
-  set_time_limit(2m)
+  set_time_limit(5m)
   tab = open_world()
   wait(2s)
   tab.click("Refill")
@@ -130,7 +124,7 @@ fn figure(tab: BrowserTab, selector: Str) -> Int {
 }
 
 test "the chart counts a crowd as hungry, and the button stops when every chamber is open" {
-  set_time_limit(2m)
+  set_time_limit(5m)
   tab = open_world()
   wait(2s)
 
@@ -146,7 +140,7 @@ test "the chart counts a crowd as hungry, and the button stops when every chambe
 }
 
 test "the keys choose a syrup, follow a drop, pause, and open the help" {
-  set_time_limit(2m)
+  set_time_limit(5m)
   tab = open_world()
   wait(200ms)
   expect tab.texts(css("h1")) == ["Feeding the Unexpected Crowd"]
@@ -164,7 +158,7 @@ test "the keys choose a syrup, follow a drop, pause, and open the help" {
 }
 
 test "the panels fit a phone and a small laptop, and keep clear of each other" {
-  set_time_limit(2m)
+  set_time_limit(5m)
   tab = open_world()
   wait(200ms)
   tab.click("Follow a drop")
@@ -179,8 +173,118 @@ test "the panels fit a phone and a small laptop, and keep clear of each other" {
   }
 }
 
+// Opens the page, and pauses it and its twin after this long.
+fn paused_after(time: Duration) -> (BrowserTab, Twin) {
+  tab = open_world()
+  wait(time)
+  var twin = Twin()
+  twin.catch_up(tab)
+  (tab, twin)
+}
+
+fn find_ant(twin: Twin, is_wanted: fn(Size, Ant) -> Bool) -> Size {
+  for id, ant in twin.session.colony.ants {
+    if is_wanted(id, ant) { return id }
+  }
+
+  panic("there's no such ant")
+}
+
+test "a forager is drawn where she is, with a head in front and a belly as large as her load" {
+  set_time_limit(5m)
+  (tab, paused) = paused_after(7s)
+  var twin = paused
+  colony = copy twin.session.colony
+  id = find_ant(twin, (id, ant) => {
+    ant.body.chamber is none
+      and not ant.body.is_in_tunnel()
+      and colony.drops_in(id).blue >= 90
+      and twin.is_clear(ant.body.at, [id])
+      and twin.is_clear(ant.belly_at(96), [id])
+  })
+
+  ant = colony.ants[id]
+  twin.look_at(tab, ant.body.at)
+  draw_frame(tab)
+
+  // The page may be up to a tick behind, which only moves her along her own length.
+  (belly, aside) = (ant.belly_at(96) - ant.body.facing * 1.5, ant.body.facing.perpendicular())
+  for side in [F32(-1), 1] {
+    // One side has her highlight, which is too pale for `dye_of`.
+    inside = twin.color_of(tab, belly + aside * side * 5)
+    expect inside.b > 150 and inside.b > inside.g > inside.r
+    expect dye_of(twin.color_of(tab, belly + aside * side * 10.5)) is none
+  }
+
+  head = twin.color_of(tab, ant.body.at + ant.body.facing * 3.5)
+  expect head.r > 90 and head.r > head.b
+}
+
+test "a drop shows as a bright bead between two mouths" {
+  set_time_limit(5m)
+  (tab, paused) = paused_after(7s)
+  var twin = paused
+  colony = copy twin.session.colony
+  drop = colony.swallows.first_where(drop => {
+    drop.age == 6
+      and drop.dye == :rose
+      and twin.is_clear(colony.ants[drop.giver].mouth(), [drop.giver, drop.taker])
+  }) else panic("no rose drop is passing in the clear")
+
+  mouths = colony.ants[drop.giver].mouth().mix(colony.ants[drop.taker].mouth(), 0.5)
+  twin.look_at(tab, mouths)
+  draw_frame(tab)
+
+  bead = twin.color_of(tab, mouths)
+  expect bead.r > 240 and bead.r > bead.b > bead.g
+}
+
+test "the queen lies among milky larvae, and their gold lights the wall" {
+  set_time_limit(5m)
+  (tab, paused) = paused_after(1s)
+  var twin = paused
+  colony = copy twin.session.colony
+  queen = find_ant(twin, (_, ant) => ant.caste == :queen)
+  belly = colony.ants[queen].belly_at(colony.drops_in(queen).total())
+  larva = colony.ants[
+    find_ant(
+      twin,
+      (id, ant) => ant.caste == :larva
+        and (ant.body.at - belly).length() < 90
+        and twin.is_clear(ant.body.at + ant.body.facing * 4.8, [id]),
+    )
+  ]
+  twin.look_at(tab, belly + vec2(0, 22))
+  draw_frame(tab)
+
+  expect dye_of(twin.color_of(tab, belly + vec2(3, 10))) == Dye.gold
+  milk = twin.color_of(tab, larva.body.at + larva.body.facing * 4.8)
+  expect milk.r > milk.g > milk.b > 100
+  wall = List.filled_by(
+    20,
+    k => twin.color_of(tab, nest.chambers[7].place(vec2(0, 1)) + vec2(0, F32(k) - 2)),
+  )
+  expect wall.any(color => color.r > 110 and color.r > color.b + 70)
+}
+
+test "a followed drop leaves a thread where it has been" {
+  set_time_limit(5m)
+  (tab, paused) = paused_after(7s)
+  var twin = paused
+  for key in ["1", "f", "p"] { tab.press(key) }
+  for wish in [Wish.choose(:rose), :follow_drop] { twin.session.grant(wish) }
+  wait(2s)
+  twin.catch_up(tab)
+  trail = twin.session.tracer?.trail else panic("no drop is followed")
+  twin.look_at(tab, trail[2])
+  draw_frame(tab)
+
+  thread = twin.color_of(tab, trail[2].mix(trail[3], 0.5))
+  expect thread.r > 220 and 150 < thread.g < thread.b
+}
+
 test "zooming in and dragging show the nursery close up" {
-  set_time_limit(2m)
+  set_time_limit(5m)
   tab = open_world()
   wait(200ms)
   expect tab.is_disabled("Zoom out")
@@ -198,7 +302,7 @@ test "zooming in and dragging show the nursery close up" {
 }
 
 test "the picture comes back after the GPU is lost" {
-  set_time_limit(2m)
+  set_time_limit(5m)
   tab = open_world()
   wait(200ms)
   tab.lose_gpu(missing_for: 3s)

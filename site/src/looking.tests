@@ -53,3 +53,12 @@ pub fn tap_at(tab: BrowserTab, at: Vec2) {
   tab.pointer_down()
   tab.pointer_up()
 }
+
+// The numbers in the table of drops, a row for each dye.
+pub fn counted(tab: BrowserTab) -> List<List<Int>> {
+  tab.click("Count every drop")
+  cells = tab.texts(css("tbody td")).filter_map(text => text.replace(",", "").to_int())
+  tab.click("Close")
+  expect cells.size == 15
+  List.filled_by(3, row => cells[row * 5..row * 5 + 5].map(n => n))
+}

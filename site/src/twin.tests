@@ -1,0 +1,79 @@
+// A twin is a session that the test runs beside the page's, with the same seed and the same wishes. It
+// says where each thing should be in the picture.
+import extra/gestures { Motion }
+import shading { Vec2, vec2 }
+import test_tabs { BrowserTab, TestColor, css, wait }
+import ./colony/census
+import ./looking { counted }
+import ./page/session { Session }
+import ./page/viewpoint { Viewpoint }
+import ./rules/drops { Dye }
+
+const middle = vec2(400, 250)
+
+pub type Twin { pub session: Session }
+
+pub fn Twin.new() -> Twin { Twin { session: Session(Viewpoint(800, 500)) } }
+
+// Pauses the page, and steps the twin until it has the same numbers as the page's table.
+pub fn Twin.catch_up(edit self, tab: BrowserTab) {
+  tab.press("p")
+  wait(300ms)
+  shown = counted(tab)
+  while @table() != shown {
+    expect @session.colony.tick < 3000
+    @session.advance(1.0 / 30 + 1e-9)
+  }
+}
+
+fn Twin.table(self) -> List<List<Int>> {
+  Dye.all.map(dye => {
+    found = census.account(@session.colony, dye)
+    [found.poured, found.in_puddles, found.in_ants, found.in_jars, found.digested].map(n => n)
+  })
+}
+
+// Zooms in on a place by the button and by dragging, until a unit of the world is 4 pixels.
+pub fn Twin.look_at(edit self, tab: BrowserTab, place: Vec2) {
+  if @session.viewpoint.can_zoom_out() { tab.click("Show all") }
+  @session.grant(:zoom(0))
+  for _ in 0..3 {
+    tab.click("Zoom in")
+    @session.grant(:zoom(2))
+    @drag_to_middle(tab, place)
+    wait(100ms)
+  }
+}
+
+fn Twin.drag_to_middle(edit self, tab: BrowserTab, place: Vec2) {
+  by = (middle - @pixel_of(place)).map(F32.round).min(middle - 5).max(vec2(5, 5) - middle)
+  if by.length() < 20 { return }
+  to = middle + by
+  tab.point_at(css("canvas"), middle.x, middle.y)
+  tab.pointer_down()
+  tab.point_at(css("canvas"), to.x, to.y)
+  tab.pointer_up()
+  @session.grant(:move(Motion { x: to.x, y: to.y, dx: by.x, dy: by.y, pointer_count: 1 }))
+}
+
+fn Twin.pixel_of(self, place: Vec2) -> Vec2 {
+  (place - @session.viewpoint.camera().top_left) * @session.viewpoint.pixels_per_unit()
+}
+
+pub fn Twin.color_of(self, tab: BrowserTab, place: Vec2) -> TestColor {
+  pixel = @pixel_of(place)
+  tab.color_at(css("canvas"), pixel.x, pixel.y)
+}
+
+// Whether no ants but these are near enough to a place to cover it.
+pub fn Twin.is_clear(self, place: Vec2, except: [Int]) -> Bool {
+  colony = @session.colony
+  for id, ant in colony.ants {
+    load = colony.drops_in(id).total()
+    by_belly = (ant.belly_at(load) - place).length() < ant.caste.belly_radius(load) * 1.1 + 1.5
+    by_head = (ant.body.at - place).length() < ant.caste.size * 4.5
+    if (by_belly or by_head) and not except.has(id) { return false }
+  }
+
+  true
+}
