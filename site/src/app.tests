@@ -20,6 +20,10 @@ test "the sky is over the meadow, and the nest is hollowed out of the soil" {
   expect meadow.g > meadow.r and meadow.g > meadow.b
   expect soil.r > soil.g > soil.b
   expect brightness(tunnel) < brightness(soil) - 20
+
+  // Blades of grass stand dark against the afterglow.
+  horizon = List.filled_by(60, k => color_of(tab, vec2(700 + F32(k) * 4, 124)))
+  expect horizon.count(color => color.r < 100) > 10 and horizon.count(color => color.r > 150) > 5
 }
 
 test "the bellies are rose in the west hall, blue in the east hall and gold in the nursery" {
@@ -48,6 +52,10 @@ test "a tap on the meadow brings a pipette, and leaves a puddle of the chosen sy
   wait(1s)
   draw_frame(tab)
   expect dye_of(color_of(tab, spot)) == Dye.blue
+
+  // A puddle of 1,200 drops reaches 31 units to each side, and a forager may be standing in it.
+  expect dye_near(tab, spot + vec2(22, 2), 5) == Dye.blue
+  expect dye_of(color_of(tab, spot + vec2(44, 2))) is none
 }
 
 test "a sealed chamber is marked, and a tap opens it on a crowd with empty bellies" {
@@ -81,6 +89,8 @@ test "a tap on a jar brings her to the middle, in a spotlight and with a card" {
   belly = color_of(tab, vec2(890, 700))
   expect belly.r > 200 and belly.b < 110
   expect brightness(color_of(tab, vec2(1300, 60))) < 50
+  across_ring = List.filled_by(120, k => color_of(tab, vec2(1020 + F32(k) * 2, 600)))
+  expect across_ring.any(color => color.r > 235 and color.b > 215)
 
   tab.click("Stop following")
   wait(200ms)

@@ -1,8 +1,8 @@
-// A twin is a session that the test runs beside the page's, with the same seed and the same wishes. It
-// says where each thing should be in the picture.
-import extra/gestures { Motion }
+// A twin is a session that the test runs beside the page's, with the same seed and the same wishes.
+// It says where each thing should be in the picture.
 import shading { Vec2, vec2 }
 import test_tabs { BrowserTab, TestColor, css, wait }
+import extra/gestures { Motion }
 import ./colony/census
 import ./looking { counted }
 import ./page/session { Session }

@@ -1,4 +1,5 @@
 import shading { vec2 }
+import ../colony/census
 
 // The window is the same size as the world, so a tap's pixels are the world's units.
 fn new_session() -> Session { Session(Viewpoint(1600, 1000)) }
@@ -86,4 +87,47 @@ test "on a phone, a crowd arrives in the part of the nest that's shown" {
   var session = Session(Viewpoint(375, 740))
   session.grant(:add_crowd)
   expect session.colony.sealed_chambers() == [8, 9, 10, 11, 13]
+}
+
+type Input =
+  | tap(u8, u8)
+  | drag(i8, i8)
+  | zoom_in
+  | show_all
+  | crowd
+  | follow
+  | let_go
+  | drip
+  | pause
+  | start_over
+
+table wish_for(input: Input) -> Wish {
+  :tap(x, y)    => :tap(F64(x) * 7, F64(y) * 4)
+  :drag(dx, dy) => :move(Motion { x: 800, y: 500, dx: F64(dx) * 9, dy: F64(dy) * 9, pointer_count: 1 })
+  :zoom_in      => :zoom(2)
+  :show_all     => :zoom(0)
+  :crowd        => :add_crowd
+  :follow       => :follow_drop
+  :let_go       => :let_go
+  :drip         => :drip
+  :pause        => :toggle(:paused)
+  :start_over   => :start_over
+}
+
+test "whatever the viewer does, the camera stays on the world and the drops add up" (
+  inputs: [Input; 8],
+) {
+  set_time_limit(5m)
+  var session = new_session()
+  for input in inputs {
+    session.grant(wish_for(input))
+    session.advance(0.1)
+    middle = middle_of(session)
+    expect -1 < middle.x < 1601 and -1 < middle.y < 1001
+  }
+
+  for dye in Dye.all {
+    found = census.account(session.colony, dye)
+    expect found.in_puddles + found.in_ants + found.in_jars + found.digested == found.poured
+  }
 }
