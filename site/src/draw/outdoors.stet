@@ -56,7 +56,7 @@ fn blade(k: Int) -> Blade {
   tuft = noise(vec2(x * 0.011, 2)).powi(2)
   distance = 1 - F32(k) / F32(blade_count)
   Blade {
-    root: vec2(x, land.horizon + 6 - distance * 5),
+    root: vec2(x, land.horizon + 7 - distance * 4),
     height: 14 + random(4 * k + 1) * (22 + tuft * 135) * (1 - distance * 0.4),
     lean: random(4 * k + 2) - 0.5,
     distance,
@@ -84,5 +84,5 @@ fn Blade.color_at(self, pixel: Fragment, lens: Lens) -> Rgba? {
   if cover == 0 { return none }
 
   near = rgb(0.006, 0.02, 0.018).mix(rgb(0.02, 0.05, 0.035), up)
-  near.mix(rgb(0.16, 0.07, 0.09), @distance * @distance).with_alpha(cover * smoothstep(0, 0.1, up))
+  near.mix(rgb(0.16, 0.07, 0.09), @distance * @distance).with_alpha(cover * smoothstep(0, 2, up * @height))
 }
