@@ -84,5 +84,6 @@ fn Blade.color_at(self, pixel: Fragment, lens: Lens) -> Rgba? {
   if cover == 0 { return none }
 
   near = rgb(0.006, 0.02, 0.018).mix(rgb(0.02, 0.05, 0.035), up)
-  near.mix(rgb(0.16, 0.07, 0.09), @distance * @distance).with_alpha(cover * smoothstep(0, 2, up * @height))
+  near.mix(rgb(0.16, 0.07, 0.09), @distance * @distance)
+    .with_alpha(cover * smoothstep(0, 2, up * @height))
 }

@@ -62,7 +62,8 @@ fn Seal.cloud_at(self, at: Vec2) -> Rgba {
   distance = @chamber.distance(at) + (billow - 0.5) * 30
   thickness = smoothstep(spread * 70, spread * 70 - 30, distance)
     * smoothstep(spread * 130 - 110, spread * 130 - 80, distance)
-  flash = exp(-((@chamber.on_disk(at).length() - 1 - spread * 0.7) / 0.025).powi(2)) * (1 - @burst).powi(3)
+  flash = exp(-((@chamber.on_disk(at).length() - 1 - spread * 0.7) / 0.025).powi(2))
+    * (1 - @burst).powi(3)
   paint(
     paint(
       transparent,
