@@ -1,0 +1,195 @@
+// An auditor keeps her own books beside a running colony, and compares them after every tick. She
+// only goes by what a viewer could see: drips, sips, beads between mouths, and ants who part. Her
+// numbers are written out here, so that a slip in the colony's isn't in hers too.
+import shading { vec2 }
+import ../rules/drops { Drops, Dye }
+import ./ant { Ant }
+import ./colony { Colony }
+
+data Falling { lands_at: Int, dye: Dye }
+
+// What's known of one ant. `diary` has what she gave at each meeting since she last came home.
+data Page { drops: Drops, given: Int = 0, diary: List<Int> = [], last_digested: Int? = none }
+
+// How often each thing was seen, so that a test can tell that its run had them all.
+data Seen { sips: Int = 0, returns: Int = 0, empty_exits: Int = 0, loaded_exits: Int = 0 }
+
+type Auditor {
+  ants: List<Ant> = [],
+  pages: List<Page> = [],
+  puddles: List<Drops> = [],
+  falling: List<Falling> = [],
+  poured: Drops,
+  digested: Drops = Drops {},
+  seen: Seen = Seen {},
+}
+
+fn Auditor.new(colony: Colony) -> Auditor {
+  Auditor {
+    ants: colony.ants,
+    pages: List.filled_by(colony.ants.size, id => Page { drops: colony.drops_in(id) }),
+    poured: colony.ledger.poured,
+  }
+}
+
+// A newcomer should be empty, and nobody else should be any different.
+fn Auditor.open(edit self, edit colony: Colony, chamber: Int) {
+  colony.open(chamber)
+  expect colony.ants[..@ants.size] == @ants
+  @pages.grow_by(colony.ants.size - @pages.size, Page { drops: Drops {} })
+  @ants = colony.ants
+}
+
+fn Auditor.drip(edit self, edit colony: Colony, x: F32, dye: Dye) {
+  colony.drip(vec2(x, 180), dye)
+  @falling.push(Falling { lands_at: colony.tick + 24, dye })
+}
+
+fn Auditor.run(edit self, edit colony: Colony, seconds: Int) {
+  for _ in 0..seconds * 30 {
+    colony.step()
+    @check_decisions(colony)
+    @check_meadow(colony)
+    @enter_swallows(colony)
+    @enter_digestions(colony)
+    @check_memories(colony)
+    for id, page in @pages { expect colony.drops_in(id) == page.drops }
+    expect colony.ledger.poured == @poured and colony.ledger.digested == @digested
+    @ants = colony.ants
+  }
+}
+
+fn last_five(diary: [Int]) -> List<Int> {
+  List.filled_by(5, k => diary.get(diary.size - 5 + k) else 0)
+}
+
+// A forager who's free in her hall leaves once she's down to half of what her last five meetings
+// took, or to a third of her 96 drops if that's less.
+fn Auditor.check_decisions(edit self, colony: Colony) {
+  for id, before in @ants {
+    if before.caste != :forager or before.errand != :unloading { continue }
+    (after, load) = (colony.ants[id], @pages[id].drops.total())
+    if before.body.is_traveling() {
+      expect after.errand == :unloading
+      continue
+    }
+
+    leaves = not before.is_meeting and load <= 32 and load * 2 <= last_five(@pages[id].diary).sum()
+    expect after.errand == (if leaves { :searching } else { :unloading })
+    expect after.body.is_traveling() == leaves and after.body.chamber == before.home
+    if leaves and load == 0 { @seen.empty_exits += 1 }
+    if leaves and load > 0 { @seen.loaded_exits += 1 }
+  }
+}
+
+// Each drip is 1,200 drops. What's missing from a puddle is in the foragers who stand at its rim.
+fn Auditor.check_meadow(edit self, colony: Colony) {
+  var expected = Drops {}, found = Drops {}
+  for drip in @falling.filter(drip => drip.lands_at == colony.tick) {
+    @poured.add(drip.dye, 1200)
+    expected.add(drip.dye, 1200)
+  }
+
+  puddles = colony.meadow.puddles.map(puddle => colony.ledger.vessels[puddle.vessel].drops)
+  for dye in Dye.all {
+    expected.add(dye, @puddles.sum(drops => drops.count(dye)))
+    found.add(dye, puddles.sum(drops => drops.count(dye)))
+  }
+
+  for id, ant in colony.ants {
+    if ant.errand != :drinking { continue }
+
+    // She may have digested a drop in the same tick, which would hide her sip.
+    var had = colony.drops_in(id)
+    for meal in colony.digestions.filter(meal => meal.eater == id) { had.add(meal.dye, 1) }
+    dye = Dye.all.first_where(dye => had.count(dye) > @pages[id].drops.count(dye)) else continue
+    expect ant.caste == :forager and ant.body.chamber is none
+    expect (ant.body.at - colony.meadow.puddles[ant.target].at).length() < 90
+    @pages[id].drops.add(dye, 1)
+    found.add(dye, 1)
+    @seen.sips += 1
+  }
+
+  expect found == expected
+  @puddles = puddles
+}
+
+fn Auditor.enter_swallows(edit self, colony: Colony) {
+  for drop in colony.swallows {
+    if drop.age > 0 { continue }
+    (giver, taker) = (colony.ants[drop.giver], colony.ants[drop.taker])
+    expect giver.is_meeting and taker.is_meeting and giver.body.chamber == taker.body.chamber
+    expect (giver.mouth() - taker.mouth()).length() < 25
+    @pages[drop.giver].drops.add(drop.dye, -1)
+    @pages[drop.giver].given += 1
+    @pages[drop.taker].drops.add(drop.dye, 1)
+  }
+}
+
+// An adult takes 24 seconds over a drop, a larva 8, and the queen two thirds of one.
+fn Auditor.enter_digestions(edit self, colony: Colony) {
+  for meal in colony.digestions {
+    ticks = match colony.ants[meal.eater].caste {
+      :queen => 20
+      :larva => 240
+      else => 720
+    }
+
+    edit page = @pages[meal.eater]
+    if page.last_digested is some(tick) { expect colony.tick - tick >= ticks }
+    page.last_digested = colony.tick
+    page.drops.add(meal.dye, -1)
+    @digested.add(meal.dye, 1)
+  }
+}
+
+fn Auditor.check_memories(edit self, colony: Colony) {
+  for id, before in @ants {
+    if before.caste != :forager { continue }
+    after = colony.ants[id]
+    edit page = @pages[id]
+    if before.is_meeting and not after.is_meeting { page.diary.push(replace(edit page.given, 0)) }
+    if before.errand != :unloading and after.errand == :unloading {
+      page.diary.clear()
+      @seen.returns += 1
+    }
+
+    expect after.memory.unloaded.map(drops => Int(drops)) == last_five(page.diary)
+  }
+}
+
+test "the books agree at every tick, through plenty, two crowds and a famine" {
+  set_time_limit(5m)
+  var colony = Colony(4), auditor = Auditor(colony)
+  for round in 0..8 {
+    if round == 2 { auditor.open(edit colony, 8) }
+    if round == 5 { auditor.open(edit colony, 13) }
+    auditor.drip(edit colony, 450, Dye.all[round % 3])
+    auditor.drip(edit colony, 1150, Dye.all[round / 3])
+    auditor.run(edit colony, 10)
+  }
+
+  auditor.run(edit colony, 70)
+
+  expect auditor.puddles.all(drops => drops.total() == 0)
+  expect auditor.seen.sips == 16 * 1200 and auditor.seen.returns > 150
+  expect auditor.seen.empty_exits > 5 and auditor.seen.loaded_exits > 100
+}
+
+type Act = crowd(Crowd) | drip(u8, Dye) | wait
+type Crowd = Int where 8 <= it < 14
+
+// Five drips fit in a puddle, so none of these overflows.
+test "the books agree in any colony, whatever the viewer does first" (seed: u16, acts: [Act; 5]) {
+  set_time_limit(5m)
+  var colony = Colony(seed), auditor = Auditor(colony)
+  for act in acts {
+    match act {
+      :crowd(chamber) => auditor.open(edit colony, chamber)
+      :drip(x, dye) => auditor.drip(edit colony, F32(x) * 7 - 90, dye)
+      :wait => auditor.run(edit colony, 1)
+    }
+  }
+
+  auditor.run(edit colony, 2)
+}
