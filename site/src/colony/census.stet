@@ -1,6 +1,7 @@
 // Counts that are taken for the viewer. No ant ever sees them.
 import ../rules/drops { Dye }
 import ./colony { Colony }
+import ./ownership
 
 // A forager counts from when she decides to leave until she's back in her hall.
 pub fn foragers_out(colony: Colony) -> Int {
@@ -27,9 +28,18 @@ pub data Account {
 }
 
 pub fn account(colony: Colony, dye: Dye) -> Account {
+  // No drop is missed, or counted twice.
+  claim result.poured == result.in_puddles + result.in_ants + result.in_jars + result.digested
+  claim result.dye == dye and result.poured == colony.ledger.poured.count(dye)
+  claim result.digested == colony.ledger.digested.count(dye)
+
   ledger = colony.ledger
+  proof ownership.every_drop_has_an_owner(colony.ants, colony.meadow.puddles, ledger.vessels, dye)
   var in_ants = 0, in_jars = 0
-  for ant in colony.ants {
+  for done, ant in colony.ants {
+    invariant in_ants + in_jars
+      == colony.ants[..done].sum(other => ledger.vessels[other.belly].drops.count(dye))
+
     drops = ledger.vessels[ant.belly].drops.count(dye)
     if ant.caste == :jar { in_jars += drops } else { in_ants += drops }
   }

@@ -13,6 +13,7 @@ import ./meadow { Meadow }
 import ./meeting { Meeting, Swallow, swallow_ticks }
 import ./neighbors { Neighbors }
 import ./nest { ChamberId }
+import ./ownership { have_own_vessels }
 
 const personal_space: F32 = 10
 
@@ -33,6 +34,7 @@ pub type Colony {
   neighbors: Neighbors = Neighbors(),
   rng: Rng,
 }
+  claim have_own_vessels(@ants, @meadow.puddles, @ledger.vessels)
 
 pub fn Colony.new(seed: Int) -> Colony {
   var colony = Colony { rng: random.new(seed) }
