@@ -9,7 +9,7 @@ import ./foraging
 import ./founding
 import ./housework
 import ./jars { Jars }
-import ./meadow { Meadow }
+import ./meadow { Meadow, drops_per_drip }
 import ./meeting { Meeting, Swallow, swallow_ticks }
 import ./neighbors { Neighbors }
 import ./nest { ChamberId }
@@ -35,6 +35,14 @@ pub type Colony {
   rng: Rng,
 }
   claim have_own_vessels(@ants, @meadow.puddles, @ledger.vessels)
+
+  // Syrup only comes, goes or moves as time passes, and only `drip` puts any in the air.
+  claim every pub method except [step] {
+    @ledger.poured == old @ledger.poured
+      and @ledger.digested == old @ledger.digested
+      and @ledger.vessels.starts_with(old @ledger.vessels)
+  }
+  claim every pub method except [step, drip] { identical(@meadow, old @meadow) }
 
 pub fn Colony.new(seed: Int) -> Colony {
   var colony = Colony { rng: random.new(seed) }
@@ -67,9 +75,23 @@ pub fn Colony.sealed_chambers(self) -> List<ChamberId> {
 }
 
 // Lets a drip of syrup fall on the meadow, as near to `at` as it can.
-pub fn Colony.drip(edit self, at: Vec2, dye: Dye) { @meadow.drip(at, dye) }
+pub fn Colony.drip(edit self, at: Vec2, dye: Dye) {
+  claim every other: Dye {
+    @meadow.falling(other) == old @meadow.falling(other) + (if other == dye { 1 } else { 0 })
+  }
+
+  @meadow.drip(at, dye)
+}
 
 pub fn Colony.step(edit self) {
+  // Only a drip that lands adds syrup. It adds its own dye, and it only lands once.
+  claim never uses Ledger.pour except [Meadow.step]
+  claim every dye: Dye {
+    added = @ledger.poured.count(dye) - old @ledger.poured.count(dye)
+    0 <= added <= drops_per_drip * old @meadow.landing(dye)
+      and @meadow.falling(dye) == old @meadow.falling(dye) - old @meadow.landing(dye)
+  }
+
   @tick += 1
   @meadow.step(edit @ledger)
   @run_errands()

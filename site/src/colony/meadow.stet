@@ -26,13 +26,46 @@ pub type Meadow { pub readonly puddles: List<Puddle> = [], pub readonly drips: L
 
 pub fn Meadow.new() -> Meadow { Meadow {} }
 
+// How many drips of a dye are in the air, and how many of those land at the next tick.
+pub spec fn Meadow.falling(self, dye: Dye) -> Int {
+  @drips.count(drip => drip.dye == dye and drip.age < fall_ticks)
+}
+
+pub spec fn Meadow.landing(self, dye: Dye) -> Int { landing_among(@drips, dye) }
+
+spec fn landing_among(drips: [Drip], dye: Dye) -> Int {
+  drips.count(drip => drip.dye == dye and drip.age == fall_ticks - 1)
+}
+
+// Whether this many drips of a dye have been poured. They're poured whole, unless a puddle fills.
+spec fn has_poured(before: Ledger, after: Ledger, puddles: [Puddle], dye: Dye, drips: Int) -> Bool {
+  added = after.poured.count(dye) - before.poured.count(dye)
+  0 <= added <= drops_per_drip * drips
+    and (added == drops_per_drip * drips or has_full_puddle(puddles, after))
+}
+
+spec fn has_full_puddle(puddles: [Puddle], ledger: Ledger) -> Bool {
+  any puddle in puddles {
+    puddle.vessel < ledger.vessels.size and ledger.vessels[puddle.vessel].room() == 0
+  }
+}
+
 pub fn Meadow.drip(edit self, at: Vec2, dye: Dye) {
   @drips.push(Drip { at: land.on_meadow(at, 32), dye })
 }
 
 pub fn Meadow.step(edit self, edit ledger: Ledger) {
+  claim every dye: Dye {
+    has_poured(old ledger, ledger, @puddles, dye, old @landing(dye))
+      and @falling(dye) == old @falling(dye) - old @landing(dye)
+  }
+
   for edit puddle in @puddles { puddle.fresh_for = max(puddle.fresh_for - 1, 0) }
   for k in 0..@drips.size {
+    invariant every color: Dye {
+      has_poured(old ledger, ledger, @puddles, color, landing_among((old @drips)[..k], color))
+    }
+
     @drips[k].age += 1
     (at, dye) = (@drips[k].at, @drips[k].dye)
     if @drips[k].age == fall_ticks { @spill(at, dye, edit ledger) }
@@ -43,6 +76,12 @@ pub fn Meadow.step(edit self, edit ledger: Ledger) {
 
 // Syrup that lands in or beside a puddle mixes with it.
 fn Meadow.spill(edit self, at: Vec2, dye: Dye, edit ledger: Ledger) {
+  claim every other: Dye {
+    has_poured(old ledger, ledger, @puddles, other, if other == dye { 1 } else { 0 })
+  }
+
+  claim if has_full_puddle(old @puddles, old ledger) { has_full_puddle(@puddles, ledger) }
+
   touched = @puddles.find_where(puddle => {
     load = ledger.vessels[puddle.vessel].load()
     load > 0 and ((at - puddle.at) / (puddle_radii(load) + vec2(20, 10))).length() < 1
