@@ -23,6 +23,13 @@ pub data Body {
 
 pub fn Body.is_traveling(self) -> Bool { @crossing is not none }
 
+// The chamber at the far end of her tunnel, or the one that she's in. It's none for the meadow.
+pub spec fn Body.destination(self) -> ChamberId? {
+  crossing = @crossing else return @chamber
+  tunnel = nest.tunnels.get(crossing.way) else return @chamber
+  if crossing.is_going_up { tunnel.upper } else { tunnel.lower }
+}
+
 pub fn Body.is_in_tunnel(self) -> Bool { (@crossing?.reached else 0) > 0 }
 
 pub fn Body.is_near_goal(self, distance: F32) -> Bool {

@@ -14,6 +14,7 @@ import ./meeting { Meeting, Swallow, swallow_ticks }
 import ./neighbors { Neighbors }
 import ./nest { ChamberId }
 import ./ownership { have_own_vessels }
+import ./roles { keeps_her_place }
 
 const personal_space: F32 = 10
 
@@ -35,6 +36,7 @@ pub type Colony {
   rng: Rng,
 }
   claim have_own_vessels(@ants, @meadow.puddles, @ledger.vessels)
+  claim every ant in @ants { keeps_her_place(ant) }
 
   // Syrup only comes, goes or moves as time passes, and only `drip` puts any in the air.
   claim every pub method except [step] {

@@ -9,8 +9,10 @@ import ./chance { luck }
 import ./land
 import ./meadow { Meadow, puddle_radii }
 import ./nest
+import ./roles { keeps_her_place }
 
 pub fn step(edit ant: Ant, meadow: Meadow, edit ledger: Ledger, edit rng: Rng) {
+  proved require ant.caste == :forager and keeps_her_place(ant) and not ant.body.is_traveling()
   spec was_unloading = old ant.errand == :unloading
   spec chose_to_leave = wants_to_leave(old ledger.vessels[ant.belly].load(), old ant.memory)
 
@@ -22,6 +24,8 @@ pub fn step(edit ant: Ant, meadow: Meadow, edit ledger: Ledger, edit rng: Rng) {
   claim if was_unloading and not chose_to_leave {
     ant.body.is_traveling() == old ant.body.is_traveling()
   }
+
+  claim keeps_her_place(ant)
 
   load = ledger.vessels[ant.belly].load()
   match ant.errand {

@@ -2,7 +2,7 @@
 import random { Rng }
 import shading { Vec2, direction, saturate, sqrt, vec2 }
 import ../rules/drops { Dye }
-import ../rules/ledger { Ledger }
+import ../rules/ledger { Ledger, Vessel }
 import ./ant { Ant }
 import ./caste { Caste }
 import ./chamber { Purpose }
@@ -10,6 +10,7 @@ import ./errand { Errand }
 import ./jars
 import ./land
 import ./nest { ChamberId }
+import ./roles { keeps_her_place }
 
 // A chamber that has others below it needs more porters, since their syrup passes through it.
 table residents(purpose: Purpose, caste: Caste) -> Int {
@@ -34,8 +35,25 @@ table residents(purpose: Purpose, caste: Caste) -> Int {
   _        | _        => 0
 }
 
+// Whether she's as an ant should be on arriving, with `vessel` for a belly.
+spec fn is_newcomer(ant: Ant, vessel: Int, vessels: [Vessel]) -> Bool {
+  ant.belly == vessel
+    and ant.belly < vessels.size
+    and vessels[ant.belly].capacity == ant.caste.capacity
+    and vessels[ant.belly].load() == 0
+    and keeps_her_place(ant)
+}
+
 // Adds a chamber's ants, with empty bellies.
 pub fn populate(home: ChamberId, edit ants: List<Ant>, edit ledger: Ledger, edit rng: Rng) {
+  spec others = old ledger.vessels.size - old ants.size
+  claim ants.size >= old ants.size
+    and identical(ants[..old ants.size], old ants)
+    and ledger.vessels.starts_with(old ledger.vessels)
+  claim ledger.poured == old ledger.poured and ledger.digested == old ledger.digested
+  claim ledger.vessels.size == ants.size + others
+  claim every id in old ants.size..ants.size { is_newcomer(ants[id], id + others, ledger.vessels) }
+
   chamber = nest.chambers[home]
   for caste in Caste.all {
     count = residents(chamber.purpose, caste)

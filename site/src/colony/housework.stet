@@ -5,12 +5,16 @@ import ../rules/ledger { Vessel }
 import ./ant { Ant }
 import ./jars { Jars }
 import ./nest
+import ./roles { keeps_her_place }
 import ./time { ticks_per_second }
 
 // How long an ant keeps at something that isn't working, before she tries something else.
 const patience = 7 * ticks_per_second
 
 pub fn step(edit ant: Ant, belly: Vessel, jars: Jars, edit rng: Rng) {
+  proved require ant.caste != :forager and keeps_her_place(ant) and not ant.body.is_traveling()
+  claim keeps_her_place(ant) and ant.caste == old ant.caste and ant.belly == old ant.belly
+
   ant.ticks_at_errand += 1
   match ant.errand {
     :fetching => fetch(edit ant, belly, jars, edit rng)
