@@ -10,11 +10,11 @@ import ./founding
 import ./housework
 import ./jars { Jars }
 import ./meadow { Meadow, drops_per_drip }
-import ./meeting { Meeting, Swallow, swallow_ticks }
+import ./meeting { Meeting, Swallow, meet_in_pairs, stays_put, swallow_ticks }
 import ./neighbors { Neighbors }
 import ./nest { ChamberId }
 import ./ownership { have_own_vessels }
-import ./roles { keeps_her_place }
+import ./roles { keeps_her_place, visit_only_jars }
 
 const personal_space: F32 = 10
 
@@ -37,6 +37,8 @@ pub type Colony {
 }
   claim have_own_vessels(@ants, @meadow.puddles, @ledger.vessels)
   claim every ant in @ants { keeps_her_place(ant) }
+  claim visit_only_jars(@ants) and @jars.are_among(@ants)
+  claim meet_in_pairs(@ants, @meetings)
 
   // Syrup only comes, goes or moves as time passes, and only `drip` puts any in the air.
   claim every pub method except [step] {
@@ -168,14 +170,28 @@ fn Colony.begin_meetings(edit self) {
 fn Colony.approach_jar(edit self, id: Size) -> Size? {
   jar = @ants[id].target
   @ants[id].body.goal = jars.place_to_visit(@ants[jar], @ants[id])
-  if @ants[id].body.is_near_goal(8) and not @ants[jar].is_meeting { jar } else { none }
+  are_free = not @ants[id].is_meeting and not @ants[jar].is_meeting
+  if are_free and @ants[id].body.is_near_goal(8) { jar } else { none }
+}
+
+spec fn can_meet(ants: [Ant], first: Size, second: Size) -> Bool {
+  first != second
+    and first < ants.size
+    and second < ants.size
+    and not ants[first].is_meeting
+    and not ants[second].is_meeting
 }
 
 fn Colony.partner_for(self, id: Size) -> Size? {
+  claim if result is some(other) { can_meet(@ants, id, other) }
+
   ant = @ants[id]
   if not ant.wants_company() { return none }
   var best: Size? = none, best_appeal: F32 = 0
   @neighbors.each_near(ant.body.at, ant.antenna_range(), (other, toward) => {
+    invariant best_appeal >= 0
+    invariant if best is some(found) { can_meet(@ants, id, found) }
+
     if other == id or other == ant.last_met { return }
     appeal = ant.appeal_of(@ants[other], toward)
     if appeal > best_appeal { (best, best_appeal) = (other, appeal) }
@@ -187,7 +203,15 @@ fn Colony.partner_for(self, id: Size) -> Size? {
 fn Colony.hold_meetings(edit self) {
   for edit drop in @swallows { drop.age += 1 }
   @swallows.retain(drop => drop.age < swallow_ticks)
-  for edit meeting in @meetings {
+  for done, edit meeting in @meetings {
+    invariant every id, before in old @ants { stays_put(before, @ants[id]) }
+    invariant every other in @meetings { other.is_a_pair_of(@ants) }
+    invariant every id, ant in @ants {
+      @meetings[..done].count(other => other.has(id) and not other.is_over())
+          + (old @meetings)[done..].count(other => other.has(id))
+        == Int(ant.is_meeting)
+    }
+
     meeting.step(edit @ants, edit @ledger, edit @swallows, edit @rng)
   }
 

@@ -42,6 +42,8 @@ spec fn is_newcomer(ant: Ant, vessel: Int, vessels: [Vessel]) -> Bool {
     and vessels[ant.belly].capacity == ant.caste.capacity
     and vessels[ant.belly].load() == 0
     and keeps_her_place(ant)
+    and not ant.is_meeting
+    and not ant.is_visiting_jar()
 }
 
 // Adds a chamber's ants, with empty bellies.

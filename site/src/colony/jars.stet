@@ -5,6 +5,7 @@ import shading { Vec2, direction, sqrt, vec2 }
 import ./ant { Ant }
 import ./chamber { Chamber }
 import ./nest { ChamberId }
+import ./roles { is_jar }
 
 // Hangs the `k`th of a chamber's `count` jars by her legs, with her belly below her.
 pub fn hang(edit jar: Ant, chamber: Chamber, k: Int, count: Int) {
@@ -16,7 +17,19 @@ pub fn hang(edit jar: Ant, chamber: Chamber, k: Int, count: Int) {
 // Which ants are each chamber's jars.
 pub type Jars { by_chamber: List<List<Size>> }
 
+pub spec fn Jars.are_among(self, ants: [Ant]) -> Bool {
+  every ids in @by_chamber {
+    every id in ids { is_jar(id, ants) }
+  }
+}
+
+pub spec fn Jars.has(self, id: Size) -> Bool {
+  any ids in @by_chamber { ids.has(id) }
+}
+
 pub fn Jars.among(ants: [Ant]) -> Jars {
+  claim result.are_among(ants)
+
   var by_chamber = List.filled(nest.chamber_count, List<Size>())
   for id, ant in ants {
     if ant.caste == :jar { by_chamber[ant.home].push(id) }
@@ -27,6 +40,8 @@ pub fn Jars.among(ants: [Ant]) -> Jars {
 
 // A visitor can't tell how full a jar is until they meet, so any will do.
 pub fn Jars.choose(self, chamber: ChamberId, edit rng: Rng) -> Size? {
+  claim if result is some(id) { @has(id) }
+
   rng.choice(@by_chamber[chamber])
 }
 

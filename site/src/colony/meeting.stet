@@ -18,6 +18,29 @@ data Side { ant: Size, to_give: Size, given: Size = 0, wait: Int = greeting_tick
 
 pub type Meeting { first: Side, second: Side }
 
+pub spec fn Meeting.has(self, ant: Int) -> Bool { @first.ant == ant or @second.ant == ant }
+
+pub spec fn Meeting.is_a_pair_of(self, ants: [Ant]) -> Bool {
+  @first.ant != @second.ant and @first.ant < ants.size and @second.ant < ants.size
+}
+
+// An ant who's meeting is in just one meeting, with another ant, and the rest are in none.
+pub spec fn meet_in_pairs(ants: [Ant], meetings: [Meeting]) -> Bool {
+  (every meeting in meetings { meeting.is_a_pair_of(ants) })
+    and (every id, ant in ants {
+      meetings.count(meeting => meeting.has(id)) == Int(ant.is_meeting)
+    })
+}
+
+// A meeting takes an ant nowhere, and only changes her errand if that was to visit a jar.
+pub spec fn stays_put(before: Ant, after: Ant) -> Bool {
+  (after.caste, after.belly, after.target) == (before.caste, before.belly, before.target)
+    and after.body.chamber == before.body.chamber
+    and identical(after.body.crossing, before.body.crossing)
+    and (after.errand == before.errand
+      or (before.is_visiting_jar() and after.errand is :delivering | :returning | :fetching))
+}
+
 pub fn Meeting.begin(first: Size, second: Size, edit ants: [Ant], ledger: Ledger) -> Meeting {
   ants[first].is_meeting = true
   ants[second].is_meeting = true
@@ -38,6 +61,16 @@ pub fn Meeting.step(
   edit swallows: List<Swallow>,
   edit rng: Rng,
 ) {
+  proved require @is_a_pair_of(ants)
+  claim @first.ant == old @first.ant and @second.ant == old @second.ant
+  claim every id, before in old ants {
+    if @has(id) {
+      stays_put(before, ants[id]) and ants[id].is_meeting == (before.is_meeting and not @is_over())
+    } else {
+      identical(ants[id], before)
+    }
+  }
+
   (first, second) = (@first.ant, @second.ant)
   face(first, second, edit ants)
   face(second, first, edit ants)
