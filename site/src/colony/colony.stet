@@ -10,15 +10,19 @@ import ./founding
 import ./housework
 import ./jars { Jars }
 import ./meadow { Meadow, drops_per_drip }
-import ./meeting { Meeting, Swallow, meet_in_pairs, stays_put, swallow_ticks }
+import ./meeting { Meeting, Swallow, meet_in_pairs, net_gain, stays_put, swallow_ticks }
 import ./neighbors { Neighbors }
 import ./nest { ChamberId }
-import ./ownership { have_own_vessels }
+import ./ownership { have_own_vessels, held }
 import ./roles { keeps_her_place, visit_only_jars }
 
 const personal_space: F32 = 10
 
 pub data Digestion { eater: Size, dye: Dye }
+
+spec fn times_eaten(digestions: [Digestion], ant: Int, dye: Dye) -> Int {
+  digestions.count(meal => meal.eater == ant and meal.dye == dye)
+}
 
 // `digestions` has just the last tick's. `opened_at` has the tick at which each chamber was opened,
 // or none while it's sealed.
@@ -96,6 +100,16 @@ pub fn Colony.step(edit self) {
       and @meadow.falling(dye) == old @meadow.falling(dye) - old @meadow.landing(dye)
   }
 
+  // A belly only changes by the drops that are seen to pass, one that's digested, and a sip.
+  claim @ants.size == old @ants.size
+  claim every id, ant in @ants {
+    every dye: Dye {
+      accounted = net_gain(@swallows, id, dye) - times_eaten(@digestions, id, dye)
+      rest = held(@ledger, ant, dye) - old @drops_in(id).count(dye) - accounted
+      rest == 0 or (rest == 1 and ant.errand == :drinking)
+    }
+  }
+
   @tick += 1
   @meadow.step(edit @ledger)
   @run_errands()
@@ -121,7 +135,19 @@ pub fn Colony.ant_at(self, at: Vec2, slack: F32) -> Size? {
 }
 
 fn Colony.run_errands(edit self) {
-  for edit ant in @ants {
+  claim @ants.size == old @ants.size
+  claim every id, ant in @ants {
+    (before, after) = (old @drops_in(id), @drops_in(id))
+    after == before or (ant.errand == :drinking and foraging.is_a_sip_fuller(before, after))
+  }
+
+  for done, edit ant in @ants {
+    invariant every id, other in old @ants {
+      (before, after) = (old @drops_in(id), @ledger.vessels[other.belly].drops)
+      after == before
+        or (id < done and @ants[id].errand == :drinking and foraging.is_a_sip_fuller(before, after))
+    }
+
     ant.was_at = ant.body.at
     if ant.is_meeting { continue }
     if not ant.body.is_traveling() {
@@ -201,6 +227,14 @@ fn Colony.partner_for(self, id: Size) -> Size? {
 }
 
 fn Colony.hold_meetings(edit self) {
+  claim @ants.size == old @ants.size
+  claim every id, before in old @ants { stays_put(before, @ants[id]) }
+  claim every id, ant in old @ants {
+    every dye: Dye {
+      held(@ledger, ant, dye) == held(old @ledger, ant, dye) + net_gain(@swallows, id, dye)
+    }
+  }
+
   for edit drop in @swallows { drop.age += 1 }
   @swallows.retain(drop => drop.age < swallow_ticks)
   for done, edit meeting in @meetings {
@@ -220,6 +254,12 @@ fn Colony.hold_meetings(edit self) {
 
 // Each ant keeps her own time, so that they don't all get hungry at once.
 fn Colony.digest(edit self) {
+  claim every id, ant in @ants {
+    every dye: Dye {
+      held(@ledger, ant, dye) == held(old @ledger, ant, dye) - times_eaten(@digestions, id, dye)
+    }
+  }
+
   @digestions.clear()
   for id, ant in @ants {
     if (@tick + id * 37) % ant.caste.ticks_per_drop != 0 { continue }

@@ -2,6 +2,7 @@
 // out again.
 import random { Rng }
 import shading { Vec2, direction, vec2 }
+import ../rules/drops { Drops, Dye }
 import ../rules/ledger { Ledger }
 import ../rules/memory { Memory, wants_to_leave }
 import ./ant { Ant }
@@ -10,6 +11,10 @@ import ./land
 import ./meadow { Meadow, puddle_radii }
 import ./nest
 import ./roles { keeps_her_place }
+
+pub spec fn is_a_sip_fuller(before: Drops, after: Drops) -> Bool {
+  after.total() == before.total() + 1 and every dye: Dye { after.count(dye) >= before.count(dye) }
+}
 
 pub fn step(edit ant: Ant, meadow: Meadow, edit ledger: Ledger, edit rng: Rng) {
   proved require ant.caste == :forager and keeps_her_place(ant) and not ant.body.is_traveling()
@@ -26,6 +31,17 @@ pub fn step(edit ant: Ant, meadow: Meadow, edit ledger: Ledger, edit rng: Rng) {
   }
 
   claim keeps_her_place(ant)
+
+  // The only syrup that she moves is a sip, from a puddle to her own belly.
+  claim ledger.poured == old ledger.poured and ledger.vessels.size == old ledger.vessels.size
+  claim every id, before in old ledger.vessels {
+    after = ledger.vessels[id]
+    after == before
+      or (any puddle in meadow.puddles { puddle.vessel == id })
+      or (id == ant.belly
+        and ant.errand == :drinking
+        and is_a_sip_fuller(before.drops, after.drops))
+  }
 
   load = ledger.vessels[ant.belly].load()
   match ant.errand {

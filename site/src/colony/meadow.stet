@@ -2,7 +2,7 @@
 import random { Rng }
 import shading { Vec2, sqrt, vec2 }
 import ../rules/drops { Dye }
-import ../rules/ledger { Ledger }
+import ../rules/ledger { Ledger, Vessel }
 import ./land
 import ./time { ticks_per_second }
 
@@ -50,6 +50,13 @@ spec fn has_full_puddle(puddles: [Puddle], ledger: Ledger) -> Bool {
   }
 }
 
+// Whether every vessel that isn't a puddle's is just as it was.
+spec fn spares_bellies(before: [Vessel], after: [Vessel], puddles: [Puddle]) -> Bool {
+  after.size >= before.size and every id, vessel in before {
+    after[id] == vessel or any puddle in puddles { puddle.vessel == id }
+  }
+}
+
 pub fn Meadow.drip(edit self, at: Vec2, dye: Dye) {
   @drips.push(Drip { at: land.on_meadow(at, 32), dye })
 }
@@ -60,8 +67,11 @@ pub fn Meadow.step(edit self, edit ledger: Ledger) {
       and @falling(dye) == old @falling(dye) - old @landing(dye)
   }
 
+  claim spares_bellies(old ledger.vessels, ledger.vessels, @puddles)
+
   for edit puddle in @puddles { puddle.fresh_for = max(puddle.fresh_for - 1, 0) }
   for k in 0..@drips.size {
+    invariant spares_bellies(old ledger.vessels, ledger.vessels, @puddles)
     invariant every color: Dye {
       has_poured(old ledger, ledger, @puddles, color, landing_among((old @drips)[..k], color))
     }

@@ -5,12 +5,19 @@ import ../rules/ledger { Ledger }
 import ../rules/sharing { portion }
 import ./ant { Ant }
 import ./chance { luck }
+import ./ownership { have_own_bellies, held }
 
 const greeting_ticks = 9
 pub const swallow_ticks = 12
 
 // A drop that's on its way down the taker's throat. The ledger already counts it as hers.
-pub data Swallow { giver: Size, taker: Size, dye: Dye, age: Int = 0 }
+pub data Swallow { giver: Size, taker: Size, dye: Dye, age: Size = 0 }
+
+// By how many drops of a dye this tick's swallows leave an ant better off.
+pub spec fn net_gain(swallows: [Swallow], ant: Int, dye: Dye) -> Int {
+  swallows.count(drop => drop.age == 0 and drop.dye == dye and drop.taker == ant)
+    - swallows.count(drop => drop.age == 0 and drop.dye == dye and drop.giver == ant)
+}
 
 // One ant's part in a meeting. She has `to_give` drops left to pass, and the next goes in `wait`
 // ticks.
@@ -61,13 +68,21 @@ pub fn Meeting.step(
   edit swallows: List<Swallow>,
   edit rng: Rng,
 ) {
-  proved require @is_a_pair_of(ants)
+  proved require @is_a_pair_of(ants) and have_own_bellies(ants, ledger.vessels)
   claim @first.ant == old @first.ant and @second.ant == old @second.ant
   claim every id, before in old ants {
     if @has(id) {
       stays_put(before, ants[id]) and ants[id].is_meeting == (before.is_meeting and not @is_over())
     } else {
       identical(ants[id], before)
+    }
+  }
+
+  // A drop only moves as a swallow between these two, and each new swallow is a drop that moved.
+  claim every id, ant in old ants {
+    every dye: Dye {
+      held(ledger, ant, dye) - held(old ledger, ant, dye)
+        == net_gain(swallows, id, dye) - net_gain(old swallows, id, dye)
     }
   }
 

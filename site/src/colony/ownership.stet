@@ -1,26 +1,36 @@
 // The ledger counts the drops in its vessels. This is what makes those the drops in the world.
 import ../rules/drops { Dye }
-import ../rules/ledger { Vessel }
+import ../rules/ledger { Ledger, Vessel }
 import ./ant { Ant }
 import ./meadow { Puddle }
 
-// Each ant has a belly of her caste's size, and each puddle a vessel. None is shared, and there are
-// no others.
-pub spec fn have_own_vessels(ants: [Ant], puddles: [Puddle], vessels: [Vessel]) -> Bool {
-  ants.size + puddles.size == vessels.size
-    and (every ant in ants {
-      ant.belly < vessels.size and vessels[ant.belly].capacity == ant.caste.capacity
-    })
-    and (every puddle in puddles { puddle.vessel < vessels.size })
+// Each ant has a belly of her caste's size, and shares it with no other.
+pub spec fn have_own_bellies(ants: [Ant], vessels: [Vessel]) -> Bool {
+  (every ant in ants {
+    ant.belly < vessels.size and vessels[ant.belly].capacity == ant.caste.capacity
+  })
     and (every i, a in ants {
       every j, b in ants { i == j or a.belly != b.belly }
     })
+}
+
+// Each puddle has a vessel of its own too, and there are no others.
+pub spec fn have_own_vessels(ants: [Ant], puddles: [Puddle], vessels: [Vessel]) -> Bool {
+  have_own_bellies(ants, vessels)
+    and ants.size + puddles.size == vessels.size
+    and (every puddle in puddles { puddle.vessel < vessels.size })
     and (every i, a in puddles {
       every j, b in puddles { i == j or a.vessel != b.vessel }
     })
     and (every ant in ants {
       every puddle in puddles { ant.belly != puddle.vessel }
     })
+}
+
+pub spec fn held(ledger: Ledger, ant: Ant, dye: Dye) -> Int {
+  require ant.belly < ledger.vessels.size
+
+  ledger.vessels[ant.belly].drops.count(dye)
 }
 
 // So adding up the bellies and the puddles gives the same as adding up the vessels.
