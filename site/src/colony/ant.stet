@@ -9,9 +9,10 @@ import ./chance { any_direction }
 import ./errand { Errand }
 import ./nest { ChamberId }
 
-// She was at `was_at` before this tick, and stands still for `pause` more of them. Her last meeting
-// was with `last_met`, and she looks for another once `ticks_alone` reaches `content_for`. `target`
-// is the puddle or the jar that she's bound for.
+// She was at `was_at` before this tick, and stands still for `pause` more of them. She has `given`
+// so many drops at the meeting that she's in. Her last was with `last_met`, and she looks for
+// another once `ticks_alone` reaches `content_for`. `target` is the puddle or the jar that she's
+// bound for.
 pub data Ant {
   caste: Caste,
   belly: Size,
@@ -20,6 +21,7 @@ pub data Ant {
   was_at: Vec2,
   pause: Int = 0,
   is_meeting: Bool = false,
+  given: Size = 0,
   last_met: Int = -1,
   ticks_alone: Int = 0,
   content_for: Int,
@@ -137,8 +139,9 @@ pub fn Ant.appeal_of(self, other: Ant, toward: Vec2) -> F32 {
   }
 }
 
-pub fn Ant.part(edit self, other: Size, given: Size, edit rng: Rng) {
-  @memory.remember(u8(min(given, 255)))
+pub fn Ant.part(edit self, other: Size, edit rng: Rng) {
+  @memory.remember(u8(min(@given, 255)))
+  @given = 0
   (@is_meeting, @last_met, @ticks_alone, @pause) = (false, other, 0, 0)
   if @is_visiting_jar() { @leave_jar() }
   @content_for = if @stance() == :sharing { rng.between(90, 300) } else { 0 }

@@ -3,6 +3,7 @@ import random { Rng }
 import shading { Vec2 }
 import ../rules/drops { Drops, Dye }
 import ../rules/ledger { Ledger }
+import ../rules/memory { Memory }
 import ./ant { Ant }
 import ./chance { luck }
 import ./foraging
@@ -10,7 +11,10 @@ import ./founding
 import ./housework
 import ./jars { Jars }
 import ./meadow { Meadow, drops_per_drip }
-import ./meeting { Meeting, Swallow, meet_in_pairs, net_gain, stays_put, swallow_ticks }
+import ./meeting {
+  Meeting, Swallow, drops_given, meet_in_pairs, net_gain, stays_put, swallow_ticks,
+}
+import ./mind { decides_for_herself, remembers_truly }
 import ./neighbors { Neighbors }
 import ./nest { ChamberId }
 import ./ownership { have_own_vessels, held }
@@ -43,6 +47,7 @@ pub type Colony {
   claim every ant in @ants { keeps_her_place(ant) }
   claim visit_only_jars(@ants) and @jars.are_among(@ants)
   claim meet_in_pairs(@ants, @meetings)
+  claim every ant in @ants { ant.is_meeting or ant.given == 0 }
 
   // Syrup only comes, goes or moves as time passes, and only `drip` puts any in the air.
   claim every pub method except [step] {
@@ -52,9 +57,19 @@ pub type Colony {
   }
   claim every pub method except [step, drip] { identical(@meadow, old @meadow) }
 
+  // Nor is any ant told anything between ticks.
+  claim every pub method except [step] {
+    @ants.size >= old @ants.size and identical(@ants[..old @ants.size], old @ants)
+  }
+
 pub fn Colony.new(seed: Int) -> Colony {
+  claim result.meadow.drips.is_empty() and result.meadow.puddles.is_empty()
+  claim every ant in result.ants { ant.memory == Memory {} }
+
   var colony = Colony { rng: random.new(seed) }
   for id, chamber in nest.chambers {
+    invariant every ant in colony.ants { ant.memory == Memory {} }
+
     if chamber.purpose != :crowd { colony.open(id) }
   }
 
@@ -67,6 +82,8 @@ pub fn Colony.new(seed: Int) -> Colony {
 
 // Opens a sealed chamber, which is full of hungry ants. Nobody else is told that they've come.
 pub fn Colony.open(edit self, id: ChamberId) {
+  claim every ant in @ants[old @ants.size..] { ant.memory == Memory {} }
+
   if @opened_at[id] is not none { return }
   @opened_at[id] = @tick
   founding.populate(id, edit @ants, edit @ledger, edit @rng)
@@ -110,6 +127,12 @@ pub fn Colony.step(edit self) {
     }
   }
 
+  // A forager goes by her own load and her own meetings, whatever else happens in the colony.
+  claim every id, before in old @ants {
+    decides_for_herself(before, old @drops_in(id).total(), @ants[id])
+      and remembers_truly(before, drops_given(@swallows, id), @ants[id])
+  }
+
   @tick += 1
   @meadow.step(edit @ledger)
   @run_errands()
@@ -134,6 +157,13 @@ pub fn Colony.ant_at(self, at: Vec2, slack: F32) -> Size? {
   nearest
 }
 
+spec fn has_run_errand(before: Ant, load: Size, after: Ant) -> Bool {
+  decides_for_herself(before, load, after)
+    and remembers_truly(before, 0, after)
+    and after.is_meeting == before.is_meeting
+    and (not before.is_meeting or after.errand == before.errand)
+}
+
 fn Colony.run_errands(edit self) {
   claim @ants.size == old @ants.size
   claim every id, ant in @ants {
@@ -141,7 +171,15 @@ fn Colony.run_errands(edit self) {
     after == before or (ant.errand == :drinking and foraging.is_a_sip_fuller(before, after))
   }
 
+  claim every id, before in old @ants {
+    has_run_errand(before, old @drops_in(id).total(), @ants[id])
+  }
+
   for done, edit ant in @ants {
+    invariant every id in 0..done {
+      has_run_errand((old @ants)[id], old @drops_in(id).total(), @ants[id])
+    }
+
     invariant every id, other in old @ants {
       (before, after) = (old @drops_in(id), @ledger.vessels[other.belly].drops)
       after == before
@@ -183,7 +221,16 @@ fn Colony.jostle(edit self) {
   }
 }
 
+spec fn is_in_no_old_meeting(ant: Int, meetings: [Meeting]) -> Bool {
+  every meeting in meetings { meeting.is_new() or not meeting.has(ant) }
+}
+
 fn Colony.begin_meetings(edit self) {
+  claim @ants.size == old @ants.size
+  claim every id, before in old @ants {
+    if before.is_meeting { @ants[id].is_meeting } else { is_in_no_old_meeting(id, @meetings) }
+  }
+
   for id in 0..@ants.size {
     partner = if @ants[id].is_visiting_jar() { @approach_jar(id) } else { @partner_for(id) }
     if partner is some(other) {
@@ -235,10 +282,28 @@ fn Colony.hold_meetings(edit self) {
     }
   }
 
+  claim every id, before in old @ants {
+    remembers_truly(before, drops_given(@swallows, id), @ants[id])
+      and (@ants[id].is_meeting == before.is_meeting or not is_in_no_old_meeting(id, old @meetings))
+  }
+
   for edit drop in @swallows { drop.age += 1 }
   @swallows.retain(drop => drop.age < swallow_ticks)
   for done, edit meeting in @meetings {
     invariant every id, before in old @ants { stays_put(before, @ants[id]) }
+    invariant every id, before in old @ants {
+      remembers_truly(before, drops_given(@swallows, id), @ants[id])
+        and (@ants[id].is_meeting == before.is_meeting
+          or not is_in_no_old_meeting(id, old @meetings))
+    }
+
+    invariant every id, ant in old @ants {
+      every dye: Dye {
+        held(@ledger, ant, dye) == held(old @ledger, ant, dye) + net_gain(@swallows, id, dye)
+      }
+    }
+
+    invariant every ant in @ants { ant.is_meeting or ant.given == 0 }
     invariant every other in @meetings { other.is_a_pair_of(@ants) }
     invariant every id, ant in @ants {
       @meetings[..done].count(other => other.has(id) and not other.is_over())

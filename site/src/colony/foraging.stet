@@ -9,6 +9,7 @@ import ./ant { Ant }
 import ./chance { luck }
 import ./land
 import ./meadow { Meadow, puddle_radii }
+import ./mind { remembers_truly }
 import ./nest
 import ./roles { keeps_her_place }
 
@@ -30,7 +31,7 @@ pub fn step(edit ant: Ant, meadow: Meadow, edit ledger: Ledger, edit rng: Rng) {
     ant.body.is_traveling() == old ant.body.is_traveling()
   }
 
-  claim keeps_her_place(ant)
+  claim keeps_her_place(ant) and remembers_truly(old ant, 0, ant)
 
   // The only syrup that she moves is a sip, from a puddle to her own belly.
   claim ledger.poured == old ledger.poured and ledger.vessels.size == old ledger.vessels.size

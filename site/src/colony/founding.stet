@@ -3,6 +3,7 @@ import random { Rng }
 import shading { Vec2, direction, saturate, sqrt, vec2 }
 import ../rules/drops { Dye }
 import ../rules/ledger { Ledger, Vessel }
+import ../rules/memory { Memory }
 import ./ant { Ant }
 import ./caste { Caste }
 import ./chamber { Purpose }
@@ -40,26 +41,34 @@ spec fn is_newcomer(ant: Ant, vessel: Int, vessels: [Vessel]) -> Bool {
   ant.belly == vessel
     and ant.belly < vessels.size
     and vessels[ant.belly].capacity == ant.caste.capacity
-    and vessels[ant.belly].load() == 0
     and keeps_her_place(ant)
-    and not ant.is_meeting
+    and (ant.is_meeting, ant.given, ant.memory) == (false, 0, Memory {})
     and not ant.is_visiting_jar()
+}
+
+// Whether all that has changed is that there are more ants, each with a new vessel.
+spec fn has_grown(old_ants: [Ant], old_ledger: Ledger, ants: [Ant], ledger: Ledger) -> Bool {
+  others = old_ledger.vessels.size - old_ants.size
+  ants.size >= old_ants.size
+    and identical(ants[..old_ants.size], old_ants)
+    and ledger.vessels.size == ants.size + others
+    and ledger.vessels.starts_with(old_ledger.vessels)
+    and (ledger.poured, ledger.digested) == (old_ledger.poured, old_ledger.digested)
+    and every id in old_ants.size..ants.size { is_newcomer(ants[id], id + others, ledger.vessels) }
 }
 
 // Adds a chamber's ants, with empty bellies.
 pub fn populate(home: ChamberId, edit ants: List<Ant>, edit ledger: Ledger, edit rng: Rng) {
-  spec others = old ledger.vessels.size - old ants.size
-  claim ants.size >= old ants.size
-    and identical(ants[..old ants.size], old ants)
-    and ledger.vessels.starts_with(old ledger.vessels)
-  claim ledger.poured == old ledger.poured and ledger.digested == old ledger.digested
-  claim ledger.vessels.size == ants.size + others
-  claim every id in old ants.size..ants.size { is_newcomer(ants[id], id + others, ledger.vessels) }
+  claim has_grown(old ants, old ledger, ants, ledger)
 
   chamber = nest.chambers[home]
   for caste in Caste.all {
+    invariant has_grown(old ants, old ledger, ants, ledger)
+
     count = residents(chamber.purpose, caste)
     for k in 0..count {
+      invariant has_grown(old ants, old ledger, ants, ledger)
+
       at = chamber.random_place(edit rng)
       var ant = Ant.new(caste, ledger.add_vessel(caste.capacity), home, at, edit rng)
       match caste {

@@ -14,7 +14,8 @@ const patience = 7 * ticks_per_second
 pub fn step(edit ant: Ant, belly: Vessel, jars: Jars, edit rng: Rng) {
   proved require ant.caste != :forager and keeps_her_place(ant) and not ant.body.is_traveling()
   claim keeps_her_place(ant) and ant.caste == old ant.caste and ant.belly == old ant.belly
-  claim ant.is_meeting == old ant.is_meeting
+  claim ant.is_meeting == old ant.is_meeting and ant.given == old ant.given
+  claim ant.memory == old ant.memory
   claim if ant.is_visiting_jar() {
     jars.has(ant.target) or (old ant.is_visiting_jar() and ant.target == old ant.target)
   }

@@ -5,6 +5,7 @@ import ../rules/ledger { Ledger }
 import ../rules/sharing { portion }
 import ./ant { Ant }
 import ./chance { luck }
+import ./mind { remembers_truly }
 import ./ownership { have_own_bellies, held }
 
 const greeting_ticks = 9
@@ -19,13 +20,20 @@ pub spec fn net_gain(swallows: [Swallow], ant: Int, dye: Dye) -> Int {
     - swallows.count(drop => drop.age == 0 and drop.dye == dye and drop.giver == ant)
 }
 
+pub spec fn drops_given(swallows: [Swallow], ant: Int) -> Int {
+  swallows.count(drop => drop.age == 0 and drop.giver == ant)
+}
+
 // One ant's part in a meeting. She has `to_give` drops left to pass, and the next goes in `wait`
 // ticks.
-data Side { ant: Size, to_give: Size, given: Size = 0, wait: Int = greeting_ticks }
+data Side { ant: Size, to_give: Size, wait: Int = greeting_ticks }
 
 pub type Meeting { first: Side, second: Side }
 
 pub spec fn Meeting.has(self, ant: Int) -> Bool { @first.ant == ant or @second.ant == ant }
+
+// Whether they're still greeting each other, so that it can't end in this tick.
+pub spec fn Meeting.is_new(self) -> Bool { @first.wait == greeting_ticks }
 
 pub spec fn Meeting.is_a_pair_of(self, ants: [Ant]) -> Bool {
   @first.ant != @second.ant and @first.ant < ants.size and @second.ant < ants.size
@@ -69,6 +77,7 @@ pub fn Meeting.step(
   edit rng: Rng,
 ) {
   proved require @is_a_pair_of(ants) and have_own_bellies(ants, ledger.vessels)
+  proved require ants[@first.ant].is_meeting and ants[@second.ant].is_meeting
   claim @first.ant == old @first.ant and @second.ant == old @second.ant
   claim every id, before in old ants {
     if @has(id) {
@@ -86,14 +95,19 @@ pub fn Meeting.step(
     }
   }
 
+  claim if old @is_new() { not @is_over() }
+  claim every id, before in old ants {
+    remembers_truly(before, drops_given(swallows, id) - drops_given(old swallows, id), ants[id])
+  }
+
   (first, second) = (@first.ant, @second.ant)
   face(first, second, edit ants)
   face(second, first, edit ants)
-  if @first.give(second, ants, edit ledger, edit rng) is some(drop) { swallows.push(drop) }
-  if @second.give(first, ants, edit ledger, edit rng) is some(drop) { swallows.push(drop) }
+  if @first.give(second, edit ants, edit ledger, edit rng) is some(drop) { swallows.push(drop) }
+  if @second.give(first, edit ants, edit ledger, edit rng) is some(drop) { swallows.push(drop) }
   if @is_over() {
-    ants[first].part(second, @first.given, edit rng)
-    ants[second].part(first, @second.given, edit rng)
+    ants[first].part(second, edit rng)
+    ants[second].part(first, edit rng)
   }
 }
 
@@ -119,7 +133,13 @@ fn face(id: Size, other: Size, edit ants: [Ant]) {
   )
 }
 
-fn Side.give(edit self, taker: Size, ants: [Ant], edit ledger: Ledger, edit rng: Rng) -> Swallow? {
+fn Side.give(
+  edit self,
+  taker: Size,
+  edit ants: [Ant],
+  edit ledger: Ledger,
+  edit rng: Rng,
+) -> Swallow? {
   if @wait > 0 { @wait -= 1 }
   if @wait > 0 or @to_give == 0 { return none }
 
@@ -128,7 +148,7 @@ fn Side.give(edit self, taker: Size, ants: [Ant], edit ledger: Ledger, edit rng:
 
   // She may have digested some of what she offered, and then the ledger passes nothing.
   dye = try ledger.pass(ants[@ant].belly, ants[taker].belly, luck(edit rng))
-  @given += 1
+  ants[@ant].given += 1
   Swallow { giver: @ant, taker, dye }
 }
 
