@@ -12,7 +12,8 @@ import ./housework
 import ./jars { Jars }
 import ./meadow { Meadow, drops_per_drip }
 import ./meeting {
-  Meeting, Swallow, drops_given, meet_in_pairs, net_gain, stays_put, swallow_ticks,
+  Meeting, Swallow, drops_given, meet_in_pairs, net_gain, pass_mouth_to_mouth, stays_put,
+  swallow_ticks,
 }
 import ./mind { decides_for_herself, remembers_truly }
 import ./neighbors { Neighbors }
@@ -126,6 +127,8 @@ pub fn Colony.step(edit self) {
       rest == 0 or (rest == 1 and ant.errand == :drinking)
     }
   }
+
+  claim pass_mouth_to_mouth(@swallows, @meetings)
 
   // A forager goes by her own load and her own meetings, whatever else happens in the colony.
   claim every id, before in old @ants {
@@ -287,6 +290,8 @@ fn Colony.hold_meetings(edit self) {
       and (@ants[id].is_meeting == before.is_meeting or not is_in_no_old_meeting(id, old @meetings))
   }
 
+  claim pass_mouth_to_mouth(@swallows, @meetings)
+
   for edit drop in @swallows { drop.age += 1 }
   @swallows.retain(drop => drop.age < swallow_ticks)
   for done, edit meeting in @meetings {
@@ -304,6 +309,7 @@ fn Colony.hold_meetings(edit self) {
     }
 
     invariant every ant in @ants { ant.is_meeting or ant.given == 0 }
+    invariant pass_mouth_to_mouth(@swallows, @meetings[..done])
     invariant every other in @meetings { other.is_a_pair_of(@ants) }
     invariant every id, ant in @ants {
       @meetings[..done].count(other => other.has(id) and not other.is_over())

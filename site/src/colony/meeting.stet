@@ -47,6 +47,17 @@ pub spec fn meet_in_pairs(ants: [Ant], meetings: [Meeting]) -> Bool {
     })
 }
 
+spec fn Meeting.joins(self, drop: Swallow) -> Bool {
+  drop.giver != drop.taker and @has(drop.giver) and @has(drop.taker) and not @is_over()
+}
+
+// Each of this tick's swallows is between two ants who are meeting each other.
+pub spec fn pass_mouth_to_mouth(swallows: [Swallow], meetings: [Meeting]) -> Bool {
+  every drop in swallows {
+    drop.age > 0 or any meeting in meetings { meeting.joins(drop) }
+  }
+}
+
 // A meeting takes an ant nowhere, and only changes her errand if that was to visit a jar.
 pub spec fn stays_put(before: Ant, after: Ant) -> Bool {
   (after.caste, after.belly, after.target) == (before.caste, before.belly, before.target)
@@ -88,6 +99,8 @@ pub fn Meeting.step(
   }
 
   // A drop only moves as a swallow between these two, and each new swallow is a drop that moved.
+  claim swallows.starts_with(old swallows)
+  claim every drop in swallows[old swallows.size..] { @joins(drop) }
   claim every id, ant in old ants {
     every dye: Dye {
       held(ledger, ant, dye) - held(old ledger, ant, dye)

@@ -67,6 +67,7 @@ pub fn Ledger.pass(edit self, giver: Size, taker: Size, luck: Size) -> Dye? {
   spec can_pass =
     giver != taker and old @vessels[giver].load() > 0 and old @vessels[taker].room() > 0
 
+  claim never panics
   claim (result is not none) == can_pass
   claim if result is none { identical(self, old self) }
   claim if result is some(dye) {
