@@ -53,6 +53,9 @@ pub fn Session.new(viewpoint: Viewpoint, seed: Int = 1) -> Session {
 }
 
 pub fn Session.grant(edit self, wish: Wish) {
+  // Only these touch the colony. Looking around and following leave it just as it was.
+  claim wish is :tap(_, _) | :drip | :add_crowd | :start_over or identical(@colony, old @colony)
+
   match wish {
     :move(motion) => {
       @director.yield_to(motion)
@@ -118,6 +121,10 @@ fn Session.let_go(edit self) {
 }
 
 pub fn Session.advance(edit self, seconds: F64) {
+  // With Refill off, the ants get only what the viewer gives them. No crowd comes unasked.
+  claim before Colony.drip(_, _, _) { old @is_refilling }
+  claim never uses Colony.open
+
   @unspent += seconds * @pace.factor * ticks_per_second
   while @unspent >= 1 {
     @tick()
