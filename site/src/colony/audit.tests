@@ -3,13 +3,27 @@
 // numbers are written out here, so that a slip in the colony's isn't in hers too.
 import shading { vec2 }
 import ../rules/drops { Drops, Dye }
+import ../rules/sharing { Stance }
 import ./ant { Ant }
+import ./caste { Caste }
+import ./census
 import ./colony { Colony }
 
 data Falling { lands_at: Int, dye: Dye }
 
-// What's known of one ant. `diary` has what she gave at each meeting since she last came home.
-data Page { drops: Drops, given: Int = 0, diary: List<Int> = [], last_digested: Int? = none }
+// How an ant came to a meeting, and how many drops she has given and digested since.
+data Visit { stance: Stance, load: Int, capacity: Int, given: Int = 0, digested: Int = 0 }
+
+// What's known of one ant. `diary` has what she gave at each meeting since she last came home. She
+// has held syrup for `fed_for` ticks without digesting any.
+data Page {
+  drops: Drops,
+  visit: Visit? = none,
+  diary: List<Int> = [],
+  last_digested: Int? = none,
+  fed_for: Int = 0,
+  is_out: Bool = false,
+}
 
 // How often each thing was seen, so that a test can tell that its run had them all.
 data Seen { sips: Int = 0, returns: Int = 0, empty_exits: Int = 0, loaded_exits: Int = 0 }
@@ -27,7 +41,10 @@ type Auditor {
 fn Auditor.new(colony: Colony) -> Auditor {
   Auditor {
     ants: colony.ants,
-    pages: List.filled_by(colony.ants.size, id => Page { drops: colony.drops_in(id) }),
+    pages: List.filled_by(colony.ants.size, id => Page {
+      drops: colony.drops_in(id),
+      is_out: colony.ants[id].body.chamber is none,
+    }),
     poured: colony.ledger.poured,
   }
 }
@@ -50,9 +67,12 @@ fn Auditor.run(edit self, edit colony: Colony, seconds: Int) {
     colony.step()
     @check_decisions(colony)
     @check_meadow(colony)
+    @enter_greetings(colony)
     @enter_swallows(colony)
     @enter_digestions(colony)
+    @check_partings(colony)
     @check_memories(colony)
+    @check_census(colony)
     for id, page in @pages { expect colony.drops_in(id) == page.drops }
     expect colony.ledger.poured == @poured and colony.ledger.digested == @digested
     @ants = colony.ants
@@ -77,6 +97,7 @@ fn Auditor.check_decisions(edit self, colony: Colony) {
     leaves = not before.is_meeting and load <= 32 and load * 2 <= last_five(@pages[id].diary).sum()
     expect after.errand == (if leaves { :searching } else { :unloading })
     expect after.body.is_traveling() == leaves and after.body.chamber == before.home
+    if leaves { @pages[id].is_out = true }
     if leaves and load == 0 { @seen.empty_exits += 1 }
     if leaves and load > 0 { @seen.loaded_exits += 1 }
   }
@@ -114,6 +135,14 @@ fn Auditor.check_meadow(edit self, colony: Colony) {
   @puddles = puddles
 }
 
+fn Auditor.enter_greetings(edit self, colony: Colony) {
+  for id, ant in colony.ants {
+    if not ant.is_meeting or @ants[id].is_meeting { continue }
+    load = @pages[id].drops.total()
+    @pages[id].visit = Visit { stance: ant.stance(), load, capacity: ant.caste.capacity }
+  }
+}
+
 fn Auditor.enter_swallows(edit self, colony: Colony) {
   for drop in colony.swallows {
     if drop.age > 0 { continue }
@@ -121,26 +150,71 @@ fn Auditor.enter_swallows(edit self, colony: Colony) {
     expect giver.is_meeting and taker.is_meeting and giver.body.chamber == taker.body.chamber
     expect (giver.mouth() - taker.mouth()).length() < 25
     @pages[drop.giver].drops.add(drop.dye, -1)
-    @pages[drop.giver].given += 1
+    if edit @pages[drop.giver].visit is some(visit) { visit.given += 1 }
     @pages[drop.taker].drops.add(drop.dye, 1)
   }
 }
 
 // An adult takes 24 seconds over a drop, a larva 8, and the queen two thirds of one.
+table ticks_to_digest(caste: Caste) -> Int {
+  :queen => 20
+  :larva => 240
+  else   => 720
+}
+
 fn Auditor.enter_digestions(edit self, colony: Colony) {
+  for edit page in @pages {
+    page.fed_for = if page.drops.total() > 0 { page.fed_for + 1 } else { 0 }
+  }
+
   for meal in colony.digestions {
-    ticks = match colony.ants[meal.eater].caste {
-      :queen => 20
-      :larva => 240
-      else => 720
+    edit page = @pages[meal.eater]
+    if page.last_digested is some(tick) {
+      expect colony.tick - tick >= ticks_to_digest(colony.ants[meal.eater].caste)
     }
 
-    edit page = @pages[meal.eater]
-    if page.last_digested is some(tick) { expect colony.tick - tick >= ticks }
-    page.last_digested = colony.tick
+    (page.last_digested, page.fed_for) = (colony.tick, 0)
     page.drops.add(meal.dye, -1)
+    if edit page.visit is some(visit) { visit.digested += 1 }
     @digested.add(meal.dye, 1)
   }
+
+  for id, page in @pages { expect page.fed_for < ticks_to_digest(colony.ants[id].caste) }
+}
+
+fn agreed(giver: Visit, taker: Visit) -> Int {
+  if giver.stance == :begging or taker.stance == :offering { return 0 }
+  room = taker.capacity - taker.load
+  match (giver.stance, taker.stance) {
+    (:sharing, _) => min(giver.load / 4, room)
+    (:offering, :sharing) => (room - taker.capacity / 6).clamp(0, giver.load)
+    else => min(giver.load, room)
+  }
+}
+
+// Each gives what was agreed. She only falls short by a drop that she has digested meanwhile.
+fn Auditor.check_partings(edit self, colony: Colony) {
+  for id, ant in colony.ants {
+    if ant.is_meeting or not @ants[id].is_meeting { continue }
+    expect colony.ants[ant.last_met].last_met == id
+    mine = @pages[id].visit else panic("she never met anyone")
+    hers = @pages[ant.last_met].visit else panic("she met alone")
+    expect agreed(mine, hers) - mine.digested <= mine.given <= agreed(mine, hers)
+    if ant.caste == :forager { @pages[id].diary.push(mine.given) }
+  }
+}
+
+// A worker holds 12 drops and a larva 16, and each is hungry below half of that.
+fn Auditor.check_census(edit self, colony: Colony) {
+  var hungry = 0
+  for id, ant in colony.ants {
+    edit page = @pages[id]
+    if @ants[id].body.chamber is none and ant.body.chamber is not none { page.is_out = false }
+    if (ant.caste, page.drops.total()) is (:worker, 0..=5) | (:larva, 0..=7) { hungry += 1 }
+  }
+
+  expect census.hungry(colony) == hungry
+  expect census.foragers_out(colony) == @pages.count(page => page.is_out)
 }
 
 fn Auditor.check_memories(edit self, colony: Colony) {
@@ -148,7 +222,6 @@ fn Auditor.check_memories(edit self, colony: Colony) {
     if before.caste != :forager { continue }
     after = colony.ants[id]
     edit page = @pages[id]
-    if before.is_meeting and not after.is_meeting { page.diary.push(replace(edit page.given, 0)) }
     if before.errand != :unloading and after.errand == :unloading {
       page.diary.clear()
       @seen.returns += 1

@@ -1,7 +1,7 @@
 // Counts that are taken for the viewer. No ant ever sees them.
 import ../rules/drops { Dye }
 import ./colony { Colony }
-import ./ownership
+import ./ownership { held }
 
 // A forager counts from when she decides to leave until she's back in her hall.
 pub fn foragers_out(colony: Colony) -> Int {
@@ -32,6 +32,10 @@ pub fn account(colony: Colony, dye: Dye) -> Account {
   claim result.poured == result.in_puddles + result.in_ants + result.in_jars + result.digested
   claim result.dye == dye and result.poured == colony.ledger.poured.count(dye)
   claim result.digested == colony.ledger.digested.count(dye)
+  claim result.in_puddles
+    == colony.meadow.puddles.sum(puddle => colony.ledger.vessels[puddle.vessel].drops.count(dye))
+  claim result.in_jars
+    == colony.ants.sum(ant => if ant.caste == :jar { held(colony.ledger, ant, dye) } else { 0 })
 
   ledger = colony.ledger
   proof ownership.every_drop_has_an_owner(colony.ants, colony.meadow.puddles, ledger.vessels, dye)

@@ -48,3 +48,11 @@ test "ants prefer a near puddle, and a fresh one" {
   for _ in 0..fresh_ticks { meadow.step(edit ledger) }
   expect 450 < share_of_first(meadow, ledger, 600) < 550
 }
+
+test "a puddle holds five drips, and a sixth is neither poured nor counted" {
+  var meadow = Meadow(), ledger = Ledger()
+  for _ in 0..5 { let_fall(edit meadow, edit ledger, 300, :rose) }
+  let_fall(edit meadow, edit ledger, 300, :blue)
+  expect ledger.vessels.map(vessel => vessel.drops) == [Drops { rose: 6000 }]
+  expect ledger.poured == Drops { rose: 6000 }
+}
