@@ -230,6 +230,33 @@ test "a forager is drawn where she is, with a head in front and a belly as large
   expect head.r > 90 and head.r > head.b
 }
 
+test "a forager's card shows the load and the meetings that she decides by" {
+  set_time_limit(5m)
+  (tab, twin) = paused_after(7s)
+  colony = twin.session.colony
+
+  // Her latest meeting differs from her earliest, so the order shows.
+  id = find_ant(twin, (id, ant) => {
+    ant.errand == :unloading
+      and 4 <= ant.memory.total() < 64
+      and ant.memory.unloaded[0] != ant.memory.unloaded[4]
+      and colony.drops_in(id).total() > 0
+      and twin.is_clear(ant.belly_at(colony.drops_in(id).total()), [id])
+  })
+
+  (load, unloaded) = (colony.drops_in(id).total(), colony.ants[id].memory.unloaded)
+  var near = twin
+  near.look_at(tab, colony.ants[id].belly_at(load))
+  near.tap(tab, colony.ants[id].belly_at(load))
+  wait(200ms)
+
+  limit = unloaded.sum(drops => Int(drops)) / 2
+  expect tab.texts(css(".ant-card h2")) == ["Forager"]
+  expect tab.texts(css(".holding"))[0].starts_with("{load} of 96 drops: ")
+  expect tab.texts(css(".meetings li")) == unloaded.map(drops => "{drops}")
+  expect tab.texts(css(".decision")) == ["She'll go out when she's down to {limit} drops."]
+}
+
 test "a drop shows as a bright bead between two mouths" {
   set_time_limit(5m)
   (tab, paused) = paused_after(7s)

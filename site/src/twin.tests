@@ -60,6 +60,13 @@ fn Twin.pixel_of(self, place: Vec2) -> Vec2 {
   (place - @session.viewpoint.camera().top_left) * @session.viewpoint.pixels_per_unit()
 }
 
+pub fn Twin.tap(self, tab: BrowserTab, place: Vec2) {
+  pixel = @pixel_of(place)
+  tab.point_at(css("canvas"), pixel.x, pixel.y)
+  tab.pointer_down()
+  tab.pointer_up()
+}
+
 pub fn Twin.color_of(self, tab: BrowserTab, place: Vec2) -> TestColor {
   pixel = @pixel_of(place)
   tab.color_at(css("canvas"), pixel.x, pixel.y)

@@ -47,6 +47,14 @@ pub fn Tracer.begin(colony: Colony, favorite: Dye) -> Tracer? {
 
 // Call this after each of the colony's ticks.
 pub fn Tracer.watch(edit self, colony: Colony) {
+  // It only changes mouths with a drop of its dye, and only ends with one that its holder digests.
+  claim @dye == old @dye
+  claim @holder == old @holder
+    or any drop in colony.swallows { (drop.age, drop.dye, drop.taker) == (0, @dye, @holder) }
+  claim if @is_digested and not old @is_digested {
+    colony.digestions.has(Digestion { eater: @holder, dye: @dye })
+  }
+
   if @is_digested { return }
   for drop in colony.swallows {
     if drop.age > 0 or drop.giver != @holder or drop.dye != @dye { continue }

@@ -1,4 +1,5 @@
 import shading { vec2 }
+import ./meeting { Swallow }
 
 // Steps a colony that has rose to the west and blue to the east, and never runs short.
 fn step_with_syrup(edit colony: Colony) {
@@ -23,7 +24,13 @@ test "a drop starts in a forager, is always in an ant who has its dye, and ends 
 
     step_with_syrup(edit colony)
     for edit tracer in tracers {
+      (holder, mouths) = (tracer.holder, tracer.mouths.size)
       tracer.watch(colony)
+      if tracer.holder != holder {
+        expect colony.swallows.has(Swallow { giver: holder, taker: tracer.holder, dye: tracer.dye })
+        expect tracer.mouths[mouths..] == [colony.ants[tracer.holder].caste]
+      }
+
       expect tracer.is_digested or colony.drops_in(tracer.holder).count(tracer.dye) > 0
     }
   }

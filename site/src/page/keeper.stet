@@ -48,3 +48,9 @@ test "it begins with rose in the west and blue in the east, and adds no more whi
   expect colony.meadow.puddles[0].at.x < 500 and colony.meadow.puddles[1].at.x > 1100
   expect puddles.all(drops => drops.total() <= 1200)
 }
+
+test "each side goes through the dyes in turn" {
+  turns = List.filled_by(4, turn => turn * 220 * ticks_per_second)
+  expect turns.map(tick => dye_in_season(tick, false)) == [:rose, :gold, :blue, :rose]
+  expect turns.map(tick => dye_in_season(tick, true)) == [:blue, :rose, :gold, :blue]
+}

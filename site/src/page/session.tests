@@ -83,6 +83,50 @@ test "watching the ants doesn't change what they do" {
   expect watched.colony.ants == ignored.colony.ants
 }
 
+test "the camera stays with a drop to its end, and the colony is none the wiser" {
+  set_time_limit(2m)
+  var watched = new_session(), ignored = new_session()
+  watch(edit watched, 5)
+  watched.grant(:follow_drop)
+  var seconds = 5
+  while watched.tracer is some(tracer) and not tracer.is_digested {
+    expect seconds < 300 and watched.followed == tracer.holder
+    watch(edit watched, 1)
+    seconds += 1
+  }
+
+  expect (watched.tracer?.mouths.size else 0) >= 3
+  watch(edit watched, 2)
+  watch(edit ignored, seconds + 2)
+  expect watched.colony.ants == ignored.colony.ants
+  expect watched.colony.ledger == ignored.colony.ledger
+}
+
+fn poured_during(edit session: Session, seconds: Int) -> Int {
+  before = session.colony.ledger.poured.total()
+  watch(edit session, seconds)
+  session.colony.ledger.poured.total() - before
+}
+
+test "no syrup comes while Refill is off, and it keeps coming once that's on again" {
+  set_time_limit(2m)
+  var session = new_session()
+  session.grant(:refill(false))
+  expect poured_during(edit session, 40) == 0
+  session.grant(:refill(true))
+  for _ in 0..3 { expect poured_during(edit session, 30) >= 2 * 1200 }
+}
+
+test "a tap and a key each pour one drip of the chosen syrup" {
+  (dye, wish) = (each(Dye.rose, :gold, :blue), each(Wish.drip, :tap(800, 100)))
+  var session = new_session()
+  var expected = copy session.colony.ledger.poured
+  for step in [Wish.refill(false), :choose(dye), wish] { session.grant(step) }
+  watch(edit session, 3)
+  expected.add(dye, 1200)
+  expect session.colony.ledger.poured == expected
+}
+
 test "on a phone, a crowd arrives in the part of the nest that's shown" {
   var session = Session(Viewpoint(375, 740))
   session.grant(:add_crowd)
