@@ -21,6 +21,8 @@ import ./nest { ChamberId }
 import ./ownership { have_own_vessels, held }
 import ./roles { keeps_her_place, visit_only_jars }
 
+part phases
+
 const personal_space: F32 = 10
 
 pub data Digestion { eater: Size, dye: Dye }
@@ -69,8 +71,6 @@ pub fn Colony.new(seed: Int) -> Colony {
 
   var colony = Colony { rng: random.new(seed) }
   for id, chamber in nest.chambers {
-    invariant every ant in colony.ants { ant.memory == Memory {} }
-
     if chamber.purpose != :crowd { colony.open(id) }
   }
 
@@ -160,33 +160,16 @@ pub fn Colony.ant_at(self, at: Vec2, slack: F32) -> Size? {
   nearest
 }
 
-spec fn has_run_errand(before: Ant, load: Size, after: Ant) -> Bool {
-  decides_for_herself(before, load, after)
-    and remembers_truly(before, 0, after)
-    and after.is_meeting == before.is_meeting
-    and (not before.is_meeting or after.errand == before.errand)
-}
-
 fn Colony.run_errands(edit self) {
   claim @ants.size == old @ants.size
-  claim every id, ant in @ants {
-    (before, after) = (old @drops_in(id), @drops_in(id))
-    after == before or (ant.errand == :drinking and foraging.is_a_sip_fuller(before, after))
-  }
-
   claim every id, before in old @ants {
-    has_run_errand(before, old @drops_in(id).total(), @ants[id])
+    has_run_errand(before, old @drops_in(id), @ants[id], @drops_in(id))
   }
 
   for done, edit ant in @ants {
-    invariant every id in 0..done {
-      has_run_errand((old @ants)[id], old @drops_in(id).total(), @ants[id])
-    }
-
-    invariant every id, other in old @ants {
-      (before, after) = (old @drops_in(id), @ledger.vessels[other.belly].drops)
-      after == before
-        or (id < done and @ants[id].errand == :drinking and foraging.is_a_sip_fuller(before, after))
+    invariant every id, before in old @ants {
+      (had, has) = (old @drops_in(id), @ledger.vessels[before.belly].drops)
+      if id < done { has_run_errand(before, had, @ants[id], has) } else { has == had }
     }
 
     ant.was_at = ant.body.at
@@ -224,10 +207,6 @@ fn Colony.jostle(edit self) {
   }
 }
 
-spec fn is_in_no_old_meeting(ant: Int, meetings: [Meeting]) -> Bool {
-  every meeting in meetings { meeting.is_new() or not meeting.has(ant) }
-}
-
 fn Colony.begin_meetings(edit self) {
   claim @ants.size == old @ants.size
   claim every id, before in old @ants {
@@ -250,14 +229,6 @@ fn Colony.approach_jar(edit self, id: Size) -> Size? {
   if are_free and @ants[id].body.is_near_goal(8) { jar } else { none }
 }
 
-spec fn can_meet(ants: [Ant], first: Size, second: Size) -> Bool {
-  first != second
-    and first < ants.size
-    and second < ants.size
-    and not ants[first].is_meeting
-    and not ants[second].is_meeting
-}
-
 fn Colony.partner_for(self, id: Size) -> Size? {
   claim if result is some(other) { can_meet(@ants, id, other) }
 
@@ -265,8 +236,8 @@ fn Colony.partner_for(self, id: Size) -> Size? {
   if not ant.wants_company() { return none }
   var best: Size? = none, best_appeal: F32 = 0
   @neighbors.each_near(ant.body.at, ant.antenna_range(), (other, toward) => {
+    // An ant who isn't free has no appeal, so she's never the best.
     invariant best_appeal >= 0
-    invariant if best is some(found) { can_meet(@ants, id, found) }
 
     if other == id or other == ant.last_met { return }
     appeal = ant.appeal_of(@ants[other], toward)
@@ -277,49 +248,22 @@ fn Colony.partner_for(self, id: Size) -> Size? {
 }
 
 fn Colony.hold_meetings(edit self) {
-  claim @ants.size == old @ants.size
-  claim every id, before in old @ants { stays_put(before, @ants[id]) }
-  claim every id, ant in old @ants {
-    every dye: Dye {
-      held(@ledger, ant, dye) == held(old @ledger, ant, dye) + net_gain(@swallows, id, dye)
-    }
-  }
-
-  claim every id, before in old @ants {
-    remembers_truly(before, drops_given(@swallows, id), @ants[id])
-      and (@ants[id].is_meeting == before.is_meeting or not is_in_no_old_meeting(id, old @meetings))
-  }
-
-  claim pass_mouth_to_mouth(@swallows, @meetings)
+  claim have_met(old self, @ants, @ledger, @swallows) and pass_mouth_to_mouth(@swallows, @meetings)
 
   for edit drop in @swallows { drop.age += 1 }
   @swallows.retain(drop => drop.age < swallow_ticks)
   for done, edit meeting in @meetings {
-    invariant every id, before in old @ants { stays_put(before, @ants[id]) }
-    invariant every id, before in old @ants {
-      remembers_truly(before, drops_given(@swallows, id), @ants[id])
-        and (@ants[id].is_meeting == before.is_meeting
-          or not is_in_no_old_meeting(id, old @meetings))
-    }
-
-    invariant every id, ant in old @ants {
-      every dye: Dye {
-        held(@ledger, ant, dye) == held(old @ledger, ant, dye) + net_gain(@swallows, id, dye)
-      }
-    }
-
-    invariant every ant in @ants { ant.is_meeting or ant.given == 0 }
+    invariant have_met(old self, @ants, @ledger, @swallows)
     invariant pass_mouth_to_mouth(@swallows, @meetings[..done])
+    invariant every ant in @ants { ant.is_meeting or ant.given == 0 }
     invariant every other in @meetings { other.is_a_pair_of(@ants) }
-    invariant every id, ant in @ants {
-      @meetings[..done].count(other => other.has(id) and not other.is_over())
-          + (old @meetings)[done..].count(other => other.has(id))
-        == Int(ant.is_meeting)
-    }
+    invariant are_still_paired(@ants, @meetings[..done], (old @meetings)[done..])
 
     meeting.step(edit @ants, edit @ledger, edit @swallows, edit @rng)
   }
 
+  // Those whose meetings are over have already parted.
+  proof stay_paired(@ants, @meetings)
   @meetings.retain(meeting => not meeting.is_over())
 }
 

@@ -44,9 +44,6 @@ pub proof fn every_drop_has_an_owner(ants: [Ant], puddles: [Puddle], vessels: [V
   amounts = vessels.map(vessel => vessel.drops.count(dye))
   pigeonhole_in_range(owned, id => id, 0, vessels.size)
   sum_in_any_order(owned, amounts)
-  sum_same(ants, ant => vessels[ant.belly].drops.count(dye), ant => amounts[ant.belly])
-  sum_same(puddles, it => vessels[it.vessel].drops.count(dye), it => amounts[it.vessel])
-  sum_join(ants.map(ant => ant.belly), puddles.map(puddle => puddle.vessel), id => amounts[id])
 }
 
 // `order` may leave out an amount that's 0, so the induction can cross off one at a time.
@@ -59,6 +56,5 @@ proof fn sum_in_any_order(order: [Int], amounts: [Int]) {
   if order.size > 0 {
     (rest, crossed_off) = (order[..order.size - 1], amounts.with_item_at(order[order.size - 1], 0))
     sum_in_any_order(rest, crossed_off)
-    sum_same(rest, id => amounts[id], id => crossed_off[id])
   }
 }
