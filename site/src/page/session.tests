@@ -127,6 +127,16 @@ test "a tap and a key each pour one drip of the chosen syrup" {
   expect session.colony.ledger.poured == expected
 }
 
+test "blue that's poured on a full puddle of gold isn't lost" {
+  var session = new_session()
+  session.grant(:refill(false))
+  for _ in 0..5 { session.grant(:tap(800, 100)) }
+  for wish in [Wish.choose(:blue), :tap(800, 100)] { session.grant(wish) }
+  watch(edit session, 1)
+  expect census.account(session.colony, :gold).in_puddles == 6000
+  expect census.account(session.colony, :blue).in_puddles == 1200
+}
+
 test "on a phone, a crowd arrives in the part of the nest that's shown" {
   var session = Session(Viewpoint(375, 740))
   session.grant(:add_crowd)
