@@ -110,11 +110,11 @@ pub fn Colony.drip(edit self, at: Vec2, dye: Dye) {
 }
 
 pub fn Colony.step(edit self) {
-  // Only a drip that lands adds syrup. It adds its own dye, and it only lands once.
+  // Only a drip that lands adds syrup. It adds every drop of its own dye, and only lands once.
   claim never uses Ledger.pour except [Meadow.step]
   claim every dye: Dye {
     added = @ledger.poured.count(dye) - old @ledger.poured.count(dye)
-    0 <= added <= drops_per_drip * old @meadow.landing(dye)
+    added == drops_per_drip * old @meadow.landing(dye)
       and @meadow.falling(dye) == old @meadow.falling(dye) - old @meadow.landing(dye)
   }
 

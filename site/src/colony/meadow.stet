@@ -37,17 +37,9 @@ spec fn landing_among(drips: [Drip], dye: Dye) -> Int {
   drips.count(drip => drip.dye == dye and drip.age == fall_ticks - 1)
 }
 
-// Whether this many drips of a dye have been poured. They're poured whole, unless a puddle fills.
-spec fn has_poured(before: Ledger, after: Ledger, puddles: [Puddle], dye: Dye, drips: Int) -> Bool {
-  added = after.poured.count(dye) - before.poured.count(dye)
-  0 <= added <= drops_per_drip * drips
-    and (added == drops_per_drip * drips or has_full_puddle(puddles, after))
-}
-
-spec fn has_full_puddle(puddles: [Puddle], ledger: Ledger) -> Bool {
-  any puddle in puddles {
-    puddle.vessel < ledger.vessels.size and ledger.vessels[puddle.vessel].room() == 0
-  }
+// Whether this many drips of a dye have been poured, to the last drop.
+spec fn has_poured(before: Ledger, after: Ledger, dye: Dye, drips: Int) -> Bool {
+  after.poured.count(dye) == before.poured.count(dye) + drops_per_drip * drips
 }
 
 // Whether every vessel that isn't a puddle's is just as it was.
@@ -63,7 +55,7 @@ pub fn Meadow.drip(edit self, at: Vec2, dye: Dye) {
 
 pub fn Meadow.step(edit self, edit ledger: Ledger) {
   claim every dye: Dye {
-    has_poured(old ledger, ledger, @puddles, dye, old @landing(dye))
+    has_poured(old ledger, ledger, dye, old @landing(dye))
       and @falling(dye) == old @falling(dye) - old @landing(dye)
   }
 
@@ -73,7 +65,7 @@ pub fn Meadow.step(edit self, edit ledger: Ledger) {
   for k in 0..@drips.size {
     invariant spares_bellies(old ledger.vessels, ledger.vessels, @puddles)
     invariant every color: Dye {
-      has_poured(old ledger, ledger, @puddles, color, landing_among((old @drips)[..k], color))
+      has_poured(old ledger, ledger, color, landing_among((old @drips)[..k], color))
     }
 
     @drips[k].age += 1
@@ -87,10 +79,8 @@ pub fn Meadow.step(edit self, edit ledger: Ledger) {
 // Syrup that lands in or beside a puddle mixes with it.
 fn Meadow.spill(edit self, at: Vec2, dye: Dye, edit ledger: Ledger) {
   claim every other: Dye {
-    has_poured(old ledger, ledger, @puddles, other, if other == dye { 1 } else { 0 })
+    has_poured(old ledger, ledger, other, if other == dye { 1 } else { 0 })
   }
-
-  claim if has_full_puddle(old @puddles, old ledger) { has_full_puddle(@puddles, ledger) }
 
   touched = @puddles.find_where(puddle => {
     load = ledger.vessels[puddle.vessel].load()
