@@ -249,10 +249,20 @@ test "the books agree at every tick, through plenty, two crowds and a famine" {
   expect auditor.seen.empty_exits > 5 and auditor.seen.loaded_exits > 100
 }
 
+test "the books agree while foragers drink from puddles that overflow" {
+  set_time_limit(5m)
+  var colony = Colony(2), auditor = Auditor(colony)
+  for round in 0..16 {
+    auditor.drip(edit colony, 450, Dye.all[round % 3])
+    auditor.run(edit colony, 1)
+  }
+
+  expect auditor.puddles.size >= 3 and auditor.seen.sips > 500
+}
+
 type Act = crowd(Crowd) | drip(u8, Dye) | wait
 type Crowd = Int where 8 <= it < 14
 
-// Five drips fit in a puddle, so none of these overflows.
 test "the books agree in any colony, whatever the viewer does first" (seed: u16, acts: [Act; 5]) {
   set_time_limit(5m)
   var colony = Colony(seed), auditor = Auditor(colony)

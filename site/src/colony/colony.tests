@@ -36,10 +36,16 @@ fn held_by_workers(colony: Colony, home: Int, dye: Dye) -> Int {
     .sum(ant => colony.ledger.vessels[ant.belly].drops.count(dye))
 }
 
-// Runs the colony with a puddle beside each gate that never dries up.
+// Runs the colony with a puddle beside each gate that never dries up. They never overflow either,
+// since a shorter walk would lower the traffic by itself.
 fn feast(edit colony: Colony, dye: Dye, seconds: Int) {
   for _ in 0..seconds / 5 {
-    for x in [F32(400), 1200] { colony.drip(vec2(x, 180), dye) }
+    for x in [F32(400), 1200] {
+      puddles = colony.meadow.puddles.filter(puddle => puddle.at.x == x)
+      left = puddles.sum(puddle => colony.ledger.vessels[puddle.vessel].load())
+      if left <= 4800 { colony.drip(vec2(x, 180), dye) }
+    }
+
     run_for(edit colony, 5)
   }
 }

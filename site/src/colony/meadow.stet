@@ -11,6 +11,9 @@ pub const fall_ticks = 24
 const fresh_ticks = 20 * ticks_per_second
 const puddle_capacity = 5 * drops_per_drip
 
+// A drip lands at least this far inside the meadow.
+const margin: F32 = 32
+
 // A drip isn't in the ledger until it lands, which is when its `age` reaches `fall_ticks`. It's
 // kept for as long again, for its splash.
 pub data Drip { at: Vec2, dye: Dye, age: Int = 0 }
@@ -20,6 +23,16 @@ pub data Puddle { at: Vec2, vessel: Size, fresh_for: Int = 0 }
 
 // The meadow is seen from a low angle, so a round puddle looks like a flat oval.
 pub fn puddle_radii(load: Int) -> Vec2 { vec2(1, 0.42) * (sqrt(F32(load)) * 0.9) }
+
+// Whether a place is in it or beside it.
+fn Puddle.touches(self, place: Vec2, ledger: Ledger) -> Bool {
+  load = ledger.vessels[@vessel].load()
+  load > 0 and ((place - @at) / (puddle_radii(load) + vec2(20, 10))).length() < 1
+}
+
+fn Puddle.has_room_for_drip(self, ledger: Ledger) -> Bool {
+  ledger.vessels[@vessel].room() >= drops_per_drip
+}
 
 // A puddle that has been drunk dry stays in the list, and is used again by a later drip.
 pub type Meadow { pub readonly puddles: List<Puddle> = [], pub readonly drips: List<Drip> = [] }
@@ -50,7 +63,7 @@ spec fn spares_bellies(before: [Vessel], after: [Vessel], puddles: [Puddle]) -> 
 }
 
 pub fn Meadow.drip(edit self, at: Vec2, dye: Dye) {
-  @drips.push(Drip { at: land.on_meadow(at, 32), dye })
+  @drips.push(Drip { at: land.on_meadow(at, margin), dye })
 }
 
 pub fn Meadow.step(edit self, edit ledger: Ledger) {
@@ -82,18 +95,34 @@ fn Meadow.spill(edit self, at: Vec2, dye: Dye, edit ledger: Ledger) {
     has_poured(old ledger, ledger, other, if other == dye { 1 } else { 0 })
   }
 
-  touched = @puddles.find_where(puddle => {
-    load = ledger.vessels[puddle.vessel].load()
-    load > 0 and ((at - puddle.at) / (puddle_radii(load) + vec2(20, 10))).length() < 1
-  })
-
-  id = touched else @dry_puddle_at(at, edit ledger)
+  place = @run_off(at, ledger)
+  joined = @puddles.find_where(
+    puddle => puddle.touches(place, ledger) and puddle.has_room_for_drip(ledger)
+  )
+  id = joined else @dry_puddle_at(place, edit ledger)
   @puddles[id].fresh_for = fresh_ticks
   ledger.pour(@puddles[id].vessel, dye, drops_per_drip)
 }
 
+// Where a drip comes to rest. It runs off a full puddle, sideways to the nearest place that has
+// room. If the whole meadow is flooded, it lies on top.
+fn Meadow.run_off(self, at: Vec2, ledger: Ledger) -> Vec2 {
+  for distance in 0..land.width.to_int_clamped() by 16 {
+    for side in [F32(1), -1] {
+      place = land.on_meadow(at + vec2(side * F32(distance), 0), margin)
+      touched = @puddles.filter(puddle => puddle.touches(place, ledger))
+      if touched.is_empty() or touched.any(puddle => puddle.has_room_for_drip(ledger)) {
+        return place
+      }
+    }
+  }
+
+  at
+}
+
 fn Meadow.dry_puddle_at(edit self, at: Vec2, edit ledger: Ledger) -> Size {
-  if @puddles.find_where(puddle => ledger.vessels[puddle.vessel].load() == 0) is some(id) {
+  dry = @puddles.find_where(puddle => ledger.vessels[puddle.vessel].room() == puddle_capacity)
+  if dry is some(id) {
     @puddles[id].at = at
     return id
   }

@@ -49,10 +49,32 @@ test "ants prefer a near puddle, and a fresh one" {
   expect 450 < share_of_first(meadow, ledger, 600) < 550
 }
 
-test "a puddle holds five drips, and a sixth is neither poured nor counted" {
+test "a puddle holds five drips, and the next ones run off to make another at its rim" {
   var meadow = Meadow(), ledger = Ledger()
   for _ in 0..5 { let_fall(edit meadow, edit ledger, 300, :rose) }
+  for dye in [Dye.blue, :gold] { let_fall(edit meadow, edit ledger, 300, dye) }
+  expect ledger.vessels.map(vessel => vessel.drops)
+    == [Drops { rose: 6000 }, Drops { gold: 1200, blue: 1200 }]
+
+  // The full one reaches 70 units to each side.
+  expect meadow.puddles.map(puddle => puddle.at) == [vec2(300, 172), vec2(396, 172)]
+}
+
+test "a puddle that has room for only part of a drip takes none of it" {
+  var meadow = Meadow(), ledger = Ledger()
+  for _ in 0..5 { let_fall(edit meadow, edit ledger, 300, :rose) }
+  for _ in 0..1199 { _ = ledger.digest(0, 0) }
   let_fall(edit meadow, edit ledger, 300, :blue)
-  expect ledger.vessels.map(vessel => vessel.drops) == [Drops { rose: 6000 }]
-  expect ledger.poured == Drops { rose: 6000 }
+  expect ledger.vessels.map(vessel => vessel.drops) == [Drops { rose: 4801 }, Drops { blue: 1200 }]
+}
+
+test "drips on one spot flood the meadow from edge to edge, and even then none is lost" {
+  var meadow = Meadow(), ledger = Ledger()
+  x = each(F32(0), 700, 1600)
+  for _ in 0..150 { let_fall(edit meadow, edit ledger, x, :gold) }
+  expect ledger.vessels.map(vessel => vessel.drops) == List.filled(30, Drops { gold: 6000 })
+
+  across = meadow.puddles.map(puddle => puddle.at.x)
+  expect across.all(at => 32 <= at <= 1568)
+  expect across.any(at => at < 125) and across.any(at => at > 1475)
 }
