@@ -1,4 +1,5 @@
 import shading { vec2 }
+import ../colony/caste { Caste }
 import ../colony/census
 
 // The window is the same size as the world, so a tap's pixels are the world's units.
@@ -29,6 +30,18 @@ test "the camera closes in on a tapped ant, and goes back when she's let go" {
   watch(edit session, 4)
   expect session.followed is none
   expect middle_of(session) == vec2(800, 500) and not session.viewpoint.can_zoom_out()
+}
+
+test "close up, a tap on the head of the queen or of a forager outside follows her" {
+  var session = new_session()
+  caste = each(Caste.queen, :forager)
+  id = session.colony.ants.find_where(
+    ant => ant.caste == caste and (caste == :queen or ant.body.chamber is none)
+  ) else panic("there's no such ant")
+  body = session.colony.ants[id].body
+  session.viewpoint.glide(body.at + body.facing * caste.size * 2.85, 4.5, 1)
+  session.grant(:tap(800, 500))
+  expect session.followed == id and session.colony.meadow.drips.is_empty()
 }
 
 test "a drag takes the camera back from the ant" {
