@@ -3,7 +3,7 @@ import test_tabs { BrowserTab, becomes_true, css, open_tab, wait }
 import ./colony/nest
 import ./looking { brightness, color_of, counted, draw_frame, dye_near, dye_of, open_world, tap_at }
 import ./rules/drops { Dye }
-import ./twin { Twin }
+import ./twin { Twin, belly_of }
 import ./colony/ant { Ant }
 import ./page/session { Wish }
 
@@ -210,7 +210,7 @@ test "a forager is drawn where she is, with a head in front and a belly as large
       and not ant.body.is_in_tunnel()
       and colony.drops_in(id).blue >= 90
       and twin.is_clear(ant.body.at, [id])
-      and twin.is_clear(ant.belly_at(96), [id])
+      and twin.is_clear(belly_of(ant, 96), [id])
   })
 
   ant = colony.ants[id]
@@ -218,7 +218,7 @@ test "a forager is drawn where she is, with a head in front and a belly as large
   draw_frame(tab)
 
   // The page may be up to a tick behind, which only moves her along her own length.
-  (belly, aside) = (ant.belly_at(96) - ant.body.facing * 1.5, ant.body.facing.perpendicular())
+  (belly, aside) = (belly_of(ant, 96) - ant.body.facing * 1.5, ant.body.facing.perpendicular())
   for side in [F32(-1), 1] {
     // One side has her highlight, which is too pale for `dye_of`.
     inside = twin.color_of(tab, belly + aside * side * 5)
@@ -241,13 +241,13 @@ test "a forager's card shows the load and the meetings that she decides by" {
       and 4 <= ant.memory.total() < 64
       and ant.memory.unloaded[0] != ant.memory.unloaded[4]
       and colony.drops_in(id).total() > 0
-      and twin.is_clear(ant.belly_at(colony.drops_in(id).total()), [id])
+      and twin.is_clear(belly_of(ant, colony.drops_in(id).total()), [id])
   })
 
   (load, unloaded) = (colony.drops_in(id).total(), colony.ants[id].memory.unloaded)
   var near = twin
-  near.look_at(tab, colony.ants[id].belly_at(load))
-  near.tap(tab, colony.ants[id].belly_at(load))
+  near.look_at(tab, belly_of(colony.ants[id], load))
+  near.tap(tab, belly_of(colony.ants[id], load))
   wait(200ms)
 
   limit = unloaded.sum(drops => Int(drops)) / 2
@@ -282,7 +282,7 @@ test "the queen lies among milky larvae, and their gold lights the wall" {
   var twin = paused
   colony = copy twin.session.colony
   queen = find_ant(twin, (_, ant) => ant.caste == :queen)
-  belly = colony.ants[queen].belly_at(colony.drops_in(queen).total())
+  belly = belly_of(colony.ants[queen], colony.drops_in(queen).total())
   larva = colony.ants[
     find_ant(
       twin,

@@ -3,6 +3,7 @@
 import shading { Vec2, vec2 }
 import test_tabs { BrowserTab, TestColor, css, wait }
 import extra/gestures { Motion }
+import ./colony/ant { Ant }
 import ./colony/census
 import ./looking { counted }
 import ./page/session { Session }
@@ -72,12 +73,16 @@ pub fn Twin.color_of(self, tab: BrowserTab, place: Vec2) -> TestColor {
   tab.color_at(css("canvas"), pixel.x, pixel.y)
 }
 
+pub fn belly_of(ant: Ant, load: Int) -> Vec2 {
+  ant.body.at - ant.body.facing * ant.caste.belly_offset(load)
+}
+
 // Whether no ants but these are near enough to a place to cover it.
 pub fn Twin.is_clear(self, place: Vec2, except: [Int]) -> Bool {
   colony = @session.colony
   for id, ant in colony.ants {
     load = colony.drops_in(id).total()
-    by_belly = (ant.belly_at(load) - place).length() < ant.caste.belly_radius(load) * 1.1 + 1.5
+    by_belly = (belly_of(ant, load) - place).length() < ant.caste.belly_radius(load) * 1.1 + 1.5
     by_head = (ant.body.at - place).length() < ant.caste.size * 4.5
     if (by_belly or by_head) and not except.has(id) { return false }
   }

@@ -57,8 +57,6 @@ pub fn Ant.chamber(self) -> ChamberId { @body.chamber else @home }
 
 pub fn Ant.mouth(self) -> Vec2 { @body.at + @body.facing * @caste.reach() }
 
-pub fn Ant.belly_at(self, load: Int) -> Vec2 { @body.at - @body.facing * @caste.belly_offset(load) }
-
 pub fn Ant.put(edit self, at: Vec2) { (@body.at, @body.goal, @was_at) = (at, at, at) }
 
 pub fn Ant.begin(edit self, errand: Errand) { (@errand, @ticks_at_errand, @pause) = (errand, 0, 0) }

@@ -148,18 +148,6 @@ pub fn Colony.step(edit self) {
 
 pub fn Colony.drops_in(self, ant: Size) -> Drops { @ledger.vessels[@ants[ant].belly].drops }
 
-// The ant whose belly is nearest to a place, if it's within `slack` of it.
-pub fn Colony.ant_at(self, at: Vec2, slack: F32) -> Size? {
-  var nearest: Size? = none, least = slack
-  for id, ant in @ants {
-    load = @drops_in(id).total()
-    distance = (ant.belly_at(load) - at).length() - ant.caste.belly_radius(load)
-    if distance < least { (nearest, least) = (id, distance) }
-  }
-
-  nearest
-}
-
 fn Colony.run_errands(edit self) {
   claim @ants.size == old @ants.size
   claim every id, before in old @ants {

@@ -52,6 +52,19 @@ pub fn Figure.belly_at(self) -> Vec2 { @at + @facing * (@belly_x * @size) }
 
 pub fn Figure.mouth_at(self) -> Vec2 { @at + @facing * (4.4 * @size) }
 
+// Roughly how far a place is outside her body, leaving out her legs. It's negative inside.
+pub fn Figure.distance(self, place: Vec2) -> F32 {
+  ahead = @facing * @size
+  if @is_larva {
+    return distance_to_segment(place, @at - ahead * 2, @at + ahead * 2) - 2.8 * @size
+  }
+
+  min(
+    (place - @belly_at()).length() - @radius * 1.1 * @size,
+    distance_to_segment(place, @belly_at(), @at + ahead * 3.6) - 1.2 * @size,
+  )
+}
+
 fn Figure.quad(self, lens: Lens) -> Quad {
   (front, back) = (F32(7), min(@belly_x - @radius * 1.1, -5.5))
   Quad {

@@ -6,6 +6,7 @@ import ../colony/land
 import ../colony/nest
 import ../colony/time { ticks_per_second }
 import ../colony/tracer { Tracer }
+import ../draw/figure { Figure }
 import ../rules/drops { Dye }
 import ./director { Director }
 import ./history { History }
@@ -79,7 +80,7 @@ pub fn Session.grant(edit self, wish: Wish) {
 fn Session.touch(edit self, at: Vec2) {
   is_outdoors = at.y < land.surface
   slack = if is_outdoors { 0 } else { fingertip_pixels / @viewpoint.pixels_per_unit() }
-  if @colony.ant_at(at, slack) is some(id) {
+  if @ant_at(at, slack) is some(id) {
     @follow(id)
   } else if is_outdoors {
     @colony.drip(at, @dye)
@@ -88,6 +89,17 @@ fn Session.touch(edit self, at: Vec2) {
   } else {
     @let_go()
   }
+}
+
+// The ant who's drawn nearest to a place, if she's within `slack` of it.
+fn Session.ant_at(self, at: Vec2, slack: F32) -> Size? {
+  var nearest: Size? = none, least = slack
+  for id, ant in @colony.ants {
+    distance = Figure.of(ant, @colony.ledger.vessels[ant.belly], F32(@unspent)).distance(at)
+    if distance < least { (nearest, least) = (id, distance) }
+  }
+
+  nearest
 }
 
 // It opens a chamber that the viewer can see, if there is one.
