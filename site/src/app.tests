@@ -107,8 +107,9 @@ test "a followed drop starts in a forager, who passes it to a porter" {
   expect tab.texts(css(".ant-card h2")) == ["Forager"]
   expect tab.texts(css(".story p")) == ["One rose drop, 1 mouth so far", "Forager"]
 
+  // She has only just come in, so nobody has turned her away.
   expect becomes_true(10s, () => tab.is_visible("Offering her load"))
-  expect tab.count(css(".meetings li")) == 5
+  expect tab.texts(css(".meetings li")) == ["–", "–", "–", "–", "–"]
   expect becomes_true(60s, () => tab.has_text(css(".mouths"), "Forager → Porter"))
 }
 
