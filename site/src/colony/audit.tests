@@ -79,9 +79,7 @@ fn Auditor.run(edit self, edit colony: Colony, seconds: Int) {
   }
 }
 
-fn last_five(diary: [Int]) -> List<Int> {
-  List.filled_by(5, k => diary.get(diary.size - 5 + k) else 0)
-}
+fn last_five(diary: [Int]) -> [Int] { diary[max(diary.size - 5, 0)..] }
 
 // A forager who's free in her hall leaves once she's down to half of what her last five meetings
 // took, or to a third of her 96 drops if that's less.
