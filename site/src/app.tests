@@ -251,10 +251,10 @@ test "a forager's card shows the load and the meetings that she decides by" {
   near.tap(tab, belly_of(colony.ants[id], load))
   wait(200ms)
 
-  limit = unloaded.sum(drops => Int(drops)) / 2
+  limit = unloaded.sum(drops => Int(drops else 0)) / 2
   expect tab.texts(css(".ant-card h2")) == ["Forager"]
   expect tab.texts(css(".holding"))[0].starts_with("{load} of 96 drops: ")
-  expect tab.texts(css(".meetings li")) == unloaded.map(drops => "{drops}")
+  expect tab.texts(css(".meetings li")) == unloaded.map(drops => drops.map(n => "{n}") else "–")
   expect tab.texts(css(".decision")) == ["She'll go out when she's down to {limit} drops."]
 }
 

@@ -225,7 +225,8 @@ fn Auditor.check_memories(edit self, colony: Colony) {
       @seen.returns += 1
     }
 
-    expect after.memory.unloaded.map(drops => Int(drops)) == last_five(page.diary)
+    expect after.memory.unloaded.filter_map(drops => drops.map(n => Int(n)))
+      == last_five(page.diary)
   }
 }
 

@@ -31,7 +31,7 @@ test "a forager feeds a worker, and each drop is seen to pass" {
 }
 
 test "a forager remembers how much she unloaded" {
-  expect meet(:forager, 90, 3).ants[0].memory.unloaded == [0, 0, 0, 0, 7]
+  expect meet(:forager, 90, 3).ants[0].memory.unloaded == [none, none, none, none, 7]
 }
 
 test "two workers blend their colors" {

@@ -29,6 +29,7 @@ pub spec fn remembers_truly(before: Ant, gave: Int, after: Ant) -> Bool {
 
 // A memory's numbers stop at 255, which is more than a forager holds.
 spec fn has_noted(before: Memory, drops: Int, after: Memory) -> Bool {
-  after.unloaded[meetings_remembered - 1] == min(drops, 255)
+  after.unloaded[meetings_remembered - 1] is some(latest)
+    and latest == min(drops, 255)
     and every k in 1..meetings_remembered { after.unloaded[k - 1] == before.unloaded[k] }
 }

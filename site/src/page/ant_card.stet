@@ -36,7 +36,13 @@ pub view AntCard(followed: Followed) {
 view Decision(memory: Memory) {
   <h3>"Drops taken at her last meetings"</h3>
   <ol class="meetings">
-    for k, drops in memory.unloaded key k { <li class.eager={drops >= 8}>"{drops}"</li> }
+    for k, meeting in memory.unloaded key k {
+      if meeting is some(drops) {
+        <li class.eager={drops >= 8}>"{drops}"</li>
+      } else {
+        <li class="muted">"–"</li>
+      }
+    }
   </ol>
   <p class="decision">
     if memory.leaving_load() == 0 {

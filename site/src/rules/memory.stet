@@ -7,8 +7,9 @@ pub const forager_capacity = 96
 // However eager her nestmates are, she doesn't carry more than this back out.
 pub const most_carried_out = forager_capacity / 3
 
-// How many drops she unloaded at each of her last meetings, with the latest at the end.
-pub data Memory { unloaded: [u8; meetings_remembered] = [0; meetings_remembered] }
+// How many drops she unloaded at each of her last meetings, with the latest at the end. The
+// first few are none until she has had that many.
+pub data Memory { unloaded: [u8?; meetings_remembered] = [none; meetings_remembered] }
 
 pub fn Memory.remember(edit self, drops: u8) {
   claim @unloaded[meetings_remembered - 1] == drops
@@ -18,7 +19,7 @@ pub fn Memory.remember(edit self, drops: u8) {
   @unloaded[meetings_remembered - 1] = drops
 }
 
-pub fn Memory.total(self) -> Int { @unloaded.sum(drops => Int(drops)) }
+pub fn Memory.total(self) -> Int { @unloaded.sum(drops => Int(drops else 0)) }
 
 // She leaves once her load is down to this. When nestmates take syrup eagerly, a fresh load is
 // worth more to them than the dregs of this one.
@@ -30,10 +31,12 @@ pub fn wants_to_leave(load: Size, memory: Memory) -> Bool {
   claim if load * 3 > forager_capacity { not result }
 
   // If every nestmate has turned her away, she stays for as long as she has a drop.
-  claim if load > 0 and memory.unloaded.all(drops => drops == 0) { not result }
+  claim if load > 0 and memory.unloaded.all(drops => (drops else 0) == 0) { not result }
 
   // If they've all taken plenty, she goes without waiting to be empty.
-  claim if load * 3 <= forager_capacity and memory.unloaded.all(drops => drops >= 16) { result }
+  claim if load * 3 <= forager_capacity and memory.unloaded.all(drops => (drops else 0) >= 16) {
+    result
+  }
 
   load <= memory.leaving_load()
 }
@@ -41,7 +44,10 @@ pub fn wants_to_leave(load: Size, memory: Memory) -> Bool {
 // Easier unloading, or a lighter load, never keeps a forager at home.
 pub proof fn ease_never_holds_her_back(load: Size, memory: Memory, lighter: Size, easier: Memory) {
   require lighter <= load
-  require every k in 0..meetings_remembered { easier.unloaded[k] >= memory.unloaded[k] }
+  require every k in 0..meetings_remembered {
+    (easier.unloaded[k] else 0) >= (memory.unloaded[k] else 0)
+  }
+
   claim if wants_to_leave(load, memory) { wants_to_leave(lighter, easier) }
 }
 
