@@ -1,4 +1,4 @@
-import shading { vec2 }
+import shading { Vec2, vec2 }
 import test_tabs { BrowserTab, becomes_true, css, open_tab, wait }
 import ./colony/nest
 import ./looking { brightness, color_of, counted, draw_frame, dye_near, dye_of, open_world, tap_at }
@@ -166,6 +166,29 @@ test "the keys choose a syrup, follow a drop, pause, and open the help" {
   tab.click("Start a new colony")
   wait(200ms)
   expect tab.count(css(".story")) == 0 and tab.attribute("Pause", "aria-pressed") == "false"
+}
+
+// Zooms all the way in, where an arrow key moves 80 by 50 pixels at 9 to the unit, and steers to a
+// place.
+fn steer_by_keys(tab: BrowserTab, place: Vec2) {
+  tab.press_in(css("canvas"), "0")
+  for _ in 0..5 { tab.press_in("Zoom in", "enter") }
+  steps = ((place - vec2(800, 500)) * 9 / vec2(80, 50)).map(F32.round)
+  for (count, keys) in [(steps.x, ("left", "right")), (steps.y, ("up", "down"))] {
+    for _ in 0..count.abs().to_int_clamped() {
+      tab.press_in(css("canvas"), if count < 0 { keys.0 } else { keys.1 })
+    }
+  }
+}
+
+test "the queen can be followed with the keyboard alone" {
+  set_time_limit(5m)
+  tab = open_world()
+  wait(200ms)
+  steer_by_keys(tab, vec2(792, 856))
+  tab.press("a")
+  wait(200ms)
+  expect tab.texts(css(".ant-card h2")) == ["Queen"]
 }
 
 test "the panels fit a phone and a small laptop, and keep clear of each other" {
