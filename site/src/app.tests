@@ -5,6 +5,7 @@ import ./looking { brightness, color_of, counted, draw_frame, dye_near, dye_of, 
 import ./rules/drops { Dye }
 import ./twin { Twin, belly_of }
 import ./colony/ant { Ant }
+import ./colony/caste { Caste }
 import ./page/session { Wish }
 
 with test_tabs
@@ -189,6 +190,31 @@ test "the queen can be followed with the keyboard alone" {
   tab.press("a")
   wait(200ms)
   expect tab.texts(css(".ant-card h2")) == ["Queen"]
+}
+
+// How far an ant is from the nearest one of another caste.
+fn elbow_room(ant: Ant, ants: [Ant]) -> F32 {
+  ants
+      .filter(other => other.caste != ant.caste)
+      .map(other => (other.body.at - ant.body.at).length())
+      .min()
+    else 0
+}
+
+test "the keyboard can choose an ant of any caste, as a tap can" {
+  set_time_limit(5m)
+  (tab, twin) = paused_after(1s)
+  colony = twin.session.colony
+  for caste in Caste.all {
+    // An arrow key's step is about an ant's length, so this aims at one who stands apart.
+    ants = colony.ants.filter(ant => ant.caste == caste)
+    ant = ants[..min(ants.size, 60)].max_by(ant => elbow_room(ant, colony.ants).to_int_clamped())
+      else panic("there's no such ant")
+    steer_by_keys(tab, belly_of(ant, colony.ledger.vessels[ant.belly].load()))
+    tab.press("a")
+    wait(200ms)
+    expect tab.texts(css(".ant-card h2")) == [caste.label]
+  }
 }
 
 test "the panels fit a phone and a small laptop, and keep clear of each other" {

@@ -156,6 +156,16 @@ test "on a phone, a crowd arrives in the part of the nest that's shown" {
   expect session.colony.sealed_chambers() == [8, 9, 10, 11, 13]
 }
 
+test "the keys open the chamber that's in view, and pour on the meadow above it, as taps can" {
+  var session = new_session()
+  id = each(8..14)
+  center = nest.chambers[id].center
+  session.viewpoint.glide(center, 9, 1)
+  for wish in [Wish.add_crowd, :drip] { session.grant(wish) }
+  expect session.colony.opened_at[id] is not none and session.colony.sealed_chambers().size == 5
+  expect (session.colony.meadow.drips[0].at.x - center.x).abs() < 80
+}
+
 type Input =
   | tap(u8, u8)
   | drag(i8, i8)
