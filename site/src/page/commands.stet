@@ -15,6 +15,7 @@ pub live commands: List<Command<Action>> = [
   Command { id: :ask(:choose(Dye.blue)), label: "Choose blue syrup", keys: "3" },
   Command { id: :ask(:drip), label: "Drip it on the meadow", keys: "d" },
   Command { id: :ask(:add_crowd), label: "Add a crowd", keys: "c" },
+  Command { id: :ask(:follow_ant), label: "Follow the ant in the middle", keys: "a" },
   Command { id: :ask(:follow_drop), label: "Follow a drop", keys: "f" },
   Command { id: :ask(:let_go), label: "Stop following", keys: "escape" },
   Command { id: :ask(:toggle(:paused)), label: "Pause", keys: "p" },

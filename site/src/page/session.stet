@@ -28,6 +28,7 @@ pub type Wish =
   | choose(Dye)
   | refill(Bool)
   | add_crowd
+  | follow_ant
   | follow_drop
   | let_go
   | drip
@@ -63,6 +64,7 @@ pub fn Session.grant(edit self, wish: Wish) {
       @viewpoint.move(motion)
     }
     :zoom(scale) => @grant(:move(@viewpoint.zoom_about_middle(scale)))
+    :follow_ant => if @ant_at(@viewpoint.center(), land.width) is some(id) { @follow(id) }
     :follow_drop => @follow_drop()
     :let_go => @let_go()
     :drip => @drip_in_view()

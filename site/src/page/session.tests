@@ -173,6 +173,7 @@ type Input =
   | show_all
   | crowd
   | follow
+  | follow_ant
   | let_go
   | drip
   | pause
@@ -185,6 +186,7 @@ table wish_for(input: Input) -> Wish {
   :show_all     => :zoom(0)
   :crowd        => :add_crowd
   :follow       => :follow_drop
+  :follow_ant   => :follow_ant
   :let_go       => :let_go
   :drip         => :drip
   :pause        => :toggle(:paused)

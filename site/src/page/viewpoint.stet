@@ -34,7 +34,7 @@ fn Viewpoint.fit(self) -> F32 { min(@window.x / land.width, @window.y / land.hei
 
 pub fn Viewpoint.pixels_per_unit(self) -> F32 { @fit() * F32(@zoom.scale) }
 
-fn Viewpoint.center(self) -> Vec2 { vec2(F32(@zoom.x), F32(@zoom.y)) * world_size }
+pub fn Viewpoint.center(self) -> Vec2 { vec2(F32(@zoom.x), F32(@zoom.y)) * world_size }
 
 pub fn Viewpoint.camera(self) -> Camera2d {
   size = @window / @pixels_per_unit()
