@@ -233,6 +233,25 @@ test "the panels fit a phone and a small laptop, and keep clear of each other" {
   }
 }
 
+// The card is at its tallest with a forager's meetings and a drop's story.
+fn paused_at_tallest_card() -> BrowserTab {
+  tab = open_world()
+  wait(5s)
+  tab.click("Follow a drop")
+  expect becomes_true(10s, () => tab.count(css(".meetings")) == 1)
+  tab.press("p")
+  tab
+}
+
+test "on a phone that's on its side, the card doesn't hide the ant" {
+  set_time_limit(5m)
+  tab = paused_at_tallest_card()
+  tab.resize(667, 320)
+  wait(200ms)
+  card = tab.bounding_box(css(".ant-card"))
+  expect card.x + card.width < 667.0 / 2 and tab.bounding_box("Stop following").y >= 0
+}
+
 // Opens the page, and pauses it and its twin after this long.
 fn paused_after(time: Duration) -> (BrowserTab, Twin) {
   tab = open_world()
