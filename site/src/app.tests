@@ -1,5 +1,5 @@
 import shading { Vec2, vec2 }
-import test_tabs { BrowserTab, becomes_true, css, open_tab, wait }
+import test_tabs { BoundingBox, BrowserTab, becomes_true, css, open_tab, wait }
 import ./colony/nest
 import ./looking { brightness, color_of, counted, draw_frame, dye_near, dye_of, open_world, tap_at }
 import ./rules/drops { Dye }
@@ -217,22 +217,6 @@ test "the keyboard can choose an ant of any caste, as a tap can" {
   }
 }
 
-test "the panels fit a phone and a small laptop, and keep clear of each other" {
-  set_time_limit(5m)
-  tab = open_world()
-  wait(200ms)
-  tab.click("Follow a drop")
-  for (width, height) in [(360, 700), (800, 500), (1024, 640)] {
-    tab.resize(width, height)
-    wait(200ms)
-    boxes = tab.bounding_boxes(css(".panel, h1, .zoom button"))
-    for k, box in boxes {
-      expect box.x >= 0 and box.x + box.width <= F64(width) and box.y + box.height <= F64(height)
-      expect not boxes[..k].any(other => other.overlaps(box))
-    }
-  }
-}
-
 // The card is at its tallest with a forager's meetings and a drop's story.
 fn paused_at_tallest_card() -> BrowserTab {
   tab = open_world()
@@ -250,6 +234,35 @@ test "on a phone that's on its side, the card doesn't hide the ant" {
   wait(200ms)
   card = tab.bounding_box(css(".ant-card"))
   expect card.x + card.width < 667.0 / 2 and tab.bounding_box("Stop following").y >= 0
+}
+
+test "in a window of any shape, the panels fit, and keep clear of each other and of the ant" {
+  set_time_limit(5m)
+  tab = paused_at_tallest_card()
+  for width in [320, 360, 480, 568, 699, 700, 800, 1024] {
+    for height in [320, 400, 500, 568, 640, 700] {
+      // No phone is this small both ways.
+      if max(width, height) < 500 { continue }
+      tab.resize(width, height)
+      wait(100ms)
+
+      // The camera keeps her in the middle, or 35% of the way down a tall window.
+      down = if height > width { 0.35 } else { 0.5 }
+      ant = BoundingBox {
+        x: F64(width) / 2 - 25,
+        y: F64(height) * down - 25,
+        width: 50,
+        height: 50,
+      }
+
+      boxes = tab.bounding_boxes(css(".panel, h1, .zoom button")) + [ant]
+      for k, box in boxes {
+        expect box.x >= 0 and box.x + box.width <= F64(width)
+        expect box.y >= 0 and box.y + box.height <= F64(height)
+        expect not boxes[..k].any(other => other.overlaps(box))
+      }
+    }
+  }
 }
 
 // Opens the page, and pauses it and its twin after this long.
