@@ -32,7 +32,8 @@ canvas { position: absolute; inset: 0; width: 100%; height: 100%; touch-action: 
 .panel h3 { margin: 6px 0 0; font-size: 12px; font-weight: 500; color: var(--muted-foreground); }
 .panel p { margin: 0; }
 
-.ant-card { left: 12px; bottom: 66px; width: 270px; display: grid; gap: 6px; padding: 8px 14px 14px; }
+/* The card keeps to the left of the ant and below the title, and scrolls if that's too little room. */
+.ant-card { left: 12px; bottom: 66px; width: min(270px, 50% - 44px); max-height: calc(100% - 132px); overflow-y: auto; display: grid; gap: 6px; padding: 8px 14px 14px; }
 .ant-card header { display: flex; align-items: center; justify-content: space-between; margin-right: -8px; }
 .ant-card .holding { font-size: 12px; }
 .gauge { display: flex; height: 10px; overflow: hidden; border-radius: 5px; background: #ffffff1c; }
@@ -70,12 +71,23 @@ dialog.help { width: min(600px, 100vw - 24px); max-width: none; }
 /* On a phone the toolbar takes two rows, and a pinch does the zooming. */
 @media (width < 700px) {
   .title p { font-size: 12px; }
-  .pulse { top: 60px; left: 12px; width: auto; padding-bottom: 6px; }
+  .pulse { top: 60px; width: min(270px, 50% - 44px); padding-bottom: 6px; }
   .pulse svg { height: 22px; }
   .toolbar { flex-wrap: wrap; max-width: calc(100% - 12px); column-gap: 0; }
   .cluster { gap: 0; }
   .cluster:nth-child(2) { order: 1; gap: 6px; }
   .refill { padding: 0 2px; }
-  .ant-card { right: 12px; bottom: 104px; width: auto; }
+  .ant-card { bottom: 104px; max-height: calc(100% - 164px); }
   .zoom { display: none; }
+}
+
+/* In a tall window, the camera keeps the ant 35% of the way down, between the chart and the card. */
+@media (width < 700px) and (aspect-ratio < 1) {
+  .pulse { left: 12px; width: auto; }
+  .ant-card { right: 12px; width: auto; max-height: calc(65% - 136px); }
+}
+
+/* Narrower buttons keep the toolbar to two rows. */
+@media (width < 360px) {
+  .toolbar .ghost { width: 29px; min-width: 0; padding: 0; }
 }
