@@ -265,6 +265,18 @@ test "in a window of any shape, the panels fit, and keep clear of each other and
   }
 }
 
+test "on a phone, each dialog opens at its top" {
+  set_time_limit(5m)
+  tab = open_world()
+  tab.resize(375, 553)
+  wait(200ms)
+  for label in ["How it works", "Count every drop"] {
+    tab.click(label)
+    expect tab.bounding_box(css("dialog h2")).y > tab.bounding_box(css("dialog")).y
+    tab.press("escape")
+  }
+}
+
 // Opens the page, and pauses it and its twin after this long.
 fn paused_after(time: Duration) -> (BrowserTab, Twin) {
   tab = open_world()
