@@ -57,7 +57,7 @@ dialog.accounts { width: min(640px, 100vw - 24px); max-width: none; font-variant
 dialog { background: #1c141b; }
 dialog::backdrop { background: #0006; backdrop-filter: none; }
 dialog.help { width: min(600px, 100vw - 24px); max-width: none; }
-.help h2 { outline: none; }
+dialog h2 { outline: none; }
 .help dl { display: block; columns: 2; column-gap: 32px; }
 
 @media (width < 1100px) {

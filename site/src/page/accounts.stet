@@ -38,12 +38,12 @@ pub view Accounts(accounts: List<Account>, on.close) {
   live table = data_table.table(accounts.map(line_of), line => line.syrup, @columns)
 
   <dialog.Dialog class="accounts" aria-label="Every drop" on.close={on.close()}>
-    <h2>"Every drop"</h2>
+    <h2 tabindex="-1" autofocus>"Every drop"</h2>
     <p class="muted">
       "In each row, the other four numbers add up to what was poured. That includes what the colony had eaten before you came."
     </p>
     <data_table.Table table={@table} label="Drops of each syrup"/>
-    <footer><button autofocus on.click={on.close()}>"Close"</button></footer>
+    <footer><button on.click={on.close()}>"Close"</button></footer>
   </dialog.Dialog>
 }
 
