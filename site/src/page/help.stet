@@ -16,7 +16,9 @@ pub view Help() {
     <p>
       "Tap the meadow to pour, a dashed chamber to open it, or an ant to follow her. Drag to look around, and scroll or pinch to look closer. Turn off Refill, and the ants get only what you give them."
     </p>
-    <p class="wide-only">"With a keyboard, Tab to the picture. The arrows move it, and + and − zoom."</p>
+    <p class="wide-only">
+      "With a keyboard, Tab to the picture. The arrows move it, and + and − zoom."
+    </p>
     <shortcuts.Sheet class="wide-only" commands={commands.commands}/>
     <footer>
       <button
