@@ -130,6 +130,14 @@ pub fn Colony.step(edit self) {
 
   claim pass_mouth_to_mouth(@swallows, @meetings)
 
+  // Only an ant digests. So with the ledger's claims, the puddles lose just what's sipped.
+  claim every dye: Dye {
+    @ledger.digested.count(dye)
+      == old @ledger.digested.count(dye) + @digestions.count(meal => meal.dye == dye)
+  }
+
+  claim every meal in @digestions { meal.eater < @ants.size }
+
   // A forager goes by her own load and her own meetings, whatever else happens in the colony.
   claim every id, before in old @ants {
     decides_for_herself(before, old @drops_in(id).total(), @ants[id])
@@ -143,6 +151,7 @@ pub fn Colony.step(edit self) {
   @jostle()
   @begin_meetings()
   @hold_meetings()
+  prove @ledger.digested == old @ledger.digested
   @digest()
 }
 
@@ -262,6 +271,13 @@ fn Colony.digest(edit self) {
       held(@ledger, ant, dye) == held(old @ledger, ant, dye) - times_eaten(@digestions, id, dye)
     }
   }
+
+  claim every dye: Dye {
+    @ledger.digested.count(dye)
+      == old @ledger.digested.count(dye) + @digestions.count(meal => meal.dye == dye)
+  }
+
+  claim every meal in @digestions { meal.eater < @ants.size }
 
   @digestions.clear()
   for id, ant in @ants {

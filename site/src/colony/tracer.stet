@@ -47,10 +47,13 @@ pub fn Tracer.begin(colony: Colony, favorite: Dye) -> Tracer? {
 
 // Call this after each of the colony's ticks.
 pub fn Tracer.watch(edit self, colony: Colony) {
-  // It only changes mouths with a drop of its dye, and only ends with one that its holder digests.
+  // It only changes mouths as its holder gives a drop of its dye and the next takes one, and only
+  // ends with one that its holder digests.
   claim @dye == old @dye
   claim @holder == old @holder
     or any drop in colony.swallows { (drop.age, drop.dye, drop.taker) == (0, @dye, @holder) }
+  claim @holder == old @holder
+    or any drop in colony.swallows { (drop.age, drop.dye, drop.giver) == (0, @dye, old @holder) }
   claim if @is_digested and not old @is_digested {
     colony.digestions.has(Digestion { eater: @holder, dye: @dye })
   }
