@@ -154,3 +154,43 @@ test "through crowds, famine and plenty, ants keep their own bellies and only fo
   expect owned.sorted() == List.filled_by(colony.ledger.vessels.size, id => id)
   expect colony.ants.all(ant => colony.ledger.vessels[ant.belly].capacity == ant.caste.capacity)
 }
+
+// The same colony with the same luck, but starving: every crowd has come, and the brood, the queen
+// and the jars are empty, as are the workers who are at home.
+fn starved(colony: Colony) -> Colony {
+  var twin = copy colony
+  for id in colony.sealed_chambers() { twin.open(id) }
+  twin.rng = colony.rng
+  for ant in colony.ants {
+    if ant.errand is not :mingling | :waiting | :hanging { continue }
+    while twin.ledger.digest(ant.belly, 0) is not none {}
+  }
+
+  twin
+}
+
+// Hunger may only reach a forager as drops that she gives. Those that she agrees to in this tick
+// don't pass until later.
+test "the colony's hunger changes neither where a forager walks nor whom she meets" {
+  set_time_limit(2m)
+  var colony = Colony(1), seen_meeting = 0
+  for tick in 0..40 * ticks_per_second {
+    if tick % 300 == 0 { colony.drip(vec2(500, 180), :rose) }
+    if tick % 7 != 0 {
+      colony.step()
+      continue
+    }
+
+    var twin = starved(colony)
+    twin.step()
+    colony.step()
+    expect census.hungry(twin) > census.hungry(colony) + 2000
+    for id, ant in colony.ants {
+      if ant.caste != :forager { continue }
+      expect twin.ants[id] == ant
+      if ant.is_meeting { seen_meeting += 1 }
+    }
+  }
+
+  expect seen_meeting > 1000
+}
