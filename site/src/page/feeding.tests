@@ -1,0 +1,77 @@
+// Who gets the syrup first, the hungry or the jars. No ant knows either count, so this is only an
+// outcome, and these tests watch for it as a viewer would.
+import ../colony/census
+import ../rules/drops { Dye }
+import ./session { Session }
+import ./viewpoint { Viewpoint }
+
+// What the chart and the table of drops show.
+data Reading { hungry: Int, in_jars: Int, is_refilling: Bool }
+
+// She has taken a reading at each second so far.
+type Viewer { session: Session, readings: List<Reading> = [] }
+
+// The window is the same size as the world, so a tap's pixels are the world's units.
+fn Viewer.new(seed: Int = 1) -> Viewer {
+  Viewer { session: Session(Viewpoint(1600, 1000), seed: seed) }
+}
+
+fn Viewer.watch_until(edit self, second: Int) {
+  while @readings.size <= second {
+    if not @readings.is_empty() { @session.advance(1) }
+    @readings.push(Reading {
+      hungry: census.hungry(@session.colony),
+      in_jars: Dye.all.sum(dye => census.account(@session.colony, dye).in_jars),
+      is_refilling: @session.is_refilling,
+    })
+  }
+}
+
+fn Viewer.open_every_crowd(edit self) {
+  @watch_until(5)
+  for _ in 0..6 { @session.grant(:add_crowd) }
+}
+
+// What the jars gained in each minute throughout which Refill was on and over 300 were hungry.
+fn Viewer.gains_in_want(self) -> List<Int> {
+  List
+    .filled_by(@readings.size - 60, start => @readings[start..=start + 60])
+    .filter(minute => minute.all(reading => reading.is_refilling and reading.hungry > 300))
+    .map(minute => minute[60].in_jars - minute[0].in_jars)
+}
+
+fn Viewer.worst_gain(self) -> Int { @gains_in_want().max() else panic("it was never in want") }
+
+test "six crowds are fed before the jars, which then swell, in the first colony and the next" {
+  set_time_limit(10m)
+  var viewer = Viewer()
+  if each(false, true) { viewer.session.grant(:start_over) }
+  viewer.open_every_crowd()
+  viewer.watch_until(600)
+
+  expect viewer.worst_gain() <= 1000
+  expect viewer.readings[6..=270].any(reading => reading.hungry < 100)
+  expect viewer.readings[600].in_jars >= 10_000
+}
+
+test "after a famine, six crowds are fed before the jars" {
+  set_time_limit(10m)
+  var viewer = Viewer()
+  viewer.session.grant(:refill(false))
+  viewer.open_every_crowd()
+  viewer.watch_until(480)
+  expect viewer.readings[480].in_jars == 0
+  viewer.session.grant(:refill(true))
+  viewer.watch_until(1100)
+
+  expect viewer.worst_gain() <= 1000
+  expect viewer.readings[480..=915].any(reading => reading.hungry < 100)
+}
+
+test "with no crowd, the jars swell" {
+  set_time_limit(5m)
+  var viewer = Viewer()
+  viewer.watch_until(360)
+  expect 13_000 < viewer.readings[0].in_jars < 13_200
+  expect viewer.readings[360].in_jars >= 15_000
+}
