@@ -1,6 +1,7 @@
 // Who gets the syrup first, the hungry or the jars. No ant knows either count, so this is only an
 // outcome, and these tests watch for it as a viewer would.
 import ../colony/census
+import ../colony/nest
 import ../rules/drops { Dye }
 import ./session { Session }
 import ./viewpoint { Viewpoint }
@@ -74,4 +75,44 @@ test "with no crowd, the jars swell" {
   viewer.watch_until(360)
   expect 13_000 < viewer.readings[0].in_jars < 13_200
   expect viewer.readings[360].in_jars >= 15_000
+}
+
+// Refill is off until `famine_ends`, and `arrivals` has the second at which each crowd comes, if it
+// does. Those in the even places are west of the pantry, and the others east.
+fn watch_crowds(seed: Int, famine_ends: Int, arrivals: [Int?]) -> Viewer {
+  var viewer = Viewer(seed: seed)
+  last_change = max(famine_ends, arrivals.filter_map(second => second).max() else 0)
+  for second in 0..last_change + 240 {
+    viewer.watch_until(second)
+    viewer.session.grant(:refill(second >= famine_ends))
+    for k, arrival in arrivals {
+      center = nest.chambers[8 + k].center
+      if arrival == second { viewer.session.grant(:tap(center.x, center.y)) }
+    }
+  }
+
+  expect viewer.session.colony.sealed_chambers().size == arrivals.count(second => second is none)
+  viewer
+}
+
+test "the jars of one side of the nest wait while the other side is hungry" {
+  set_time_limit(10m)
+  viewer = each(
+    watch_crowds(12, 480, [704, 5, 704, none, 704, none]),
+    watch_crowds(21, 350, [5, 359, none, 359, none, 359]),
+  )
+
+  expect viewer.worst_gain() <= 1000
+}
+
+type Minutes = Int where 0 <= it <= 6
+
+test "the jars wait for the hungry in any colony, whenever the crowds come and a famine ends" (
+  seed: u8,
+  famine: Minutes,
+  arrivals: [Minutes?; 6],
+) {
+  set_time_limit(10m)
+  viewer = watch_crowds(seed, famine * 60, arrivals.map(minute => minute.map(n => n * 60)))
+  expect viewer.gains_in_want().all(gain => gain <= 1000)
 }
