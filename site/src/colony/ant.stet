@@ -11,8 +11,8 @@ import ./nest { ChamberId }
 
 // She was at `was_at` before this tick, and stands still for `pause` more of them. She has `given`
 // so many drops at the meeting that she's in. Her last was with `last_met`, and she looks for
-// another once `ticks_alone` reaches `content_for`. `target` is the puddle or the jar that she's
-// bound for.
+// another once `ticks_alone` reaches `content_for`. `target` is the puddle, the jar or the hall
+// that she's bound for.
 pub data Ant {
   caste: Caste,
   belly: Size,

@@ -62,19 +62,20 @@ test "foragers bring a new color from a puddle to the workers in their hall" {
 }
 
 test "porters carry a new color to every chamber and larva, and the jars swell with the surplus" {
-  set_time_limit(2m)
+  set_time_limit(5m)
   var colony = Colony(1)
   before = stored(colony)
   expect held_by_workers(colony, 7, :blue) == 0
   feast(edit colony, :blue, 180)
 
   for home in 0..8 { expect held_by_workers(colony, home, :blue) > 500 }
-
-  // The 20 jars have room for 16,000 drops.
-  expect before < 13_500 and stored(colony) > 15_800
   for ant in colony.ants.filter(ant => ant.caste is :larva | :queen) {
     expect colony.ledger.vessels[ant.belly].drops.blue > 0
   }
+
+  // The 20 jars have room for 16,000 drops.
+  feast(edit colony, :blue, 540)
+  expect before < 13_500 and stored(colony) > 15_800
 }
 
 test "when the syrup runs out, the jars give theirs back" {
@@ -99,17 +100,17 @@ fn traffic(edit colony: Colony, seconds: Int) -> Int {
 }
 
 test "traffic rises when a crowd arrives, and falls again once it's fed" {
-  set_time_limit(3m)
+  set_time_limit(5m)
   var colony = Colony(each(1, 2))
-  feast(edit colony, :gold, 80)
+  feast(edit colony, :gold, 360)
 
-  // A sated colony's foragers go out in waves about 90 seconds apart, so each mean covers a whole
-  // one.
+  // The jars are nearly full by now. A sated colony's foragers go out in waves about 90 seconds
+  // apart, so its means cover a whole one. A crowd is fed in about a minute.
   sated = traffic(edit colony, 90)
 
   colony.open(8)
-  hungry = traffic(edit colony, 90)
-  feast(edit colony, :gold, 60)
+  hungry = traffic(edit colony, 60)
+  feast(edit colony, :gold, 90)
   fed = traffic(edit colony, 90)
 
   expect hungry * 2 > sated * 3

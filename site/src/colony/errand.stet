@@ -12,6 +12,9 @@ pub table Errand | stance: Stance | ticks_choosy: Int | label: Str {
   fetching       | :begging       | 75                | "Begging for syrup to take home"
   returning      | :begging       | 75                | "On her way home"
   delivering     | :offering      | 0                 | "Handing out syrup"
+  passing_on     | :offering      | 0                 | "Offering her leftovers in a hall"
+  crossing_over  | :offering      | 0                 | "Trying the other hall with her leftovers"
+  bringing_back  | :offering      | 0                 | "Taking the surplus home"
   filling_jar    | :offering      | 0                 | "Taking the surplus to a jar"
   tapping_jar    | :begging       | 0                 | "Going to beg from a jar"
   hanging        | :storing       | 0                 | "Keeping the surplus"

@@ -1,15 +1,26 @@
 // What the ants who stay indoors do. A porter fetches syrup from the chamber above and hands it out
-// at home. A worker only goes begging when she's starving. Each goes by her own load and meetings.
+// at home. She offers what's left in both halls, and only then takes it to a jar. A worker only
+// goes begging when she's starving. Each goes by her own load and meetings.
 import random { Rng }
 import ../rules/ledger { Vessel }
 import ./ant { Ant }
+import ./errand { Errand }
 import ./jars { Jars }
-import ./nest
+import ./nest { ChamberId }
 import ./roles { keeps_her_place }
 import ./time { ticks_per_second }
 
 // How long an ant keeps at something that isn't working, before she tries something else.
 const patience = 7 * ticks_per_second
+
+// A porter with leftovers waits this long on average before she takes them away. It goes by chance,
+// or porters would leave in waves, and a wave that was on its way to the jars when a crowd came
+// would fill them while the crowd went hungry.
+const mean_wait = 30 * ticks_per_second
+
+// She offers them in each hall for long enough to meet a few ants. Much longer, and other porters
+// would beg them all away, even in a sated colony.
+const stay_in_hall = ticks_per_second
 
 pub fn step(edit ant: Ant, belly: Vessel, jars: Jars, edit rng: Rng) {
   proved require ant.caste != :forager and keeps_her_place(ant) and not ant.body.is_traveling()
@@ -25,6 +36,9 @@ pub fn step(edit ant: Ant, belly: Vessel, jars: Jars, edit rng: Rng) {
     :fetching => fetch(edit ant, belly, jars, edit rng)
     :returning => go_home(edit ant, belly, jars, edit rng)
     :delivering => deliver(edit ant, belly, jars, edit rng)
+    :passing_on => pass_on(edit ant, belly, edit rng)
+    :crossing_over => cross_over(edit ant, belly, edit rng)
+    :bringing_back => bring_back(edit ant, jars, edit rng)
     :filling_jar | :tapping_jar => if ant.ticks_at_errand > 2 * patience { ant.leave_jar() }
     else => mingle(edit ant, belly, jars, edit rng)
   }
@@ -38,13 +52,13 @@ fn mingle(edit ant: Ant, belly: Vessel, jars: Jars, edit rng: Rng) {
   } else if rng.chance(0.2) and jars.choose(ant.home, edit rng) is some(jar) {
     ant.visit(jar, :tapping_jar)
   } else {
-    go_up(edit ant, edit rng)
+    go_up(edit ant, :fetching, edit rng)
   }
 }
 
-// Begs in the chamber above, or here if this is a hall.
-fn go_up(edit ant: Ant, edit rng: Rng) {
-  ant.begin(:fetching)
+// Begins an errand in the chamber above, or here if this is a hall.
+fn go_up(edit ant: Ant, errand: Errand, edit rng: Rng) {
+  ant.begin(errand)
   way = rng.choice(nest.ways_up(ant.chamber())) else panic("every chamber has a way up")
   if nest.tunnels[way].upper is not none { ant.body.take_tunnel(way, true, edit rng) }
 }
@@ -60,7 +74,7 @@ fn fetch(edit ant: Ant, belly: Vessel, jars: Jars, edit rng: Rng) {
   } else if rng.chance(0.5) and jars.choose(ant.chamber(), edit rng) is some(jar) {
     ant.visit(jar, :tapping_jar)
   } else if nest.chambers[ant.chamber()].purpose != :hall {
-    go_up(edit ant, edit rng)
+    go_up(edit ant, :fetching, edit rng)
   } else {
     ant.begin(:returning)
   }
@@ -69,8 +83,7 @@ fn fetch(edit ant: Ant, belly: Vessel, jars: Jars, edit rng: Rng) {
 // A porter who comes home with nothing usually draws on a jar, and hands that out instead.
 fn go_home(edit ant: Ant, belly: Vessel, jars: Jars, edit rng: Rng) {
   if ant.chamber() != ant.home {
-    way = nest.way_down(ant.chamber(), ant.home) else panic("she only ever climbs above her home")
-    ant.body.take_tunnel(way, false, edit rng)
+    head_for(edit ant, ant.home, edit rng)
   } else if ant.caste == :worker {
     ant.begin(:mingling)
     ant.body.goal = nest.chambers[ant.home].random_place(edit rng)
@@ -83,16 +96,62 @@ fn go_home(edit ant: Ant, belly: Vessel, jars: Jars, edit rng: Rng) {
   }
 }
 
-// What her neighbors won't take goes to a jar. Porters differ in how long they keep offering it
-// first, so the jars swell slowly, and don't make a sated colony seem hungry.
+// Less than half a load isn't worth carrying any farther. The nursery has no jars, so its porters
+// keep what they have for the brood.
 fn deliver(edit ant: Ant, belly: Vessel, jars: Jars, edit rng: Rng) {
-  has_tried_enough = ant.ticks_at_errand > (6 + ant.belly % 24) * ticks_per_second
-  is_unwanted = has_tried_enough and ant.memory.total() <= 5
+  has_leftovers = is_turned_away(ant, patience) and belly.load() * 2 >= belly.capacity
   if belly.load() == 0 {
-    go_up(edit ant, edit rng)
-  } else if is_unwanted and jars.choose(ant.home, edit rng) is some(jar) {
-    ant.visit(jar, :filling_jar)
+    go_up(edit ant, :fetching, edit rng)
+  } else if has_leftovers and jars.hang_in(ant.home) and rng.below(mean_wait) == 0 {
+    ant.begin(:passing_on)
   } else {
     ant.wander(edit rng)
   }
+}
+
+// Whether she has offered her load for this long, and her last meetings took next to nothing.
+fn is_turned_away(ant: Ant, ticks: Int) -> Bool {
+  ant.ticks_at_errand > ticks and ant.memory.total() <= 5
+}
+
+// What her neighbors won't take may be wanted elsewhere. Hungry chambers send their porters up to
+// beg, so she finds that out by offering it in the hall above.
+fn pass_on(edit ant: Ant, belly: Vessel, edit rng: Rng) {
+  if nest.chambers[ant.chamber()].purpose != :hall {
+    go_up(edit ant, :passing_on, edit rng)
+  } else if belly.load() == 0 {
+    ant.begin(:fetching)
+  } else if is_turned_away(ant, stay_in_hall) {
+    ant.begin(:crossing_over)
+    ant.target = nest.other_hall(ant.chamber())
+  } else {
+    ant.wander(edit rng)
+  }
+}
+
+// Each hall feeds its own side of the nest, so a load is only surplus once both have refused it.
+fn cross_over(edit ant: Ant, belly: Vessel, edit rng: Rng) {
+  if ant.chamber() != ant.target {
+    head_for(edit ant, ant.target, edit rng)
+  } else if belly.load() == 0 {
+    ant.begin(:fetching)
+  } else if is_turned_away(ant, stay_in_hall) {
+    ant.begin(:bringing_back)
+  } else {
+    ant.wander(edit rng)
+  }
+}
+
+fn bring_back(edit ant: Ant, jars: Jars, edit rng: Rng) {
+  if ant.chamber() != ant.home {
+    head_for(edit ant, ant.home, edit rng)
+  } else {
+    jar = jars.choose(ant.home, edit rng) else panic("she only set out because it has jars")
+    ant.visit(jar, :filling_jar)
+  }
+}
+
+fn head_for(edit ant: Ant, goal: ChamberId, edit rng: Rng) {
+  way = nest.way_between(ant.chamber(), goal) else panic("tunnels join all the chambers")
+  ant.body.take_tunnel(way, nest.tunnels[way].lower == ant.chamber(), edit rng)
 }

@@ -38,6 +38,8 @@ pub fn Jars.among(ants: [Ant]) -> Jars {
   Jars { by_chamber }
 }
 
+pub fn Jars.hang_in(self, chamber: ChamberId) -> Bool { not @by_chamber[chamber].is_empty() }
+
 // A visitor can't tell how full a jar is until they meet, so any will do.
 pub fn Jars.choose(self, chamber: ChamberId, edit rng: Rng) -> Size? {
   claim if result is some(id) { @has(id) }

@@ -83,6 +83,25 @@ pub fn ways_up(from: ChamberId) -> List<Int> {
   List.filled_by(tunnels.size, way => way).filter(way => tunnels[way].lower == from)
 }
 
+// The first tunnel on the way between two chambers, without going outside. The tunnels make no
+// loop, so it's enough not to turn back by the one that `came_by` names.
+pub fn way_between(from: ChamberId, goal: ChamberId, came_by: Int? = none) -> Int? {
+  claim if result is some(way) { 0 <= way < tunnels.size and tunnels[way].upper is not none }
+
+  for way, tunnel in tunnels {
+    upper = tunnel.upper else continue
+    if came_by == way or (upper != from and tunnel.lower != from) { continue }
+    beyond = if upper == from { tunnel.lower } else { upper }
+    if beyond == goal or way_between(beyond, goal, came_by: way) is not none { return way }
+  }
+
+  none
+}
+
+pub fn other_hall(hall: ChamberId) -> ChamberId {
+  if hall == 0 { 1 } else { 0 }
+}
+
 // The first tunnel on the way down to `goal`, if that lies below. `from` is none on the meadow.
 pub fn way_down(from: ChamberId?, goal: ChamberId) -> Int? {
   tunnels.find_where(tunnel => {

@@ -22,3 +22,24 @@ test "each tunnel begins and ends inside its own chambers, and crosses no other"
 test "the pantry is fed from both halls" {
   expect ways_up(2).map(way => tunnels[way].upper else -1) == [0, 1]
 }
+
+test "the way between any two chambers stays indoors, and passes through no crowd's" {
+  (start, goal) = (each(0..chamber_count), each(0..chamber_count))
+  var here: ChamberId = start
+  for _ in 0..8 {
+    tunnel = tunnels[way_between(here, goal) else break]
+    upper = tunnel.upper else panic("it leads outside")
+    expect here == upper or here == tunnel.lower
+    here = if here == upper { tunnel.lower } else { upper }
+    expect here == goal or chambers[here].purpose != :crowd
+  }
+
+  expect here == goal
+}
+
+test "each hall is the other's other" {
+  expect chambers.count(chamber => chamber.purpose == :hall) == 2
+  for hall in 0..2 {
+    expect chambers[hall].purpose == :hall and other_hall(hall) == 1 - hall
+  }
+}

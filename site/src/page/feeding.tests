@@ -1,5 +1,6 @@
 // Who gets the syrup first, the hungry or the jars. No ant knows either count, so this is only an
 // outcome, and these tests watch for it as a viewer would.
+import random
 import ../colony/census
 import ../colony/nest
 import ../rules/drops { Dye }
@@ -105,14 +106,14 @@ test "the jars of one side of the nest wait while the other side is hungry" {
   expect viewer.worst_gain() <= 1000
 }
 
-type Minutes = Int where 0 <= it <= 6
-
-test "the jars wait for the hungry in any colony, whenever the crowds come and a famine ends" (
-  seed: u8,
-  famine: Minutes,
-  arrivals: [Minutes?; 6],
-) {
+// A run takes about 20 seconds, so this draws a few cases of its own, where stet would draw dozens.
+test "the jars wait for the hungry in other colonies, whenever the crowds come and a famine ends" {
   set_time_limit(10m)
-  viewer = watch_crowds(seed, famine * 60, arrivals.map(minute => minute.map(n => n * 60)))
-  expect viewer.gains_in_want().all(gain => gain <= 1000)
+  seed = each(3..7)
+  var rng = random.new(seed)
+  famine_ends = if seed % 2 == 0 { 0 } else { rng.below(360) }
+  first = rng.below(360)
+  arrivals =
+    List.filled_by(6, _ => if rng.chance(0.8) { some(first + rng.below(40)) } else { none })
+  expect watch_crowds(seed, famine_ends, arrivals).gains_in_want().all(gain => gain <= 1000)
 }
