@@ -114,6 +114,18 @@ test "a followed drop starts in a forager, who passes it to a porter" {
   expect becomes_true(60s, () => tab.has_text(css(".mouths"), "Forager → Porter"))
 }
 
+test "the help says that a followed drop is picked to keep moving" {
+  set_time_limit(5m)
+  tab = open_world()
+  wait(200ms)
+  tab.click("How it works")
+  expect tab.has_text(css("dialog"), "Drops of one color are all alike.")
+  expect tab.has_text(
+    css("dialog"),
+    "picks a drop that keeps moving, while most drops wait longer.",
+  )
+}
+
 test "the table accounts for every drop, including those that the viewer pours" {
   set_time_limit(5m)
   tab = open_world()

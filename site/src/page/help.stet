@@ -14,6 +14,9 @@ pub view Help() {
       "Nobody knows how hungry the colony is. A forager just offers her load, and goes out again once it's nearly gone. Add a crowd, and watch the gates."
     </p>
     <p>
+      "Drops of one color are all alike. When you follow one, the page picks a drop that keeps moving, while most drops wait longer."
+    </p>
+    <p>
       "Tap the meadow to pour, a dashed chamber to open it, or an ant to follow her. Drag to look around, and scroll or pinch to look closer. Turn off Refill, and the ants get only what you give them."
     </p>
     <p class="wide-only">
