@@ -1,5 +1,7 @@
 import shading { vec2 }
+import ../page/keeper
 import ./census
+import ./errand { Errand }
 import ./time { ticks_per_second }
 
 fn run_for(edit colony: Colony, seconds: Int) {
@@ -194,4 +196,68 @@ test "the colony's hunger changes neither where a forager walks nor whom she mee
   }
 
   expect seen_meeting > 1000
+}
+
+// Runs two colonies side by side with Refill on, and expects every ant who isn't held apart to do
+// just the same in both. It compares what the ants do and not what the colony keeps, so it doesn't
+// matter where a count is stored. An ant is held apart by seeming to be in a meeting that never
+// ends.
+fn expect_alike(edit colony: Colony, edit twin: Colony, is_apart: fn(Int) -> Bool) {
+  var begun = List<Errand>()
+  for _ in 0..120 * ticks_per_second {
+    errands = colony.ants.map(ant => ant.errand)
+
+    // Newcomers draw luck to digest by, after everyone else.
+    twin.rng = colony.rng
+    keeper.top_up(edit colony)
+    keeper.top_up(edit twin)
+    colony.step()
+    twin.step()
+    for id, ant in colony.ants {
+      if is_apart(id) { continue }
+      expect twin.ants[id] == ant and twin.drops_in(id) == colony.drops_in(id)
+      if ant.errand != errands[id] { begun.push(ant.errand) }
+    }
+  }
+
+  expect census.hungry(twin) > census.hungry(colony) + 200
+  for errand in [Errand.searching, :unloading, :fetching, :passing_on, :filling_jar] {
+    expect begun.count(other => other == errand) >= 10
+  }
+}
+
+test "a crowd that nobody meets changes nothing that any other ant does" {
+  set_time_limit(5m)
+  var colony = Colony(1)
+  for _ in 0..120 * ticks_per_second {
+    keeper.top_up(edit colony)
+    colony.step()
+  }
+
+  var twin = copy colony
+  for id in 8..each(9, 14) { twin.open(id) }
+  for id in colony.ants.size..twin.ants.size { twin.ants[id].is_meeting = true }
+  expect_alike(edit colony, edit twin, _ => false)
+}
+
+test "hungry neighbors whom nobody meets change nothing that any other ant does" {
+  set_time_limit(5m)
+  var colony = Colony(each(1, 2))
+  apart = List.filled_by(colony.ants.size, id => {
+    caste = colony.ants[id].caste
+    caste is :larva | :queen or (caste is :worker | :porter and id % 3 == 0)
+  })
+
+  for id, ant in copy colony.ants {
+    if not apart[id] { continue }
+    colony.ants[id].is_meeting = true
+    colony.ledger.pour(ant.belly, :gold, ant.caste.capacity)
+  }
+
+  var twin = copy colony
+  for id, ant in colony.ants {
+    while apart[id] and twin.ledger.digest(ant.belly, 0) is not none {}
+  }
+
+  expect_alike(edit colony, edit twin, id => apart[id])
 }
