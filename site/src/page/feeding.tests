@@ -8,7 +8,7 @@ import ./session { Session }
 import ./viewpoint { Viewpoint }
 
 // What the chart and the table of drops show.
-data Reading { hungry: Int, in_jars: Int, is_refilling: Bool }
+data Reading { foragers_out: Int, hungry: Int, in_jars: Int, is_refilling: Bool }
 
 // She has taken a reading at each second so far.
 type Viewer { session: Session, readings: List<Reading> = [] }
@@ -22,6 +22,7 @@ fn Viewer.watch_until(edit self, second: Int) {
   while @readings.size <= second {
     if not @readings.is_empty() { @session.advance(1) }
     @readings.push(Reading {
+      foragers_out: census.foragers_out(@session.colony),
       hungry: census.hungry(@session.colony),
       in_jars: Dye.all.sum(dye => census.account(@session.colony, dye).in_jars),
       is_refilling: @session.is_refilling,
@@ -76,6 +77,29 @@ test "with no crowd, the jars swell" {
   viewer.watch_until(360)
   expect 13_000 < viewer.readings[0].in_jars < 13_200
   expect viewer.readings[360].in_jars >= 15_000
+}
+
+// The sum of the foragers who were out at each second of the minute after `start`.
+fn Viewer.traffic_after(self, start: Int) -> Int {
+  @readings[start + 1..=start + 60].sum(reading => reading.foragers_out)
+}
+
+// Left alone, the first colony sends out a wave of foragers in this very minute, so the crowd only
+// makes it 1.41 times as busy as its twin. README.md asks the owner about that.
+test "a crowd raises a young colony's traffic, in the first colony and the next" {
+  set_time_limit(5m)
+  (is_next, percent_of_twin) = each((false, 140), (true, 150))
+  var quiet = Viewer()
+  if is_next { quiet.session.grant(:start_over) }
+  quiet.watch_until(120)
+  var crowded = copy quiet
+  crowded.session.grant(:tap(158, 362))
+  expect crowded.session.colony.opened_at[8] == 120 * 30
+  quiet.watch_until(180)
+  crowded.watch_until(180)
+
+  expect crowded.traffic_after(120) * 100 >= crowded.traffic_after(60) * 150 > 0
+  expect crowded.traffic_after(120) * 100 >= quiet.traffic_after(120) * percent_of_twin
 }
 
 // Refill is off until `famine_ends`, and `arrivals` has the second at which each crowd comes, if it
