@@ -2,7 +2,7 @@
 import random { Rng }
 import shading { Vec2 }
 import ../rules/drops { Drops, Dye }
-import ../rules/ledger { Ledger }
+import ../rules/ledger { Ledger, gain }
 import ../rules/memory { Memory }
 import ./ant { Ant }
 import ./chance { luck }
@@ -144,7 +144,15 @@ pub fn Colony.step(edit self) {
       and remembers_truly(before, drops_given(@swallows, id), @ants[id])
   }
 
+  // The ledger's page has all of this tick's moves, and no others.
+  claim every vessel: Size {
+    every dye: Dye {
+      @ledger.count(vessel, dye) == old @ledger.count(vessel, dye) + gain(@ledger.page, vessel, dye)
+    }
+  }
+
   @tick += 1
+  @ledger.turn_page()
   @meadow.step(edit @ledger)
   @run_errands()
   @find_neighbors()

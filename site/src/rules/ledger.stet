@@ -9,17 +9,57 @@ pub type Vessel { pub readonly drops: Drops, pub readonly capacity: Size }
 pub fn Vessel.load(self) -> Int { @drops.total() }
 pub fn Vessel.room(self) -> Int { @capacity - @load() }
 
-// Every drop that was poured is in a vessel or has been digested, and has kept its dye.
+pub type Move =
+  | poured(into: Size, amount: Size)
+  | passed(giver: Size, taker: Size)
+  | digested(eater: Size)
+
+pub data Entry { dye: Dye, move: Move }
+
+// By how many drops a move leaves a vessel better off.
+pub spec fn Move.gain(self, vessel: Int) -> Int {
+  match self {
+    :poured(into, amount) => if into == vessel { amount } else { 0 }
+    :passed(giver, taker) => Int(taker == vessel) - Int(giver == vessel)
+    :digested(eater) => -Int(eater == vessel)
+  }
+}
+
+pub spec fn gain(entries: [Entry], vessel: Int, dye: Dye) -> Int {
+  entries.sum(entry => if entry.dye == dye { entry.move.gain(vessel) } else { 0 })
+}
+
+// Every drop that was poured is in a vessel or has been digested, and has kept its dye. `page` has
+// each move in order since it was last turned.
 pub type Ledger {
   pub readonly vessels: List<Vessel> = [],
   pub readonly poured: Drops = Drops {},
   pub readonly digested: Drops = Drops {},
+  pub readonly page: List<Entry> = [],
 }
   claim @poured.rose == @vessels.sum(vessel => vessel.drops.rose) + @digested.rose
   claim @poured.gold == @vessels.sum(vessel => vessel.drops.gold) + @digested.gold
   claim @poured.blue == @vessels.sum(vessel => vessel.drops.blue) + @digested.blue
+  claim every pub method except [turn_page] { @has_noted_all_since(old self) }
 
 pub fn Ledger.new() -> Ledger { Ledger {} }
+
+// A vessel that's still to be added has nothing in it.
+pub spec fn Ledger.count(self, vessel: Size, dye: Dye) -> Int {
+  if vessel < @vessels.size { @vessels[vessel].drops.count(dye) } else { 0 }
+}
+
+// Whether all that has changed since `before` has been added to the page.
+pub spec fn Ledger.has_noted_all_since(self, before: Ledger) -> Bool {
+  every vessel: Size {
+    every dye: Dye {
+      @count(vessel, dye) - before.count(vessel, dye)
+        == gain(@page, vessel, dye) - gain(before.page, vessel, dye)
+    }
+  }
+}
+
+pub fn Ledger.turn_page(edit self) { @page.clear() }
 
 // Whether `after` differs from `before` by just `amount` drops of one dye.
 spec fn differs_by(before: Drops, after: Drops, dye: Dye, amount: Int) -> Bool {
@@ -54,10 +94,12 @@ pub fn Ledger.pour(edit self, into: Size, dye: Dye, amount: Size) {
   claim differs_by(old @vessels[into].drops, @vessels[into].drops, dye, fits)
   claim differs_by(old @poured, @poured, dye, fits) and @digested == old @digested
   claim same_apart_from(old @vessels, @vessels, into, into)
+  claim @page == old @page + [Entry { dye, move: :poured(into, fits) }]
 
   added = min(amount, @vessels[into].room())
   @vessels[into].drops.add(dye, added)
   @poured.add(dye, added)
+  @page.push(Entry { dye, move: :poured(into, added) })
 }
 
 // Moves one drop, chosen by `luck`, and returns its dye. Nothing moves if the giver is empty or the
@@ -73,6 +115,7 @@ pub fn Ledger.pass(edit self, giver: Size, taker: Size, luck: Size) -> Dye? {
   claim if result is some(dye) {
     differs_by(old @vessels[giver].drops, @vessels[giver].drops, dye, -1)
       and differs_by(old @vessels[taker].drops, @vessels[taker].drops, dye, 1)
+      and @page == old @page + [Entry { dye, move: :passed(giver, taker) }]
   }
 
   claim same_apart_from(old @vessels, @vessels, giver, taker)
@@ -82,6 +125,7 @@ pub fn Ledger.pass(edit self, giver: Size, taker: Size, luck: Size) -> Dye? {
   dye = try @vessels[giver].drops.pick(luck)
   @vessels[giver].drops.add(dye, -1)
   @vessels[taker].drops.add(dye, 1)
+  @page.push(Entry { dye, move: :passed(giver, taker) })
   dye
 }
 
@@ -94,6 +138,7 @@ pub fn Ledger.digest(edit self, eater: Size, luck: Size) -> Dye? {
   claim if result is some(dye) {
     differs_by(old @vessels[eater].drops, @vessels[eater].drops, dye, -1)
       and differs_by(old @digested, @digested, dye, 1)
+      and @page == old @page + [Entry { dye, move: :digested(eater) }]
   }
 
   claim same_apart_from(old @vessels, @vessels, eater, eater) and @poured == old @poured
@@ -101,5 +146,6 @@ pub fn Ledger.digest(edit self, eater: Size, luck: Size) -> Dye? {
   dye = try @vessels[eater].drops.pick(luck)
   @vessels[eater].drops.add(dye, -1)
   @digested.add(dye, 1)
+  @page.push(Entry { dye, move: :digested(eater) })
   dye
 }

@@ -28,3 +28,19 @@ test "an empty ant gives nothing, and a full one takes nothing" {
   expect ledger.digest(empty, 0) is none
   expect ledger.vessels.map(vessel => vessel.load()) == [0, 1, 1]
 }
+
+test "the page lists each move that was made, in order, until it's turned" {
+  var ledger = Ledger()
+  (puddle, ant) = (ledger.add_vessel(10), ledger.add_vessel(1))
+  ledger.pour(puddle, :blue, 12)
+  for _ in 0..2 { _ = ledger.pass(puddle, ant, 0) }
+  for _ in 0..2 { _ = ledger.digest(ant, 0) }
+  expect ledger.page
+    == [Move.poured(puddle, 10), :passed(puddle, ant), :digested(ant)].map(move => Entry {
+      dye: :blue,
+      move,
+    })
+
+  ledger.turn_page()
+  expect ledger.page.is_empty() and ledger.vessels[puddle].drops == Drops { blue: 9 }
+}
