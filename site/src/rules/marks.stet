@@ -1,0 +1,109 @@
+// Which drops of one dye are marked. The marks aren't in the ledger: they're worked out from its
+// pages, by luck of their own, so nothing that happens in the ledger can depend on them.
+import random { Rng }
+import ./drops { Dye }
+import ./ledger { Entry, Ledger, Move, gain }
+
+// `marked` and `plain` count each vessel's drops of the dye. `page` has those of the ledger's last
+// entries whose drops were marked.
+pub type Marks {
+  pub readonly dye: Dye,
+  pub readonly marked: List<Size>,
+  pub readonly poured: Size = 0,
+  pub readonly digested: Size = 0,
+  pub readonly page: List<Entry> = [],
+  plain: List<Size>,
+  rng: Rng,
+}
+  claim @poured == @marked.sum() + @digested
+  claim @plain.size == @marked.size
+
+pub fn Marks.new(dye: Dye, ledger: Ledger, seed: Int) -> Marks {
+  claim result.dye == dye and result.poured == 0 and result.agree_with(ledger)
+
+  Marks {
+    dye,
+    marked: List.filled(ledger.vessels.size, 0),
+    plain: ledger.vessels.map(vessel => vessel.drops.count(dye)),
+    rng: random.new(seed),
+  }
+}
+
+// A vessel that was added since the last page has no marks.
+pub fn Marks.count(self, vessel: Size) -> Size { @marked.get(vessel) else 0 }
+
+spec fn Marks.drops_in(self, vessel: Size) -> Int { @count(vessel) + (@plain.get(vessel) else 0) }
+
+// Whether each vessel's marked and plain drops are just those that the ledger has of the dye.
+pub spec fn Marks.agree_with(self, ledger: Ledger) -> Bool {
+  @marked.size <= ledger.vessels.size
+    and every vessel: Size { @drops_in(vessel) == ledger.count(vessel, @dye) }
+}
+
+// Whether they agreed with the ledger before the moves on its page.
+pub spec fn Marks.are_a_page_behind(self, ledger: Ledger) -> Bool {
+  @marked.size <= ledger.vessels.size and every vessel: Size {
+    @drops_in(vessel) + gain(ledger.page, vessel, @dye) == ledger.count(vessel, @dye)
+  }
+}
+
+// How many drops of a dye an entry pours.
+pub fn poured_by(entry: Entry, dye: Dye) -> Size {
+  if entry.dye == dye and entry.move is :poured(_, amount) { amount } else { 0 }
+}
+
+// Call this once for each page. `to_mark` is the place on it of a pour whose drops are marked.
+pub fn Marks.watch(edit self, ledger: Ledger, to_mark: Size?) {
+  require if to_mark is some(place) { place < ledger.page.size }
+  claim @dye == old @dye
+  claim if old @are_a_page_behind(ledger) { @agree_with(ledger) }
+  claim @poured
+    == old @poured + (if to_mark is some(place) { poured_by(ledger.page[place], @dye) } else { 0 })
+
+  // A mark only moves with a real drop of its dye, and only ends as one is digested.
+  claim every entry: Entry {
+    @page.count(other => other == entry) <= ledger.page.count(other => other == entry)
+  }
+
+  claim every entry in @page { entry.dye == @dye }
+  claim every vessel: Size {
+    @count(vessel) == old @count(vessel) + gain(@page, vessel, @dye)
+  }
+
+  claim @digested == old @digested + @page.count(entry => entry.move is :digested(_))
+
+  added = ledger.vessels.size - @marked.size
+  @marked.grow_by(added, 0)
+  @plain.grow_by(added, 0)
+  @page.clear()
+  for place, entry in ledger.page {
+    if entry.dye != @dye { continue }
+    is_marked = match entry.move {
+      :poured(_, _) => to_mark == place
+      :passed(from, _) | :digested(from) => draw(@marked[from], @plain[from], edit @rng)
+    }
+
+    if is_marked { @move_marks(entry) } else { enter(entry.move, edit @plain) }
+  }
+}
+
+// Whether the next drop to leave is a marked one. Each is as likely to leave as any other.
+fn draw(marked: Size, plain: Size, edit rng: Rng) -> Bool { rng.below(marked + plain) < marked }
+
+fn Marks.move_marks(edit self, entry: Entry) {
+  enter(entry.move, edit @marked)
+  @poured += poured_by(entry, entry.dye)
+  if entry.move is :digested(_) { @digested += 1 }
+  @page.push(entry)
+}
+
+fn enter(move: Move, edit counts: [Size]) {
+  match move {
+    :poured(into, amount) => counts[into] += amount
+    :passed(giver, taker) => {
+      counts[giver] -= 1
+      counts[taker] += 1
+    }
+    :digested(eater) => counts[eater] -= 1
+  }
+}
