@@ -4,6 +4,7 @@ import extra/gestures { Motion }
 import ../colony/colony { Colony }
 import ../colony/land
 import ../colony/nest
+import ../colony/offering { Offering }
 import ../colony/time { ticks_per_second }
 import ../colony/tracer { Tracer }
 import ../draw/figure { Figure }
@@ -32,10 +33,13 @@ pub type Wish =
   | follow_drop
   | let_go
   | drip
+  | trace_next
+  | end_trace
   | toggle(Pace)
   | start_over
 
-// `unspent` is the part of a tick that has gone by since the last one, and `followed` is an ant.
+// `unspent` is the part of a tick that has gone by since the last one, and `followed` is an ant. The
+// viewer's next drip becomes the `offering` if it `awaits_offering`.
 pub type Session {
   pub readonly colony: Colony,
   pub viewpoint: Viewpoint,
@@ -44,18 +48,22 @@ pub type Session {
   pub readonly is_refilling: Bool = true,
   pub readonly followed: Size? = none,
   pub readonly tracer: Tracer? = none,
+  pub readonly awaits_offering: Bool = false,
+  pub readonly offering: Offering? = none,
   pub readonly history: History = History {},
   pub readonly pace: Pace = :normal,
   seed: Int,
   director: Director = Director(),
 }
+  // Every mark is on a real drop.
+  claim if @offering is some(offering) { offering.marks.agree_with(@colony.ledger) }
 
 pub fn Session.new(viewpoint: Viewpoint, seed: Int = 1) -> Session {
   Session { colony: Colony(seed), viewpoint, seed }
 }
 
 pub fn Session.grant(edit self, wish: Wish) {
-  // Only these touch the colony. Looking around and following leave it just as it was.
+  // Only these touch the colony. Looking around, following and tracing leave it just as it was.
   claim wish is :tap(_, _) | :drip | :add_crowd | :start_over or identical(@colony, old @colony)
 
   match wish {
@@ -68,6 +76,8 @@ pub fn Session.grant(edit self, wish: Wish) {
     :follow_drop => @follow_drop()
     :let_go => @let_go()
     :drip => @drip_in_view()
+    :trace_next => @awaits_offering = not @awaits_offering
+    :end_trace => @end_trace()
     :toggle(pace) => @pace = if @pace == pace { :normal } else { pace }
     :start_over => self = Session(@viewpoint.reset(), seed: @seed + 1)
     :tap(x, y) => @touch(@viewpoint.place_under(x, y))
@@ -85,7 +95,7 @@ fn Session.touch(edit self, at: Vec2) {
   if @ant_at(at, slack) is some(id) {
     @follow(id)
   } else if is_outdoors {
-    @colony.drip(at, @dye)
+    @pour(at)
   } else if @colony.sealed_chambers().first_where(id => nest.chambers[id].has(at)) is some(id) {
     @colony.open(id)
   } else {
@@ -115,8 +125,19 @@ fn Session.add_crowd(edit self) {
 fn Session.drip_in_view(edit self) {
   camera = @viewpoint.camera()
   x = camera.top_left.x + camera.size.x * (0.1 + random(@colony.tick) * 0.8)
-  @colony.drip(vec2(x, land.horizon), @dye)
+  @pour(vec2(x, land.horizon))
 }
+
+fn Session.pour(edit self, at: Vec2) {
+  if @awaits_offering {
+    @end_trace()
+    (@offering, @awaits_offering) = (Offering.of_next_drip(@colony, @dye), false)
+  }
+
+  @colony.drip(at, @dye)
+}
+
+fn Session.end_trace(edit self) { @offering = none }
 
 fn Session.follow(edit self, ant: Size) {
   (@followed, @tracer) = (ant, none)
@@ -153,6 +174,7 @@ fn Session.tick(edit self) {
   @history.watch(@colony)
   if @is_refilling { keeper.top_up(edit @colony) }
   @colony.step()
+  if edit @offering is some(offering) { offering.watch(@colony) }
   if edit @tracer is some(tracer) {
     tracer.watch(@colony)
     @followed = tracer.holder

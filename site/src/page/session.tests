@@ -176,6 +176,8 @@ type Input =
   | follow_ant
   | let_go
   | drip
+  | trace
+  | end_trace
   | pause
   | start_over
 
@@ -189,6 +191,8 @@ table wish_for(input: Input) -> Wish {
   :follow_ant   => :follow_ant
   :let_go       => :let_go
   :drip         => :drip
+  :trace        => :trace_next
+  :end_trace    => :end_trace
   :pause        => :toggle(:paused)
   :start_over   => :start_over
 }

@@ -1,0 +1,96 @@
+// How far an offering has spread, counted for the viewer.
+import ../rules/drops { Dye }
+import ./ant { Ant }
+import ./caste { Caste }
+import ./colony { Colony }
+import ./meadow { drops_per_drip }
+import ./nest { ChamberId }
+import ./offering { Offering }
+import ./time { ticks_per_second }
+
+pub const curve_steps = 60
+
+pub data Reach { reached: Int, out_of: Int }
+pub data Household { chamber: ChamberId, reach: Reach }
+
+// Where the marked drops are. None of these is worked out from the rest.
+pub data Whereabouts { in_puddles: Int, in_ants: Int, in_jars: Int, digested: Int }
+
+// Its times are in whole seconds since the landing. `curve` has how many had been reached at even
+// steps from then until now, and `households` has each open chamber.
+pub data Spread {
+  dye: Dye,
+  seconds: Int,
+  drops: Whereabouts,
+  reach: Reach,
+  curve: List<Int>,
+  households: List<Household>,
+  first_jar: Int?,
+  first_larva: Int?,
+  first_queen: Int?,
+}
+
+// It's none until the offering has landed.
+pub fn Spread.of(offering: Offering, colony: Colony) -> Spread? {
+  if not offering.has_landed() { return none }
+  var households = List<Household>()
+  for chamber in 0..nest.chamber_count {
+    if colony.opened_at[chamber] is none { continue }
+    reach = reach_among(offering, colony.ants, ant => ant.home == chamber)
+    households.push(Household { chamber, reach })
+  }
+
+  Spread {
+    dye: offering.marks.dye,
+    seconds: offering.age / ticks_per_second,
+    drops: whereabouts(offering, colony),
+    reach: reach_among(offering, colony.ants, _ => true),
+    curve: curve(offering, colony.ants),
+    households,
+    first_jar: first_reached(offering, colony.ants, :jar),
+    first_larva: first_reached(offering, colony.ants, :larva),
+    first_queen: first_reached(offering, colony.ants, :queen),
+  }
+}
+
+fn whereabouts(offering: Offering, colony: Colony) -> Whereabouts {
+  claim if offering.has_landed() and offering.marks.agree_with(colony.ledger) {
+    result.in_puddles + result.in_ants + result.in_jars + result.digested == drops_per_drip
+  }
+
+  var in_ants = 0, in_jars = 0
+  for ant in colony.ants {
+    if ant.caste == :jar {
+      in_jars += offering.marked_in(ant)
+    } else {
+      in_ants += offering.marked_in(ant)
+    }
+  }
+
+  Whereabouts {
+    in_puddles: colony.meadow.puddles.sum(puddle => offering.marks.count(puddle.vessel)),
+    in_ants,
+    in_jars,
+    digested: offering.marks.digested,
+  }
+}
+
+fn reach_among(offering: Offering, ants: [Ant], is_counted: fn(Ant) -> Bool) -> Reach {
+  Reach {
+    reached: ants.count(ant => is_counted(ant) and offering.reached(ant) is not none),
+    out_of: ants.count(ant => is_counted(ant)),
+  }
+}
+
+fn curve(offering: Offering, ants: [Ant]) -> List<Int> {
+  ages = ants.filter_map(ant => offering.reached(ant)).sorted()
+  List.filled_by(
+    curve_steps + 1,
+    step => ages.partition_point(age => age * curve_steps <= offering.age * step),
+  )
+}
+
+fn first_reached(offering: Offering, ants: [Ant], caste: Caste) -> Int? {
+  ages = ants.filter_map(ant => if ant.caste == caste { offering.reached(ant) } else { none })
+  (try ages.min()) / ticks_per_second
+}

@@ -1,0 +1,161 @@
+// A viewer traces an offering in the first colony.
+import ../colony/census
+import ../colony/spread { Reach, Spread, Whereabouts }
+import ../rules/drops { Drops, Dye }
+import ./session { Session, Wish }
+import ./viewpoint { Viewpoint }
+
+// The window is the same size as the world, so a tap's pixels are the world's units.
+const west = Wish.tap(500, 180)
+const far_left = Wish.tap(0, 180)
+const fall = 24.0 / 30
+
+fn session_with(wishes: [Wish]) -> Session {
+  var session = Session(Viewpoint(1600, 1000))
+  ask(edit session, wishes)
+  session
+}
+
+fn ask(edit session: Session, wishes: [Wish]) {
+  for wish in wishes { session.grant(wish) }
+}
+
+// The little extra keeps rounding from losing a tick.
+fn watch(edit session: Session, seconds: F64) { session.advance(seconds + 1e-9) }
+
+fn panel(session: Session) -> Spread {
+  offering = session.offering else panic("nothing is traced")
+  found = Spread.of(offering, session.colony) else panic("it hasn't landed")
+  drops = found.drops
+  expect drops.in_puddles + drops.in_ants + drops.in_jars + drops.digested == 1200
+  found
+}
+
+// Rose is poured in the west at 31 seconds, after these wishes, and has just landed.
+fn rose_in_the_west(wishes: [Wish]) -> Session {
+  var session = session_with([:choose(:rose)])
+  watch(edit session, 31)
+  ask(edit session, wishes + [west])
+  watch(edit session, fall)
+  session
+}
+
+test "only the traced drip's drops are marked, even in the puddle that it joins" {
+  var traced = session_with([:refill(false), :choose(:rose), far_left, :trace_next, far_left])
+  var plain = session_with([:refill(false), :choose(:rose), far_left, far_left])
+  watch(edit traced, fall)
+  watch(edit plain, fall)
+  [puddle] = traced.colony.meadow.puddles else panic("there should be one puddle")
+  expect traced.colony.ledger.vessels[puddle.vessel].drops == Drops { rose: 2400 }
+
+  found = panel(traced)
+  expect (found.seconds, found.drops.in_puddles) == (0, 1200)
+  expect found.reach == Reach { reached: 0, out_of: 2139 }
+  expect [found.first_jar, found.first_larva, found.first_queen].all(first => first is none)
+
+  ask(edit traced, [far_left])
+  ask(edit plain, [far_left])
+  watch(edit traced, fall)
+  watch(edit plain, fall)
+  expect traced.colony.ledger.vessels[puddle.vessel].drops == Drops { rose: 3600 }
+  expect panel(traced).drops.in_puddles == 1200
+  for dye in Dye.all {
+    expect census.account(traced.colony, dye) == census.account(plain.colony, dye)
+  }
+}
+
+test "Refill's drips are never traced, a second press cancels, and a pause stops the clock" {
+  set_time_limit(2m)
+  var session = session_with([:trace_next])
+  watch(edit session, 60)
+  expect session.awaits_offering and session.offering is none
+  ask(edit session, [:trace_next, :drip])
+  watch(edit session, 2)
+  expect not session.awaits_offering and session.offering is none
+
+  ask(edit session, [:trace_next, :drip])
+  watch(edit session, fall + 3)
+  expect not session.awaits_offering and (panel(session).dye, panel(session).seconds) == (:gold, 3)
+  ask(edit session, [:toggle(:paused)])
+  watch(edit session, 5)
+  expect panel(session).seconds == 3
+  ask(edit session, [:toggle(:fast)])
+  watch(edit session, 1)
+  expect panel(session).seconds == 7
+}
+
+test "a drip that falls beside one of Refill's is the one that's traced" {
+  var session = session_with([:choose(:rose), :trace_next, far_left])
+  watch(edit session, fall)
+  marks = session.offering?.marks else panic("nothing is traced")
+  expect session.colony.meadow.puddles.map(puddle => (puddle.at.x < 50, marks.count(puddle.vessel)))
+    == [(true, 1200), (false, 0), (false, 0)]
+}
+
+test "a tap that pours nothing leaves the question open, and a new colony has no trace" {
+  var session = session_with([:trace_next, far_left, :trace_next, :tap(158, 362), :tap(800, 300)])
+  expect session.awaits_offering and session.offering is not none
+  ask(edit session, [:start_over])
+  expect not session.awaits_offering and session.offering is none
+}
+
+test "one drip reaches over a thousand ants in five minutes, and the colony is none the wiser" {
+  set_time_limit(5m)
+  var traced = rose_in_the_west([:trace_next]), plain = rose_in_the_west([])
+  var panels = [panel(traced)].map(found => found)
+  for tick in 1..=300 * 30 {
+    watch(edit traced, 1.0 / 30)
+    watch(edit plain, 1.0 / 30)
+    (colony, twin) = (traced.colony, plain.colony)
+    expect colony.ants == twin.ants and colony.ledger == twin.ledger
+    expect colony.meadow == twin.meadow and colony.swallows == twin.swallows
+    if tick % 30 == 0 { panels.push(panel(traced)) }
+  }
+
+  expect panels[30].drops.in_puddles == 0 and 65 <= panels[30].reach.reached <= 100
+  expect 690 <= panels[120].reach.reached <= 820 and panels[120].first_jar is some(75 | 76)
+  last = panels[300]
+  expect last.seconds == 300 and 1200 <= last.reach.reached <= 1360
+  expect 85 <= last.drops.in_jars <= 145 and 620 <= last.drops.digested <= 770
+  expect last.curve == List.filled_by(61, step => panels[step * 5].reach.reached)
+}
+
+fn household(found: Spread, chamber: Int) -> Reach? {
+  found.households.first_where(household => household.chamber == chamber)?.reach
+}
+
+test "each open chamber has its count, and a later crowd joins the totals unreached" {
+  set_time_limit(5m)
+  var session = rose_in_the_west([:trace_next, :tap(158, 362)])
+  watch(edit session, 120)
+  before = panel(session)
+  crowd = household(before, 8) else panic("the crowd has no count")
+  expect 240 <= crowd.reached <= 290 and crowd.out_of == 323
+  expect before.households.map(household => household.reach.out_of)
+    == [162, 162, 266, 344, 344, 299, 299, 263, 323]
+  expect before.households.sum(household => household.reach.reached) == before.reach.reached
+  expect before.reach.out_of == 2462
+
+  ask(edit session, [:add_crowd])
+  expect household(panel(session), 9) == Reach { reached: 0, out_of: 323 }
+  expect panel(session).reach == Reach { reached: before.reach.reached, out_of: 2785 }
+}
+
+test "in a famine an offering is all digested, none is stored, and then its clock stops" {
+  set_time_limit(5m)
+  var session = session_with([:refill(false), :choose(:rose), :trace_next, west])
+  watch(edit session, fall)
+  var seconds = 0
+  while seconds < 900 and panel(session).drops.digested < 1200 {
+    expect panel(session).seconds == seconds
+    watch(edit session, 1)
+    seconds += 1
+  }
+
+  at_end = panel(session)
+  watch(edit session, F64(900 - seconds))
+  expect panel(session) == at_end and seconds - 1 <= at_end.seconds <= seconds < 900
+  expect at_end.drops == Whereabouts { in_puddles: 0, in_ants: 0, in_jars: 0, digested: 1200 }
+  expect 1500 <= at_end.reach.reached <= 1680 and at_end.first_jar is none
+  expect at_end.first_queen is some(60..=130) and at_end.first_larva is not none
+}
