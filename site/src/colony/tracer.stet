@@ -2,11 +2,13 @@
 //
 // Drops of one dye are all alike, so any of them can stand for the one that's followed. Whenever
 // one leaves the holder, the tracer is free to choose whether that was it, unless it was her last.
-// It chooses so as to keep the story moving.
+// It chooses so as to keep the story moving. For a marked drop, only marked ones can stand.
 import shading { Vec2 }
 import ../rules/drops { Dye }
+import ./ant { Ant }
 import ./caste { Caste }
 import ./colony { Colony, Digestion }
+import ./offering { Offering }
 import ./time { ticks_per_second }
 
 // It rests for this long in each ant if it can, so that the viewer has time to see where it went.
@@ -19,6 +21,7 @@ pub type Tracer {
   pub readonly dye: Dye,
   pub readonly holder: Size,
   pub readonly mouths: List<Caste>,
+  pub readonly is_marked: Bool = false,
   pub readonly is_digested: Bool = false,
   pub readonly trail: List<Vec2> = [],
   pub readonly handoffs: List<Vec2> = [],
@@ -31,7 +34,7 @@ pub fn Tracer.begin(colony: Colony, favorite: Dye) -> Tracer? {
   ids = List.filled_by(colony.ants.size, id => Size(id))
   holder = try ids.filter(id => colony.drops_in(id).total() > 0).max_by(id => {
     (ant, drops) = (colony.ants[id], colony.drops_in(id))
-    is_inbound = ant.body.chamber is none and ant.errand is :drinking | :unloading
+    is_inbound = is_bringing_home(ant)
     (is_inbound, is_inbound and drops.count(favorite) > 0, ant.caste.can_walk(), drops.total())
   })
 
@@ -45,8 +48,39 @@ pub fn Tracer.begin(colony: Colony, favorite: Dye) -> Tracer? {
   Tracer { dye, holder, mouths: [colony.ants[holder].caste], held_since: colony.tick }
 }
 
-// Call this after each of the colony's ticks.
-pub fn Tracer.watch(edit self, colony: Colony) {
+// The same for one of an offering's marked drops. It's none if no ant has one.
+pub fn Tracer.begin_marked(colony: Colony, offering: Offering) -> Tracer? {
+  claim (result is none) == colony.ants.all(ant => offering.marked_in(ant) == 0)
+  claim if result is some(tracer) {
+    tracer.is_marked
+      and tracer.dye == offering.marks.dye
+      and offering.marked_in(colony.ants[tracer.holder]) > 0
+  }
+
+  ids = List.filled_by(colony.ants.size, id => Size(id))
+  holder = try ids.filter(id => offering.marked_in(colony.ants[id]) > 0).max_by(id => {
+    ant = colony.ants[id]
+    (is_bringing_home(ant), ant.caste.can_walk(), offering.marked_in(ant))
+  })
+
+  Tracer {
+    dye: offering.marks.dye,
+    holder,
+    mouths: [colony.ants[holder].caste],
+    is_marked: true,
+    held_since: colony.tick,
+  }
+}
+
+fn is_bringing_home(ant: Ant) -> Bool {
+  ant.body.chamber is none and ant.errand is :drinking | :unloading
+}
+
+// Once its offering is no longer traced, it goes on as an ordinary drop.
+pub fn Tracer.unmark(edit self) { @is_marked = false }
+
+// Call this after each of the colony's ticks, once any offering has watched it.
+pub fn Tracer.watch(edit self, colony: Colony, offering: Offering? = none) {
   // It only changes mouths as its holder gives a drop of its dye and the next takes one, and only
   // ends with one that its holder digests.
   claim @dye == old @dye
@@ -58,30 +92,50 @@ pub fn Tracer.watch(edit self, colony: Colony) {
     colony.digestions.has(Digestion { eater: @holder, dye: @dye })
   }
 
+  // A marked one only moves or ends as a marked drop does.
+  claim @is_marked == old @is_marked
+  claim if @is_marked and @holder != old @holder and offering is some(traced) {
+    (any drop in traced.swallows { (drop.age, drop.taker) == (0, @holder) })
+      and (any drop in traced.swallows { (drop.age, drop.giver) == (0, old @holder) })
+  }
+
+  claim if @is_marked and @is_digested and not old @is_digested and offering is some(traced) {
+    traced.has_fed(colony.ants[@holder])
+  }
+
   if @is_digested { return }
   for drop in colony.swallows {
     if drop.age > 0 or drop.giver != @holder or drop.dye != @dye { continue }
+    if @is_marked and offering is some(traced) and not traced.swallows.has(drop) { continue }
     taker = colony.ants[drop.taker]
-    if @goes(colony, is_a_good_turn(colony.ants[@holder].caste, taker.caste)) {
+    if @goes(colony, offering, is_a_good_turn(colony.ants[@holder].caste, taker.caste)) {
       (@holder, @held_since) = (drop.taker, colony.tick)
       @mouths.push(taker.caste)
       @handoffs.push(taker.mouth())
     }
   }
 
-  if colony.digestions.has(Digestion { eater: @holder, dye: @dye }) {
-    @is_digested = @goes(colony, colony.ants[@holder].caste is not :forager | :porter)
+  holder = colony.ants[@holder]
+  could_be_it = if @is_marked and offering is some(traced) { traced.has_fed(holder) } else { true }
+  if could_be_it and colony.digestions.has(Digestion { eater: @holder, dye: @dye }) {
+    @is_digested = @goes(colony, offering, holder.caste is not :forager | :porter)
   }
 
-  @extend_trail(colony.ants[@holder].body.at)
+  @extend_trail(holder.body.at)
 }
 
 // A forager saves it for a porter, who'll take it deeper.
 fn is_a_good_turn(giver: Caste, taker: Caste) -> Bool { giver != :forager or taker == :porter }
 
-fn Tracer.goes(self, colony: Colony, is_wanted: Bool) -> Bool {
+fn Tracer.goes(self, colony: Colony, offering: Offering?, is_wanted: Bool) -> Bool {
+  alike = if @is_marked and offering is some(traced) {
+    traced.marked_in(colony.ants[@holder])
+  } else {
+    colony.drops_in(@holder).count(@dye)
+  }
+
   has_rested = colony.tick - @held_since >= ticks_to_rest
-  (is_wanted and has_rested) or colony.drops_in(@holder).count(@dye) == 0
+  (is_wanted and has_rested) or alike == 0
 }
 
 fn Tracer.extend_trail(edit self, at: Vec2) {

@@ -39,3 +39,29 @@ test "a drop starts in a forager, is always in an ant who has its dye, and ends 
   expect tracers.all(tracer => tracer.mouths[0] == :forager)
   expect tracers.count(tracer => tracer.is_digested and tracer.mouths.size >= 3) >= 10
 }
+
+test "a marked drop is always in an ant who has a mark, and only moves or ends as a marked one does" {
+  set_time_limit(2m)
+  var colony = Colony(1), offering = Offering.of_next_drip(colony, :rose), tracers = List<Tracer>()
+  expect Tracer.begin_marked(colony, offering) is none
+  for tick in 0..240 * ticks_per_second {
+    if tick % 60 == 0 and Tracer.begin_marked(colony, offering) is some(tracer) {
+      tracers.push(tracer)
+    }
+
+    step_with_syrup(edit colony)
+    offering.watch(colony)
+    for edit tracer in tracers {
+      if tracer.is_digested { continue }
+      holder = tracer.holder
+      tracer.watch(colony, offering: offering)
+      expect tracer.holder == holder
+        or offering.swallows.has(Swallow { giver: holder, taker: tracer.holder, dye: :rose })
+      ant = colony.ants[tracer.holder]
+      expect if tracer.is_digested { offering.has_fed(ant) } else { offering.marked_in(ant) > 0 }
+    }
+  }
+
+  expect tracers[0].mouths[0] == :forager
+  expect tracers.count(tracer => tracer.is_digested and tracer.mouths.size >= 3) >= 10
+}

@@ -38,8 +38,8 @@ pub type Wish =
   | toggle(Pace)
   | start_over
 
-// `unspent` is the part of a tick that has gone by since the last one, and `followed` is an ant. The
-// viewer's next drip becomes the `offering` if it `awaits_offering`.
+// `unspent` is the part of a tick that has gone by since the last one, and `followed` is an ant.
+// The viewer's next drip becomes the `offering` if it `awaits_offering`.
 pub type Session {
   pub readonly colony: Colony,
   pub viewpoint: Viewpoint,
@@ -65,6 +65,9 @@ pub fn Session.new(viewpoint: Viewpoint, seed: Int = 1) -> Session {
 pub fn Session.grant(edit self, wish: Wish) {
   // Only these touch the colony. Looking around, following and tracing leave it just as it was.
   claim wish is :tap(_, _) | :drip | :add_crowd | :start_over or identical(@colony, old @colony)
+
+  // Nor can following, or letting go, change how an offering spreads.
+  claim wish is :tap(_, _) | :drip | :end_trace | :start_over or identical(@offering, old @offering)
 
   match wish {
     :move(motion) => {
@@ -137,7 +140,10 @@ fn Session.pour(edit self, at: Vec2) {
   @colony.drip(at, @dye)
 }
 
-fn Session.end_trace(edit self) { @offering = none }
+fn Session.end_trace(edit self) {
+  @offering = none
+  if edit @tracer is some(tracer) { tracer.unmark() }
+}
 
 fn Session.follow(edit self, ant: Size) {
   (@followed, @tracer) = (ant, none)
@@ -145,7 +151,8 @@ fn Session.follow(edit self, ant: Size) {
 }
 
 fn Session.follow_drop(edit self) {
-  tracer = Tracer.begin(@colony, @dye) else return
+  marked = if @offering is some(offering) { Tracer.begin_marked(@colony, offering) } else { none }
+  tracer = (marked else Tracer.begin(@colony, @dye)) else return
   @follow(tracer.holder)
   @tracer = tracer
 }
@@ -176,7 +183,7 @@ fn Session.tick(edit self) {
   @colony.step()
   if edit @offering is some(offering) { offering.watch(@colony) }
   if edit @tracer is some(tracer) {
-    tracer.watch(@colony)
+    tracer.watch(@colony, offering: @offering)
     @followed = tracer.holder
   }
 }

@@ -159,3 +159,65 @@ test "in a famine an offering is all digested, none is stored, and then its cloc
   expect 1500 <= at_end.reach.reached <= 1680 and at_end.first_jar is none
   expect at_end.first_queen is some(60..=130) and at_end.first_larva is not none
 }
+
+test "a marked drop is followed whichever syrup is chosen, and that leaves the spread as it was" {
+  set_time_limit(5m)
+  var followed = rose_in_the_west([:trace_next]), ignored = copy followed
+  watch(edit followed, 30)
+  ask(edit followed, [:choose(:blue), :follow_drop])
+  var ticks = 30 * 30
+  while ticks < 280 * 30 and followed.tracer is some(tracer) and not tracer.is_digested {
+    expect tracer.dye == :rose and followed.followed == tracer.holder
+    holder = followed.colony.ants[tracer.holder]
+    expect followed.offering is some(offering) and offering.marked_in(holder) > 0
+    watch(edit followed, 1.0 / 30)
+    ticks += 1
+  }
+
+  expect (followed.tracer?.mouths.size else 0) >= 3
+  ask(edit followed, [:let_go])
+  expect followed.tracer is none
+  watch(edit followed, 300 - F64(ticks) / 30)
+  watch(edit ignored, 300)
+  expect panel(followed) == panel(ignored) and panel(followed).seconds == 300
+}
+
+test "while no ant holds a marked drop, an ordinary one is followed" {
+  var session = session_with([:trace_next, far_left])
+  watch(edit session, fall)
+  var plain = copy session
+  ask(edit plain, [:end_trace, :choose(:blue), :follow_drop])
+  ask(edit session, [:choose(:blue), :follow_drop])
+  expect session.tracer is not none and session.tracer == plain.tracer
+}
+
+test "when a trace ends, its followed drop goes on as an ordinary one" {
+  set_time_limit(5m)
+  var session = rose_in_the_west([:trace_next])
+  watch(edit session, 60)
+
+  // The camera stays put until time passes, so a tap still lands where it's aimed.
+  ask(edit session, [:follow_drop])
+  before = copy session.tracer else panic("no drop is followed")
+  next = each(some(Dye.blue), some(Dye.rose), none)
+  if next is some(dye) {
+    ask(edit session, [:choose(dye), :trace_next, far_left])
+    expect session.offering is some(offering) and offering.marks.marked.sum() == 0
+    watch(edit session, fall)
+    found = panel(session)
+    expect (found.dye, found.drops.in_puddles, found.reach.reached) == (dye, 1200, 0)
+  } else {
+    ask(edit session, [:end_trace])
+    expect session.offering is none
+  }
+
+  for _ in 0..120 * 30 {
+    watch(edit session, 1.0 / 30)
+    tracer = session.tracer else panic("it was dropped")
+    expect tracer.dye == :rose and not tracer.is_marked and tracer.mouths.starts_with(before.mouths)
+    if tracer.is_digested { break }
+    expect session.colony.drops_in(tracer.holder).rose > 0
+  }
+
+  expect before.is_marked and (session.tracer?.mouths.size else 0) > before.mouths.size
+}
