@@ -45,9 +45,17 @@ canvas { position: absolute; inset: 0; width: 100%; height: 100%; touch-action: 
 .story .drop { margin-right: 8px; }
 .story .mouths { font-size: 12px; }
 
-.pulse { top: 10px; right: 12px; width: 270px; padding: 6px 12px 10px; pointer-events: none; }
-.pulse p { display: flex; justify-content: space-between; font-variant-numeric: tabular-nums; }
-.pulse svg { display: block; width: 100%; height: 44px; margin-top: 3px; overflow: visible; border-bottom: 1px solid #ffffff30; }
+.pulse { top: 10px; right: 12px; width: 270px; display: grid; grid-template-columns: auto minmax(0, 1fr) auto; gap: 0 4px; padding: 4px 9px 3px; pointer-events: none; }
+.pulse p { grid-column: 1 / -1; margin-bottom: 6px; display: flex; justify-content: space-between; font-variant-numeric: tabular-nums; }
+.pulse svg { display: block; width: 100%; height: 46px; overflow: visible; }
+.scale, .times { display: flex; justify-content: space-between; font-size: 10px; line-height: 10px; font-variant-numeric: tabular-nums; }
+.scale { flex-direction: column; margin: -5px 0; }
+.scale.traffic { text-align: right; }
+.times { grid-column: 2; margin: 6px 0 2px; color: var(--muted-foreground); }
+.times span { width: 0; display: flex; justify-content: center; }
+.pulse path { vector-effect: non-scaling-stroke; }
+.pulse .grid { stroke: #ffffff24; }
+.pulse .arrival { stroke: #fff; fill: #fff; }
 .pulse .traffic { color: #ffd98a; }
 .pulse .hunger { color: #c0a6f0; }
 .pulse polygon { fill: currentColor; fill-opacity: 0.45; }
@@ -71,8 +79,8 @@ dialog h2 { outline: none; }
 /* On a phone the toolbar takes two rows, and a pinch does the zooming. */
 @media (width < 700px) {
   .title p { font-size: 12px; }
-  .pulse { top: 60px; width: min(270px, 50% - 44px); padding-bottom: 6px; }
-  .pulse svg { height: 22px; }
+  .pulse { top: 60px; width: min(270px, 50% - 44px); font-size: 12px; }
+  .pulse svg { height: 24px; }
   .toolbar { flex-wrap: wrap; max-width: calc(100% - 12px); column-gap: 0; }
   .cluster { gap: 0; }
   .cluster:nth-child(2) { order: 1; gap: 6px; }

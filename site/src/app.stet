@@ -35,7 +35,7 @@ view Page() {
 }
 
 view Overlay(report: Report) {
-  <Pulse history={report.history}/>
+  <Pulse history={report.history} arrivals={report.arrivals}/>
   if report.followed is some(followed) { <AntCard followed={followed}/> }
   <Toolbar report={report}/>
   <div class="zoom">

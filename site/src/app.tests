@@ -163,6 +163,30 @@ test "the chart counts a crowd as hungry, and the button stops when every chambe
   expect tab.is_disabled("Add a crowd")
 }
 
+test "the chart has a scale for each count, time marks, and a mark where each crowd arrived" {
+  set_time_limit(5m)
+  tab = open_world()
+  wait(2500ms)
+  expect tab.texts(css(".scale.traffic span")) == ["40", "20", "0"]
+  expect tab.texts(css(".scale.hunger span")) == ["400", "200", "0"]
+  expect tab.texts(css(".times span")) == ["−4m", "−3m", "−2m", "−1m", "now"]
+  expect tab.count(css(".arrival")) == 0
+
+  for _ in 0..2 {
+    tab.click("Add a crowd")
+    wait(6s)
+  }
+
+  // About 480 are hungry, and the chart is 240 seconds wide.
+  expect tab.texts(css(".scale.hunger span")) == ["600", "300", "0"]
+  chart = tab.bounding_box(css(".pulse svg"))
+  seconds_ago = tab.bounding_boxes(css(".arrival")).map(mark => {
+    ((chart.x + chart.width - mark.x - mark.width / 2) / chart.width * 240).round()
+  })
+
+  expect seconds_ago == [12.0, 6.0]
+}
+
 test "the keys choose a syrup, follow a drop, pause, and open the help" {
   set_time_limit(5m)
   tab = open_world()

@@ -1,6 +1,7 @@
 // The last few minutes of traffic and hunger, for the chart.
 import ../colony/census
 import ../colony/colony { Colony }
+import ../colony/nest
 import ../colony/time { ticks_per_second }
 
 pub const seconds_kept = 240
@@ -27,6 +28,32 @@ pub fn History.traffic(self) -> List<F64> {
 }
 
 pub fn History.hunger(self) -> List<F64> { @samples.map(sample => F64(sample.hungry)) }
+
+// How many seconds ago each crowd arrived, if that's on the chart.
+pub fn arrivals(colony: Colony) -> List<Int> {
+  var found = List<Int>()
+  for id, chamber in nest.chambers {
+    opened = colony.opened_at[id] else continue
+    ago = colony.tick / ticks_per_second - opened / ticks_per_second
+    if chamber.purpose == :crowd and ago <= seconds_kept { found.push(ago) }
+  }
+
+  found
+}
+
+test "a crowd's arrival is marked for four minutes, and the founding never is" {
+  set_time_limit(2m)
+  var colony = Colony(1)
+  expect arrivals(colony).is_empty()
+  for second in 0..240 {
+    if second is 0 | 120 { colony.open(8 + second / 120) }
+    for _ in 0..ticks_per_second { colony.step() }
+  }
+
+  expect arrivals(colony) == [240, 120]
+  for _ in 0..ticks_per_second { colony.step() }
+  expect arrivals(colony) == [121]
+}
 
 test "traffic is the mean of the last ten seconds, or of as many as there have been" {
   history = History { samples: List.filled_by(12, k => Sample { foragers_out: 2 * k, hungry: 0 }) }

@@ -21,6 +21,7 @@ pub data Report {
   has_sealed_chamber: Bool,
   followed: Followed?,
   history: History,
+  arrivals: List<Int>,
   accounts: List<Account>,
 }
 
@@ -33,6 +34,7 @@ pub fn Report.of(session: Session) -> Report {
     pace: session.pace,
     has_sealed_chamber: not session.colony.sealed_chambers().is_empty(),
     history: session.history,
+    arrivals: history.arrivals(session.colony),
     accounts: Dye.all.map(dye => census.account(session.colony, dye)),
     followed: session.followed.map(id => Followed {
       ant: session.colony.ants[id],

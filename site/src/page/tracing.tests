@@ -2,6 +2,7 @@
 import ../colony/census
 import ../colony/spread { Reach, Spread, Whereabouts }
 import ../rules/drops { Drops, Dye }
+import ./history
 import ./session { Session, Wish }
 import ./viewpoint { Viewpoint }
 
@@ -139,6 +140,7 @@ test "each open chamber has its count, and a later crowd joins the totals unreac
   ask(edit session, [:add_crowd])
   expect household(panel(session), 9) == Reach { reached: 0, out_of: 323 }
   expect panel(session).reach == Reach { reached: before.reach.reached, out_of: 2785 }
+  expect history.arrivals(session.colony) == [120, 0]
 }
 
 test "in a famine an offering is all digested, none is stored, and then its clock stops" {
