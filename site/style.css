@@ -68,6 +68,15 @@ dialog.help { width: min(600px, 100vw - 24px); max-width: none; }
 dialog h2 { outline: none; }
 .help dl { display: block; columns: 2; column-gap: 32px; }
 
+/* Refill's pipettes come down within 32.8% of the world's width from its middle, so the title and the chart keep outside that. */
+@media (width >= 1100px) and (height >= 560px) {
+  main { --clear-side: calc(50vw - min(100vw, 160vh) * 0.328); }
+  .title { max-width: calc(var(--clear-side) - 18px); }
+  .title h1 { font-size: min(1.75vw, 28px); line-height: 1.15; }
+  .title p { margin-top: 3px; font-size: 13px; line-height: 1.3; }
+  .pulse { width: clamp(196px, var(--clear-side) - 12px, 270px); }
+}
+
 @media (width < 1100px) {
   .zoom { bottom: 58px; }
 }

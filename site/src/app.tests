@@ -301,6 +301,31 @@ test "in a window of any shape, the panels fit, and keep clear of each other and
   }
 }
 
+// Refill's drips land 290 to 450 units from either edge of the world, and are 24 across.
+fn paths_of_pipettes(width: F64, height: F64) -> List<BoundingBox> {
+  scale = min(width / 1600, height / 1000)
+  [278.0, 1138.0].map(left => BoundingBox {
+    x: width / 2 + (left - 800) * scale,
+    y: 0,
+    width: 184 * scale,
+    height: height / 2 - 307 * scale,
+  })
+}
+
+test "on a desktop, Refill's pipettes come down clear of the title and the chart" {
+  set_time_limit(5m)
+  tab = open_world()
+  for (width, height) in [(1280, 800), (1366, 768), (1440, 900), (1920, 1080)] {
+    tab.resize(width, height)
+    wait(200ms)
+    boxes = tab.bounding_boxes(css(".title, h1, .pulse"))
+    expect boxes.size == 3
+    for path in paths_of_pipettes(F64(width), F64(height)) {
+      expect not boxes.any(box => box.overlaps(path))
+    }
+  }
+}
+
 test "on a phone, each dialog opens at its top" {
   set_time_limit(5m)
   tab = open_world()
