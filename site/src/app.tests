@@ -412,6 +412,26 @@ test "a forager's card shows the load and the meetings that she decides by" {
   expect tab.texts(css(".decision")) == ["She'll go out when she's down to {limit} drops."]
 }
 
+test "with the whole nest in view, a new crowd's empty jars hang pale among the ants" {
+  set_time_limit(5m)
+  tab = open_world()
+  tab.click("Add a crowd")
+  wait(2s)
+  draw_frame(tab)
+
+  var twin = Twin()
+  twin.session.grant(:add_crowd)
+  jars = twin.session.colony.ants.filter(ant => ant.caste == :jar and ant.home == 8)
+  expect jars.size == 3
+  for jar in jars {
+    // No worker is this wide, and nothing else here is this pale.
+    for side in [F32(-1), 1] {
+      rim = [F32(8), 10, 12].map(out => color_of(tab, belly_of(jar, 0) + vec2(side * out, 0)))
+      expect rim.any(color => color.r > color.g > color.b > 105)
+    }
+  }
+}
+
 test "a drop shows as a bright bead between two mouths" {
   set_time_limit(5m)
   (tab, paused) = paused_after(7s)

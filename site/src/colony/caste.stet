@@ -16,8 +16,13 @@ pub table Caste | label: Str | capacity: Size | size: F32 | speed: F32 | ticks_p
 
 pub fn Caste.can_walk(self) -> Bool { @speed > 0 }
 
-// A belly's area on the screen is in proportion to what it holds, but an empty one is still there.
-pub fn Caste.belly_radius(self, load: Int) -> F32 { sqrt(F32(load) * 0.7 + @size * @size * 1.9) }
+// Syrup's area on the screen is in proportion to its drops.
+pub fn syrup_radius(drops: Int) -> F32 { sqrt(F32(drops) * 0.7) }
+
+// An empty belly is still there, and a jar's has been stretched too far to shrink much.
+pub fn Caste.belly_radius(self, load: Int) -> F32 {
+  max(sqrt(F32(load) * 0.7 + @size * @size * 1.9), if self == :jar { 12 } else { 0 })
+}
 
 // How far the center of her belly is behind her middle. A larva is all belly.
 pub fn Caste.belly_offset(self, load: Int) -> F32 {

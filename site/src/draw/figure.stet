@@ -7,12 +7,14 @@ import shading {
   white,
 }
 import ../colony/ant { Ant }
+import ../colony/caste { syrup_radius }
 import ../rules/ledger { Vessel }
 import ./grub
 import ./lens { Lens, distance_to_segment, paint }
 import ./syrup
 
 const chitin = rgb(0.34, 0.19, 0.085)
+const slack_skin = rgb(0.7, 0.6, 0.48)
 
 // The body is measured in its own units, in which x runs forward from the middle of the thorax and
 // a worker is about 12 long. `size` is one of those in the world's units, and `radius` is the
@@ -29,22 +31,24 @@ pub data Figure {
   quirk: F32,
   is_meeting: Bool,
   is_larva: Bool,
+  is_jar: Bool,
 }
 
 pub fn Figure.of(ant: Ant, belly: Vessel, between: F32) -> Figure {
-  (radius, when_empty) = (ant.caste.belly_radius(belly.load()), ant.caste.belly_radius(0))
+  radius = ant.caste.belly_radius(belly.load())
   Figure {
     at: ant.seen_at(between),
     facing: ant.body.facing,
     size: ant.caste.size,
     radius: radius / ant.caste.size,
     belly_x: -ant.caste.belly_offset(belly.load()) / ant.caste.size,
-    filled: sqrt(saturate(1 - (when_empty / radius).powi(2))),
+    filled: syrup_radius(belly.load()) / radius,
     shares: syrup.shares_of(belly.drops),
     stride: ant.body.walked * 1.1 / ant.caste.size,
     quirk: F32(ant.belly % 97),
     is_meeting: ant.is_meeting,
     is_larva: ant.caste == :larva,
+    is_jar: ant.caste == :jar,
   }
 }
 
@@ -163,7 +167,14 @@ fn Figure.with_belly(self, under: Rgba, at: Vec2, toward_light: Vec2, lens: Lens
     * mix(0.35 + depth * 0.5 + gathered * 0.5, 0.14 + depth * 0.42 + gathered * 0.85, closeness)
   wet = lens.cover((out - @filled) * @radius) * smoothstep(0, 0.2, @filled)
 
-  glass = paint(under, chitin * 0.9, cover * (0.16 + saturate(out).powi(6) * 0.5))
+  // An empty jar's skin is pale and cloudy, so that she stands out from the crowd behind her.
+  slack = if @is_jar { smoothstep(0.98, 0.7, @filled) } else { 0 }
+  behind = paint(under, chitin * 0.1, cover * slack * 0.85)
+  glass = paint(
+    behind,
+    (chitin * 0.9).mix(slack_skin, slack),
+    cover * (0.16 + saturate(out).powi(6) * 0.5),
+  )
   plated =
     paint(paint(glass, inside, wet * 0.9), chitin * 0.16, @plates(on_belly, lens) * cover * 0.5)
   shine = smoothstep(0.27 - closeness * 0.13, 0.08, (on_belly - toward_light * 0.58).length())
