@@ -33,9 +33,9 @@ canvas { position: absolute; inset: 0; width: 100%; height: 100%; touch-action: 
 .panel p { margin: 0; }
 
 /* The card keeps to the left of the ant and below the title, and scrolls if that's too little room. */
-.ant-card { left: 12px; bottom: 66px; width: min(270px, 50% - 44px); max-height: calc(100% - 132px); overflow-y: auto; display: grid; gap: 6px; padding: 8px 14px 14px; }
+.ant-card { left: 12px; bottom: 66px; width: min(270px, 50% - 44px); max-height: calc(100% - 66px - var(--above-card, 66px)); overflow-y: auto; display: grid; gap: 6px; padding: 8px 14px 14px; }
 .ant-card header { display: flex; align-items: center; justify-content: space-between; margin-right: -8px; }
-.ant-card .holding { font-size: 12px; }
+.ant-card .holding, .ant-card .marked { font-size: 12px; }
 .gauge { display: flex; height: 10px; overflow: hidden; border-radius: 5px; background: #ffffff1c; }
 .gauge span { background: var(--dye); transition: width 0.2s linear; }
 .meetings { display: flex; gap: 4px; margin: 0; padding: 0; list-style: none; }
@@ -61,6 +61,30 @@ canvas { position: absolute; inset: 0; width: 100%; height: 100%; touch-action: 
 .pulse polygon { fill: currentColor; fill-opacity: 0.45; }
 .pulse polyline { fill: none; stroke: currentColor; stroke-width: 2; stroke-linejoin: round; vector-effect: non-scaling-stroke; }
 
+/* Unless there's room in the sky, the trace takes the title's place, and the chart's too once it's unfolded. */
+.trace { top: 8px; left: 12px; width: min(340px, 100% - 24px); padding: 4px 4px 4px 10px; font-variant-numeric: tabular-nums; }
+.trace header { display: flex; align-items: center; min-height: 34px; line-height: 1.2; }
+.trace h2 { margin-right: auto; font-size: 14px; white-space: nowrap; }
+.trace .drop { margin-right: 8px; vertical-align: -2px; }
+.trace .prompt { flex: 1; color: #ffd98a; }
+.trace:not(:has(button)) { pointer-events: none; }
+.trace .summary { padding: 0 4px; font-size: 12px; text-align: right; }
+.trace .details { display: none; grid-template-columns: auto minmax(0, 1fr) auto; gap: 10px; padding: 0 6px 3px 0; font-size: 11px; line-height: 16px; }
+.trace dl { display: block; margin: 0; font-size: inherit; }
+.trace dl div { display: flex; justify-content: space-between; gap: 4px; white-space: nowrap; }
+.trace dt { color: var(--muted-foreground); }
+.trace dd { min-width: 2.8em; margin: 0; text-align: right; }
+.reach { display: flex; flex-direction: column; }
+.reach svg { flex: 1 0 24px; width: 100%; min-height: 0; overflow: visible; background: #ffffff0d; }
+.reach polyline { fill: none; stroke: var(--dye); stroke-width: 2; stroke-linejoin: round; vector-effect: non-scaling-stroke; }
+
+@media (width < 1100px) or (height < 560px) {
+  main:has(.trace) .title, main:has(.unfolded .details) .pulse, .unfolded .summary { display: none; }
+  main:has(.unfolded .details) { --above-card: 124px; }
+  .unfolded .details { display: grid; }
+  .unfolded .fold svg { rotate: 180deg; }
+}
+
 dialog.accounts { width: min(640px, 100vw - 24px); max-width: none; font-variant-numeric: tabular-nums; }
 dialog { background: #1c141b; }
 dialog::backdrop { background: #0006; backdrop-filter: none; }
@@ -75,14 +99,27 @@ dialog h2 { outline: none; }
   .title h1 { font-size: min(1.75vw, 28px); line-height: 1.15; }
   .title p { margin-top: 3px; font-size: 13px; line-height: 1.3; }
   .pulse { width: clamp(196px, var(--clear-side) - 12px, 270px); }
+  .trace { inset: 6px 0 auto; width: 510px; margin: 0 auto; padding-block: 2px; }
+  .trace header { min-height: 28px; }
+  .trace .prompt { text-align: center; }
+  .trace .details { display: grid; grid-template-columns: 112px minmax(0, 1fr) 144px; gap: 20px; font-size: 12px; }
+  .trace .summary, .trace .fold { display: none; }
 }
 
-@media (width < 1100px) {
+@media (width < 1220px) {
   .zoom { bottom: 58px; }
 }
 
-@media (width < 860px) {
+@media (width < 1000px) {
+  .long-label { display: none; }
+}
+
+@media (width < 900px) {
   .dye-label { display: none; }
+}
+
+@media (width < 760px) {
+  .cluster:nth-child(2) svg { display: none; }
 }
 
 /* On a phone the toolbar takes two rows, and a pinch does the zooming. */
@@ -94,7 +131,7 @@ dialog h2 { outline: none; }
   .cluster { gap: 0; }
   .cluster:nth-child(2) { order: 1; gap: 6px; }
   .refill { padding: 0 2px; }
-  .ant-card { bottom: 104px; max-height: calc(100% - 164px); }
+  .ant-card { bottom: 104px; max-height: calc(100% - 104px - var(--above-card, 60px)); }
   .zoom { display: none; }
 }
 

@@ -10,6 +10,7 @@ import ./page/pulse { Pulse }
 import ./page/report { Report }
 import ./page/stage { Stage }
 import ./page/toolbar { Toolbar }
+import ./page/trace_panel { TracePanel }
 
 var keyboard = shortcuts.Listener()
 
@@ -36,6 +37,9 @@ view Page() {
 
 view Overlay(report: Report) {
   <Pulse history={report.history} arrivals={report.arrivals}/>
+  if report.awaits_offering or report.spread is not none {
+    <TracePanel spread={report.spread} awaits_offering={report.awaits_offering}/>
+  }
   if report.followed is some(followed) { <AntCard followed={followed}/> }
   <Toolbar report={report}/>
   <div class="zoom">

@@ -17,6 +17,7 @@ pub live commands: List<Command<Action>> = [
   Command { id: :ask(:add_crowd), label: "Add a crowd", keys: "c" },
   Command { id: :ask(:follow_ant), label: "Follow the ant in the middle", keys: "a" },
   Command { id: :ask(:follow_drop), label: "Follow a drop", keys: "f" },
+  Command { id: :ask(:trace_next), label: "Trace an offering", keys: "t" },
   Command { id: :ask(:let_go), label: "Stop following", keys: "escape" },
   Command { id: :ask(:toggle(:paused)), label: "Pause", keys: "p" },
   Command { id: :ask(:toggle(:fast)), label: "Speed up", keys: "s" },

@@ -17,6 +17,9 @@ pub view Help() {
       "Drops of one color are all alike. When you follow one, the page picks a drop that keeps moving, while most drops wait longer."
     </p>
     <p>
+      "To see where a whole drip goes, press Trace an offering and pour. Its 1,200 drops are marked and shine, and the panel counts the ants that they reach. This is a fair sample: a marked drop is as likely to move as any other of its color, and the ants can't tell them apart. While an ant holds one, Follow a drop follows a marked drop."
+    </p>
+    <p>
       "Tap the meadow to pour, a dashed chamber to open it, or an ant to follow her. Drag to look around, and scroll or pinch to look closer. Turn off Refill, and the ants get only what you give them."
     </p>
     <p class="wide-only">

@@ -3,6 +3,7 @@
 import ../colony/ant { Ant }
 import ../colony/caste { Caste }
 import ../colony/census { Account }
+import ../colony/spread { Spread }
 import ../rules/drops { Drops, Dye }
 import ./history { History }
 import ./session { Pace, Session }
@@ -10,7 +11,8 @@ import ./session { Pace, Session }
 // The life of a drop so far.
 pub data Story { dye: Dye, mouths: List<Caste>, is_digested: Bool }
 
-pub data Followed { ant: Ant, belly: Drops, story: Story? }
+// `marked` is none unless an offering is traced.
+pub data Followed { ant: Ant, belly: Drops, marked: Int?, story: Story? }
 
 pub data Report {
   can_zoom_in: Bool,
@@ -20,6 +22,8 @@ pub data Report {
   pace: Pace,
   has_sealed_chamber: Bool,
   followed: Followed?,
+  awaits_offering: Bool,
+  spread: Spread?,
   history: History,
   arrivals: List<Int>,
   accounts: List<Account>,
@@ -33,12 +37,15 @@ pub fn Report.of(session: Session) -> Report {
     is_refilling: session.is_refilling,
     pace: session.pace,
     has_sealed_chamber: not session.colony.sealed_chambers().is_empty(),
+    awaits_offering: session.awaits_offering,
+    spread: if session.offering is some(offering) { Spread.of(offering, session.colony) } else { none },
     history: session.history,
     arrivals: history.arrivals(session.colony),
     accounts: Dye.all.map(dye => census.account(session.colony, dye)),
     followed: session.followed.map(id => Followed {
       ant: session.colony.ants[id],
       belly: session.colony.drops_in(id),
+      marked: session.offering.map(offering => offering.marked_in(session.colony.ants[id])),
       story: session.tracer.map(drop => Story {
         dye: drop.dye,
         mouths: drop.mouths,

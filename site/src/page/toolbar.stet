@@ -14,6 +14,14 @@ pub view Toolbar(report: Report) {
         "Add a crowd"
       </button>
       <button on.click={ask(:follow_drop)}><Icon name={icons.locate_fixed}/>"Follow a drop"</button>
+      <button
+        aria-label="Trace an offering"
+        aria-pressed={report.awaits_offering}
+        on.click={ask(:trace_next)}
+      >
+        <Icon name={icons.sparkles}/>
+        <span>"Trace"<span class="long-label">" an offering"</span></span>
+      </button>
     </div>
     <div class="cluster">
       <Tool label="Pause" action={:ask(:toggle(:paused))} is_on={report.pace == :paused}>

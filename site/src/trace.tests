@@ -1,0 +1,132 @@
+// Tests of what the page shows of a traced offering.
+import shading { Vec2, vec2 }
+import test_tabs { BoundingBox, BrowserTab, becomes_true, css, wait }
+import ./colony/spread { Spread }
+import ./looking { open_world, tap_at }
+import ./page/session { Wish }
+import ./twin { Twin }
+
+with test_tabs
+
+// Rose is traced from beside the west gate. Returns the page and its twin, paused after this long.
+fn traced_for(time: Duration) -> (BrowserTab, Twin) {
+  tab = open_world()
+  var twin = Twin()
+  wait(200ms)
+  twin.catch_up(tab)
+  for key in ["1", "t"] { tab.press(key) }
+  tap_at(tab, vec2(500, 130))
+  for wish in [Wish.choose(:rose), :trace_next, :tap(250, 65)] { twin.session.grant(wish) }
+  tab.press("s")
+  wait(time / 4)
+  twin.catch_up(tab)
+  (tab, twin)
+}
+
+fn spread_in(twin: Twin) -> Spread {
+  offering = twin.session.offering else panic("nothing is traced")
+  Spread.of(offering, twin.session.colony) else panic("it hasn't landed")
+}
+
+test "T asks for a drip and takes that back, and the panel opens as the next one lands" {
+  set_time_limit(5m)
+  tab = open_world()
+  wait(200ms)
+  tab.click("Trace an offering")
+  wait(3s)
+  expect tab.texts(css(".trace")) == ["Pour a drip to trace: tap the meadow, or press D."]
+  expect tab.attribute("Trace an offering", "aria-pressed") == "true"
+  for key in ["t", "d"] { tab.press(key) }
+  wait(2s)
+  expect tab.count(css(".trace")) == 0
+
+  tab.press("t")
+  tap_at(tab, vec2(20, 180))
+  wait(1200ms)
+  tab.click("Details")
+  expect tab.attribute("Trace an offering", "aria-pressed") == "false"
+  expect tab.texts(css(".trace h2")) == ["Gold offering"]
+  expect tab.texts(css(".whereabouts dd")) == ["1,200", "0", "0", "0"]
+  expect tab.texts(css(".reach p")) == ["0 of 2,139 ants reached"]
+  expect tab.texts(css(".milestones dd")) == ["0 s", "not yet", "not yet", "not yet"]
+
+  tab.press("p")
+  wait(3s)
+  expect tab.texts(css(".milestones dd"))[0] == "0 s"
+  tab.click("Stop tracing")
+  wait(200ms)
+  expect tab.count(css(".trace")) == 0 and tab.is_visible("Feeding the Unexpected Crowd")
+}
+
+test "the panel and an ant's card give the trace's numbers, and Escape leaves the trace" {
+  set_time_limit(5m)
+  (tab, paused) = traced_for(90s)
+  var twin = paused
+  found = spread_in(twin)
+  expect tab.texts(css(".summary")) == ["{found.seconds} s, {found.reach.reached} reached"]
+
+  tab.click("Details")
+  drops = found.drops
+  expect tab.texts(css(".whereabouts dt")) == ["In puddles", "In ants", "In jars", "Digested"]
+  expect tab.texts(css(".whereabouts dd"))
+    == [drops.in_puddles, drops.in_ants, drops.in_jars, drops.digested].map(n => n.with_commas())
+  expect tab.texts(css(".reach b")) == ["{found.reach.reached} of 2,139"]
+  firsts = [found.first_jar, found.first_larva, found.first_queen]
+  expect tab.texts(css(".milestones dt"))
+    == ["Since landing", "First jar", "First larva", "The queen"]
+  expect tab.texts(css(".milestones dd"))[1..]
+    == firsts.map(first => first.map(n => "at {n} s") else "not yet")
+  expect Set.of(firsts).size == 3
+
+  for key in ["3", "f"] { tab.press(key) }
+  twin.session.grant(:follow_drop)
+  wait(200ms)
+  holder = twin.session.colony.ants[twin.session.followed else panic("nobody is followed")]
+  marked = twin.session.offering.map(offering => offering.marked_in(holder)) else 0
+  expect marked > 1 and tab.texts(css(".marked")) == ["{marked} marked drops"]
+  expect tab.has_text(css(".story"), "One rose drop")
+  tab.press("escape")
+  wait(200ms)
+  expect tab.count(css(".ant-card")) == 0 and tab.count(css(".trace")) == 1
+}
+
+test "in a window of any shape, the trace keeps clear of the other panels and the followed ant" {
+  set_time_limit(10m)
+  (tab, _) = traced_for(8s)
+  for key in ["f", "p"] { tab.press(key) }
+  expect becomes_true(20s, () => tab.count(css(".meetings")) == 1)
+  tab.press("p")
+  if each(false, true) { tab.click("Details") }
+  for width in [320, 360, 568, 699, 700, 760, 900, 1000, 1100, 1220] {
+    for height in [320, 400, 500, 560, 700] {
+      if max(width, height) < 500 { continue }
+      tab.resize(width, height)
+      wait(100ms)
+      down = if height > width { 0.35 } else { 0.5 }
+      ant = BoundingBox {
+        x: F64(width) / 2 - 25,
+        y: F64(height) * down - 25,
+        width: 50,
+        height: 50,
+      }
+
+      boxes = tab.bounding_boxes(css(".panel, h1, .zoom button")) + [ant]
+      for k, box in boxes {
+        expect box.x >= 0 and box.x + box.width <= F64(width)
+        expect box.y >= 0 and box.y + box.height <= F64(height)
+        expect not boxes[..k].any(other => other.overlaps(box))
+      }
+
+      expect not tab.overflows_horizontally(css(".trace"))
+    }
+  }
+}
+
+test "the help explains tracing" {
+  set_time_limit(5m)
+  tab = open_world()
+  wait(200ms)
+  tab.click("How it works")
+  expect tab.has_text(css("dialog"), "press Trace an offering and pour")
+  expect tab.has_text(css("dialog"), "This is a fair sample")
+}
