@@ -18,7 +18,7 @@ canvas { position: absolute; inset: 0; width: 100%; height: 100%; touch-action: 
 
 .panel { position: absolute; color: var(--foreground); background: #140d14d9; border: 1px solid #ffffff1c; border-radius: 14px; }
 
-.title { position: absolute; top: 10px; left: 18px; color: #fff3e2; text-shadow: 0 1px 3px #000, 0 0 14px #140d20; pointer-events: none; }
+.title { position: absolute; top: 10px; left: 18px; color: #fff3e2; z-index: 1; text-shadow: 0 1px 3px #000, 0 0 14px #140d20; pointer-events: none; }
 .title h1 { margin: 0; font: italic 500 clamp(19px, 2vw, 28px) / 1.25 Georgia, "Iowan Old Style", serif; letter-spacing: 0; }
 .title p { margin: 0; }
 
@@ -77,6 +77,9 @@ canvas { position: absolute; inset: 0; width: 100%; height: 100%; touch-action: 
 .reach { display: flex; flex-direction: column; }
 .reach svg { flex: 1 0 24px; width: 100%; min-height: 0; overflow: visible; background: #ffffff0d; }
 .reach polyline { fill: none; stroke: var(--dye); stroke-width: 2; stroke-linejoin: round; vector-effect: non-scaling-stroke; }
+
+.tallies { position: absolute; inset: 0; margin: 0; padding: 0; overflow: hidden; list-style: none; pointer-events: none; }
+.tallies li { position: absolute; translate: -50% -100%; margin: 0; padding: 0 5px; border-radius: 8px; font-size: clamp(9px, 1.6vmin, 12px); line-height: 1.4; white-space: nowrap; font-variant-numeric: tabular-nums; color: #fff3e2; background: #140d14b0; }
 
 @media (width < 1100px) or (height < 560px) {
   main:has(.trace) .title, main:has(.unfolded .details) .pulse, .unfolded .summary { display: none; }

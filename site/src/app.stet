@@ -9,6 +9,7 @@ import ./page/help { Help }
 import ./page/pulse { Pulse }
 import ./page/report { Report }
 import ./page/stage { Stage }
+import ./page/tallies { Tallies }
 import ./page/toolbar { Toolbar }
 import ./page/trace_panel { TracePanel }
 
@@ -36,6 +37,9 @@ view Page() {
 }
 
 view Overlay(report: Report) {
+  if report.spread is some(spread) and stage.camera is some(camera) {
+    <Tallies households={spread.households} camera={camera}/>
+  }
   <Pulse history={report.history} arrivals={report.arrivals}/>
   if report.awaits_offering or report.spread is not none {
     <TracePanel spread={report.spread} awaits_offering={report.awaits_offering}/>

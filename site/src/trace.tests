@@ -1,6 +1,7 @@
 // Tests of what the page shows of a traced offering.
 import shading { Vec2, vec2 }
 import test_tabs { BoundingBox, BrowserTab, becomes_true, css, wait }
+import ./colony/nest
 import ./colony/spread { Spread }
 import ./looking { open_world, tap_at }
 import ./page/session { Wish }
@@ -88,6 +89,32 @@ test "the panel and an ant's card give the trace's numbers, and Escape leaves th
   tab.press("escape")
   wait(200ms)
   expect tab.count(css(".ant-card")) == 0 and tab.count(css(".trace")) == 1
+}
+
+test "each open chamber has a label with its count, which stays with it as the camera moves" {
+  set_time_limit(5m)
+  (tab, paused) = traced_for(30s)
+  var twin = paused
+  tab.click("Add a crowd")
+  wait(200ms)
+  reached = spread_in(twin).households.map(household => household.reach.reached)
+  labels = tab.texts(css(".tallies li"))
+  expect labels.size == 9 and reached[0] > reached[3] > 0
+  expect labels[0] == "west hall: {reached[0]} of 162"
+  expect labels[3] == "west gallery: {reached[3]} of 344"
+  expect labels[8] == "crowd by the west hall: 0 of 323"
+
+  for is_close in [false, true] {
+    if is_close { twin.look_at(tab, vec2(800, 440)) }
+    for id, box in tab.bounding_boxes(css(".tallies li")) {
+      foot = twin.session.viewpoint.place_under(box.x + box.width / 2, box.y + box.height)
+      expect 0 < nest.chambers[id].distance(foot) < 20
+    }
+  }
+
+  tab.click("Stop tracing")
+  wait(200ms)
+  expect tab.count(css(".tallies")) == 0
 }
 
 test "in a window of any shape, the trace keeps clear of the other panels and the followed ant" {

@@ -2,6 +2,7 @@
 import browser
 import gpu
 import graphics
+import shading { Camera2d }
 import extra/gestures
 import ../draw/scene
 import ./report { Report }
@@ -15,6 +16,9 @@ const longest_frame_ms = 100.0
 
 pub var has_gpu: Bool? = none
 pub var latest: Report? = none
+
+// Labels move with the picture, so they can't wait for a report.
+pub var camera: Camera2d? = none
 
 var screen: HTMLCanvasElement? = none
 var wishes: List<Wish> = []
@@ -56,6 +60,7 @@ task play {
     for wish in asked { session.grant(wish) }
     session.advance(seconds)
     scene.draw(canvas, session)
+    @camera = session.viewpoint.camera()
 
     if now >= next_report or not asked.is_empty() {
       @latest = Report.of(session)
