@@ -72,7 +72,7 @@ canvas { position: absolute; inset: 0; width: 100%; height: 100%; touch-action: 
 .trace .details { display: none; grid-template-columns: auto minmax(0, 1fr) auto; gap: 10px; padding: 0 6px 3px 0; font-size: 11px; line-height: 16px; }
 .trace dl { display: block; margin: 0; font-size: inherit; }
 .trace dl div { display: flex; justify-content: space-between; gap: 4px; white-space: nowrap; }
-.trace dt { color: var(--muted-foreground); }
+.trace dt { font-size: inherit; color: var(--muted-foreground); }
 .trace dd { min-width: 2.8em; margin: 0; text-align: right; }
 .reach { display: flex; flex-direction: column; }
 .reach svg { flex: 1 0 24px; width: 100%; min-height: 0; overflow: visible; background: #ffffff0d; }

@@ -41,7 +41,7 @@ view Overlay(report: Report) {
     <Tallies households={spread.households} camera={camera}/>
   }
   <Pulse history={report.history} arrivals={report.arrivals}/>
-  if report.awaits_offering or report.spread is not none {
+  if report.awaits_offering or report.is_tracing {
     <TracePanel spread={report.spread} awaits_offering={report.awaits_offering}/>
   }
   if report.followed is some(followed) { <AntCard followed={followed}/> }

@@ -43,7 +43,9 @@ test "T asks for a drip and takes that back, and the panel opens as the next one
 
   tab.press("t")
   tap_at(tab, vec2(20, 180))
-  wait(1200ms)
+  wait(400ms)
+  expect tab.texts(css(".trace")) == ["Your offering is falling…"]
+  wait(800ms)
   tab.click("Details")
   expect tab.attribute("Trace an offering", "aria-pressed") == "false"
   expect tab.texts(css(".trace h2")) == ["Gold offering"]

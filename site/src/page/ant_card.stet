@@ -27,7 +27,9 @@ pub view AntCard(followed: Followed) {
       }
     </div>
     <p class="holding muted">{holding(belly, ant.caste.capacity)}</p>
-    if followed.marked is some(count) { <p class="marked">{count.with_noun("marked drop", "marked drops")}</p> }
+    if followed.marked is some(count) {
+      <p class="marked">{count.with_noun("marked drop", "marked drops")}</p>
+    }
     if ant.errand == :unloading and ant.body.chamber is not none { <Decision memory={ant.memory}/> }
     if followed.story is some(story) { <DropStory story={story}/> }
   </section>

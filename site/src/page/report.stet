@@ -23,6 +23,7 @@ pub data Report {
   has_sealed_chamber: Bool,
   followed: Followed?,
   awaits_offering: Bool,
+  is_tracing: Bool,
   spread: Spread?,
   history: History,
   arrivals: List<Int>,
@@ -38,7 +39,12 @@ pub fn Report.of(session: Session) -> Report {
     pace: session.pace,
     has_sealed_chamber: not session.colony.sealed_chambers().is_empty(),
     awaits_offering: session.awaits_offering,
-    spread: if session.offering is some(offering) { Spread.of(offering, session.colony) } else { none },
+    is_tracing: session.offering is not none,
+    spread: if session.offering is some(offering) {
+      Spread.of(offering, session.colony)
+    } else {
+      none
+    },
     history: session.history,
     arrivals: history.arrivals(session.colony),
     accounts: Dye.all.map(dye => census.account(session.colony, dye)),

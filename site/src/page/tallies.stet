@@ -17,10 +17,10 @@ pub view Tallies(households: List<Household>, camera: Camera2d) {
   </ul>
 }
 
-// Just above the roof, and toward the outer end, since the tunnels come in at the other.
+// Just above the roof, and clear of the tunnels that come in there.
 fn place_of(id: ChamberId) -> Vec2 {
   chamber = nest.chambers[id]
-  across: F32 = if chamber.purpose == :pantry { 0 } else if is_west(id) { -0.4 } else { 0.4 }
+  across: F32 = if chamber.purpose is :pantry | :cellar { 0 } else if is_west(id) { -0.4 } else { 0.4 }
   chamber.place(vec2(across, -1)) - vec2(0, 10)
 }
 

@@ -1,4 +1,5 @@
-// A panel about the offering that's traced, which first asks the viewer to pour it.
+// A panel about the offering that's traced. It first asks the viewer to pour, and has a spread
+// once that has landed.
 import icons { Icon }
 import ../colony/spread { Reach, Spread, curve_steps }
 import ./stage { ask }
@@ -9,13 +10,21 @@ const curve_height = 30
 pub view TracePanel(spread: Spread?, awaits_offering: Bool) {
   var is_unfolded = false
 
-  <section class="panel trace" class.unfolded={@is_unfolded} aria-label="The offering you're tracing">
+  <section
+    class="panel trace"
+    class.unfolded={@is_unfolded}
+    aria-label="The offering you're tracing"
+  >
     <header>
       if awaits_offering {
         <p class="prompt" role="status">"Pour a drip to trace: tap the meadow, or press D."</p>
       } else if spread is some(found) {
         <h2><span class="drop dye-{found.dye.name}"></span>"{found.dye.label} offering"</h2>
-        <p class="summary">"{seconds(found.seconds)}, {found.reach.reached.with_commas()} reached"</p>
+        <p class="summary">
+          "{seconds(found.seconds)}, {found.reach.reached.with_commas()} reached"
+        </p>
+      } else {
+        <p class="prompt" role="status">"Your offering is falling…"</p>
       }
       if spread is not none {
         <button
