@@ -140,7 +140,7 @@ dialog h2 { outline: none; }
 
 /* In a tall window, the camera keeps the ant 35% of the way down, between the chart and the card. */
 @media (width < 700px) and (aspect-ratio < 1) {
-  .pulse { left: 12px; width: auto; }
+  .pulse, .trace { left: 12px; right: 12px; width: auto; }
   .ant-card { right: 12px; width: auto; max-height: calc(65% - 136px); }
 }
 

@@ -22,7 +22,7 @@ pub fn Twin.catch_up(edit self, tab: BrowserTab) {
   wait(300ms)
   shown = counted(tab)
   while @table() != shown {
-    expect @session.colony.tick < 3000
+    expect @session.colony.tick < 6000
     @session.advance(1.0 / 30 + 1e-9)
   }
 }

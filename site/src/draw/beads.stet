@@ -7,19 +7,28 @@ import ./figure { Figure }
 import ./lens { Lens }
 import ./syrup
 
-data Bead { at: Vec2, radius: F32, color: Rgb }
+data Bead { at: Vec2, radius: F32, color: Rgb, is_marked: Bool }
 
-pub fn draw(edit pass: RenderPass, swallows: [Swallow], ants: [Figure], lens: Lens) {
+pub fn draw(
+  edit pass: RenderPass,
+  swallows: [Swallow],
+  marked: [Swallow],
+  ants: [Figure],
+  lens: Lens,
+) {
   pass.draw_quads(
-    gpu.Buffer.of(swallows.map(drop => Bead.of(drop, ants, lens.between))),
+    gpu.Buffer.of(swallows.map(drop => Bead.of(drop, marked.has(drop), ants, lens.between))),
     :premultiplied,
     bead => Quad.square(bead.at, bead.radius * 3.5),
-    (pixel, bead) => bead.color_at(pixel.position_2d(), lens),
+    (pixel, bead) => {
+      color = bead.color_at(pixel.position_2d(), lens)
+      if bead.is_marked { color } else { lens.dim(color) }
+    },
   )
 }
 
 // A bead leaves the giver's belly, swells where their mouths meet, and sinks into the taker's.
-fn Bead.of(drop: Swallow, ants: [Figure], between: F32) -> Bead {
+fn Bead.of(drop: Swallow, is_marked: Bool, ants: [Figure], between: F32) -> Bead {
   along = (F32(drop.age) + between) / swallow_ticks
   (giver, taker) = (ants[drop.giver], ants[drop.taker])
   mouths = giver.mouth_at().mix(taker.mouth_at(), 0.5)
@@ -29,7 +38,8 @@ fn Bead.of(drop: Swallow, ants: [Figure], between: F32) -> Bead {
     mouths.mix(taker.belly_at(), smoothstep(0.45, 1.15, along))
   }
 
-  Bead { at, radius: 0.25 + along * (1 - along) * 3, color: syrup.dye_color(drop.dye) }
+  radius = (if is_marked { 0.6 } else { 0.25 }) + along * (1 - along) * 3
+  Bead { at, radius, color: syrup.dye_color(drop.dye), is_marked }
 }
 
 // The result is premultiplied, and its halo adds light without hiding anything.

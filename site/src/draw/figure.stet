@@ -83,7 +83,7 @@ pub fn draw(edit pass: RenderPass, figures: gpu.Buffer<Figure>, lens: Lens) {
     figures,
     :premultiplied,
     figure => figure.quad(lens),
-    (pixel, figure) => figure.color_at(pixel.position_2d(), lens),
+    (pixel, figure) => lens.dim(figure.color_at(pixel.position_2d(), lens)),
   )
 }
 
@@ -193,8 +193,13 @@ fn Figure.plates(self, on_belly: Vec2, lens: Lens) -> F32 {
 }
 
 // The light that her belly sheds on the walls and on her neighbors.
-pub fn draw_glow(edit pass: RenderPass, figures: gpu.Buffer<Figure>) {
-  pass.draw_quads(figures, :add, ant => ant.glow_quad(), (pixel, ant) => ant.glow_at(pixel.uv))
+pub fn draw_glow(edit pass: RenderPass, figures: gpu.Buffer<Figure>, lens: Lens) {
+  pass.draw_quads(
+    figures,
+    :add,
+    ant => ant.glow_quad(),
+    (pixel, ant) => lens.dim(ant.glow_at(pixel.uv)),
+  )
 }
 
 fn Figure.glow_quad(self) -> Quad { Quad.square(@belly_at(), 30 + @radius * @size * 3) }

@@ -2,8 +2,10 @@
 import shading { Camera2d, Rgb, Rgba, Vec2, saturate }
 
 // `pixel` is the size of one pixel in the world's units, and `time` is in seconds. `between` is how
-// far the frame is from one tick to the next.
-pub data Lens { camera: Camera2d, pixel: F32, time: F32, between: F32 }
+// far the frame is from one tick to the next. Syrup that isn't marked has this `brightness`.
+pub data Lens { camera: Camera2d, pixel: F32, time: F32, between: F32, brightness: F32 = 1 }
+
+pub fn Lens.dim(self, color: Rgba) -> Rgba { (color.rgb() * @brightness).with_alpha(color.a) }
 
 // How much of a pixel a shape covers, given how far the pixel is outside its edge.
 pub fn Lens.cover(self, distance: F32) -> F32 { saturate(0.5 - distance / @pixel) }

@@ -23,7 +23,7 @@ pub fn draw(edit pass: RenderPass, drips: [Drip], lens: Lens) {
     gpu.Buffer.of(pipettes),
     :premultiplied,
     pipette => Quad.rectangle(pipette.target - vec2(0, 110), vec2(170, 300), 0),
-    (pixel, pipette) => pipette.color_at(pixel.position_2d() - pipette.target, lens),
+    (pixel, pipette) => lens.dim(pipette.color_at(pixel.position_2d() - pipette.target, lens)),
   )
 }
 

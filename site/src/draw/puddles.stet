@@ -24,12 +24,17 @@ pub fn draw(edit pass: RenderPass, puddles: gpu.Buffer<Pool>, lens: Lens) {
     puddles,
     :premultiplied,
     pool => pool.quad(),
-    (pixel, pool) => pool.color_at(pixel.position_2d(), lens),
+    (pixel, pool) => lens.dim(pool.color_at(pixel.position_2d(), lens)),
   )
 }
 
-pub fn draw_glow(edit pass: RenderPass, puddles: gpu.Buffer<Pool>) {
-  pass.draw_quads(puddles, :add, pool => pool.glow_quad(), (pixel, pool) => pool.glow_at(pixel.uv))
+pub fn draw_glow(edit pass: RenderPass, puddles: gpu.Buffer<Pool>, lens: Lens) {
+  pass.draw_quads(
+    puddles,
+    :add,
+    pool => pool.glow_quad(),
+    (pixel, pool) => lens.dim(pool.glow_at(pixel.uv)),
+  )
 }
 
 fn Pool.quad(self) -> Quad { Quad.rectangle(@at, @radii * vec2(2.6, 3.2) + 4, 0) }

@@ -15,6 +15,7 @@ import ./outdoors
 import ./pipettes
 import ./puddles
 import ./seals
+import ./shine
 import ./soil
 import ./spotlight
 import ./thread
@@ -27,11 +28,15 @@ pub fn draw(canvas: HTMLCanvasElement, session: Session) {
   (colony, lens) = (session.colony, lens_for(session, frame))
   ants = colony.ants.map(ant => Figure.of(ant, colony.ledger.vessels[ant.belly], lens.between))
   (figures, pools) = (gpu.Buffer.of(ants), gpu.Buffer.of(puddles.pools(colony)))
+  lights =
+    gpu.Buffer.of(shine.lights(session.offering, colony, ants, session.viewpoint.pixels_per_unit()))
+  marked_swallows = session.offering?.swallows else []
 
   walls = draw_layer(edit frame, lens.camera, 2, (edit pass) => hollows.draw(edit pass, colony))
   light = draw_layer(edit frame, lens.camera, 8, (edit pass) => {
-    figure.draw_glow(edit pass, figures)
-    puddles.draw_glow(edit pass, pools)
+    figure.draw_glow(edit pass, figures, lens)
+    puddles.draw_glow(edit pass, pools, lens)
+    shine.draw_glow(edit pass, lights)
   })
 
   frame.render_to_screen(black, (edit pass) => {
@@ -41,7 +46,8 @@ pub fn draw(canvas: HTMLCanvasElement, session: Session) {
     puddles.draw(edit pass, pools, lens)
     figure.draw(edit pass, figures, lens)
     if session.followed is some(id) { draw_followed(edit pass, ants[id], session.tracer, lens) }
-    beads.draw(edit pass, colony.swallows, ants, lens)
+    shine.draw(edit pass, lights, lens)
+    beads.draw(edit pass, colony.swallows, marked_swallows, ants, lens)
     seals.draw(edit pass, colony, lens)
     pipettes.draw(edit pass, colony.meadow.drips, lens)
   })
@@ -50,14 +56,20 @@ pub fn draw(canvas: HTMLCanvasElement, session: Session) {
 fn lens_for(session: Session, frame: Frame) -> Lens {
   (camera, between) = (session.viewpoint.camera(), F32(session.unspent))
   time = (F32(session.colony.tick % ticks_per_hour) + between) * tick_seconds
-  Lens { camera, pixel: camera.size.y / F32(frame.height), time, between }
+  Lens {
+    camera,
+    pixel: camera.size.y / F32(frame.height),
+    time,
+    between,
+    brightness: shine.brightness(session.offering),
+  }
 }
 
-// She's drawn a second time, so that nothing can hide her.
+// She's drawn a second time, so that nothing can hide her, and an offering dims her less.
 fn draw_followed(edit pass: RenderPass, ant: Figure, tracer: Tracer?, lens: Lens) {
   spotlight.draw(edit pass, ant, lens)
   if tracer is some(drop) { thread.draw(edit pass, drop, lens) }
-  figure.draw(edit pass, gpu.Buffer.of([ant]), lens)
+  figure.draw(edit pass, gpu.Buffer.of([ant]), Lens { ..lens, brightness: lens.brightness.sqrt() })
 }
 
 // A layer has no sharp detail, so each of its pixels can be `coarseness` of the screen's across.

@@ -1,5 +1,5 @@
 // The cut face of the ground, and the hollows in it.
-import shading { Rgb, Vec2, exp, floor, noise, random, rgb, saturate, sin, smoothstep, vec2 }
+import shading { Rgb, Vec2, exp, floor, noise, random, rgb, saturate, sin, smoothstep, sqrt, vec2 }
 import ../colony/land
 import ../colony/nest
 import ./lens { Lens }
@@ -21,7 +21,7 @@ pub fn color(at: Vec2, to_wall: F32, glow: Rgb, lens: Lens) -> Rgb {
   // The ants have packed the soil around their tunnels smooth and pale.
   lining = smoothstep(9, 0, distance)
   earth = earth_at(at, lens).mix(rgb(0.2, 0.105, 0.055), lining * 0.7) * (0.7 + grit * 0.6)
-  daylight = 0.26 + 0.7 * exp(-max(at.y - land.surface, 0) / 260)
+  daylight = (0.26 + 0.7 * exp(-max(at.y - land.surface, 0) / 260)) * sqrt(lens.brightness)
   face = earth * (glow * (2 + lining * 4) + daylight * smoothstep(-3, 2.5, distance))
 
   shade = 0.25 + 0.75 * smoothstep(0, -26, distance)

@@ -20,7 +20,14 @@ pub view Tallies(households: List<Household>, camera: Camera2d) {
 // Just above the roof, and clear of the tunnels that come in there.
 fn place_of(id: ChamberId) -> Vec2 {
   chamber = nest.chambers[id]
-  across: F32 = if chamber.purpose is :pantry | :cellar { 0 } else if is_west(id) { -0.4 } else { 0.4 }
+  across: F32 = if chamber.purpose is :pantry | :cellar {
+    0
+  } else if is_west(id) {
+    -0.4
+  } else {
+    0.4
+  }
+
   chamber.place(vec2(across, -1)) - vec2(0, 10)
 }
 

@@ -1,6 +1,7 @@
 // A viewer traces an offering in the first colony.
 import ../colony/census
 import ../colony/spread { Reach, Spread, Whereabouts }
+import ../draw/shine
 import ../rules/drops { Drops, Dye }
 import ./history
 import ./session { Session, Wish }
@@ -150,6 +151,7 @@ test "in a famine an offering is all digested, none is stored, and then its cloc
   var seconds = 0
   while seconds < 900 and panel(session).drops.digested < 1200 {
     expect panel(session).seconds == seconds
+    expect seconds == 0 or shine.brightness(session.offering) < 0.2
     watch(edit session, 1)
     seconds += 1
   }
@@ -158,6 +160,7 @@ test "in a famine an offering is all digested, none is stored, and then its cloc
   watch(edit session, F64(900 - seconds))
   expect panel(session) == at_end and seconds - 1 <= at_end.seconds <= seconds < 900
   expect at_end.drops == Whereabouts { in_puddles: 0, in_ants: 0, in_jars: 0, digested: 1200 }
+  expect shine.brightness(session.offering) == 1
   expect 1500 <= at_end.reach.reached <= 1680 and at_end.first_jar is none
   expect at_end.first_queen is some(60..=130) and at_end.first_larva is not none
 }
