@@ -84,6 +84,7 @@ pub fn Colony.new(seed: Int) -> Colony {
 // Opens a sealed chamber, which is full of hungry ants. Nobody else is told that they've come.
 pub fn Colony.open(edit self, id: ChamberId) {
   claim every ant in @ants[old @ants.size..] { ant.memory == Memory {} }
+  claim every vessel in @ledger.vessels[old @ledger.vessels.size..] { vessel.drops == Drops {} }
 
   if @opened_at[id] is not none { return }
   @opened_at[id] = @tick
@@ -166,12 +167,14 @@ pub fn Colony.step(edit self) {
 pub fn Colony.drops_in(self, ant: Size) -> Drops { @ledger.vessels[@ants[ant].belly].drops }
 
 fn Colony.run_errands(edit self) {
+  claim @ledger.has_noted_all_since(old @ledger)
   claim @ants.size == old @ants.size
   claim every id, before in old @ants {
     has_run_errand(before, old @drops_in(id), @ants[id], @drops_in(id))
   }
 
   for done, edit ant in @ants {
+    invariant @ledger.has_noted_all_since(old @ledger)
     invariant every id, before in old @ants {
       (had, has) = (old @drops_in(id), @ledger.vessels[before.belly].drops)
       if id < done { has_run_errand(before, had, @ants[id], has) } else { has == had }
@@ -253,11 +256,13 @@ fn Colony.partner_for(self, id: Size) -> Size? {
 }
 
 fn Colony.hold_meetings(edit self) {
+  claim @ledger.has_noted_all_since(old @ledger)
   claim have_met(old self, @ants, @ledger, @swallows) and pass_mouth_to_mouth(@swallows, @meetings)
 
   for edit drop in @swallows { drop.age += 1 }
   @swallows.retain(drop => drop.age < swallow_ticks)
   for done, edit meeting in @meetings {
+    invariant @ledger.has_noted_all_since(old @ledger)
     invariant have_met(old self, @ants, @ledger, @swallows)
     invariant pass_mouth_to_mouth(@swallows, @meetings[..done])
     invariant every ant in @ants { ant.is_meeting or ant.given == 0 }
@@ -274,6 +279,7 @@ fn Colony.hold_meetings(edit self) {
 
 // Each ant keeps her own time, so that they don't all get hungry at once.
 fn Colony.digest(edit self) {
+  claim @ledger.has_noted_all_since(old @ledger)
   claim every id, ant in @ants {
     every dye: Dye {
       held(@ledger, ant, dye) == held(old @ledger, ant, dye) - times_eaten(@digestions, id, dye)
@@ -289,6 +295,8 @@ fn Colony.digest(edit self) {
 
   @digestions.clear()
   for id, ant in @ants {
+    invariant @ledger.has_noted_all_since(old @ledger)
+
     if (@tick + id * 37) % ant.caste.ticks_per_drop != 0 { continue }
     if @ledger.digest(ant.belly, luck(edit @rng)) is some(dye) {
       @digestions.push(Digestion { eater: id, dye })

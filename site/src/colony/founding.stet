@@ -54,6 +54,7 @@ spec fn has_grown(old_ants: [Ant], old_ledger: Ledger, ants: [Ant], ledger: Ledg
     and ledger.vessels.size == ants.size + others
     and ledger.vessels.starts_with(old_ledger.vessels)
     and (ledger.poured, ledger.digested) == (old_ledger.poured, old_ledger.digested)
+    and (every vessel in ledger.vessels[old_ledger.vessels.size..] { vessel.load() == 0 })
     and every id in old_ants.size..ants.size { is_newcomer(ants[id], id + others, ledger.vessels) }
 }
 

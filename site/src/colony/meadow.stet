@@ -73,10 +73,12 @@ pub fn Meadow.step(edit self, edit ledger: Ledger) {
   }
 
   claim spares_bellies(old ledger.vessels, ledger.vessels, @puddles)
+  claim ledger.has_noted_all_since(old ledger)
 
   for edit puddle in @puddles { puddle.fresh_for = max(puddle.fresh_for - 1, 0) }
   for k in 0..@drips.size {
     invariant spares_bellies(old ledger.vessels, ledger.vessels, @puddles)
+    invariant ledger.has_noted_all_since(old ledger)
     invariant every color: Dye {
       has_poured(old ledger, ledger, color, landing_among((old @drips)[..k], color))
     }

@@ -108,6 +108,7 @@ pub fn Meeting.step(
     }
   }
 
+  claim ledger.has_noted_all_since(old ledger)
   claim if old @is_new() { not @is_over() }
   claim every id, before in old ants {
     remembers_truly(before, drops_given(swallows, id) - drops_given(old swallows, id), ants[id])

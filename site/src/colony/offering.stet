@@ -43,10 +43,19 @@ pub fn Offering.has_fed(self, ant: Ant) -> Bool {
   @marks.page.has(Entry { dye: @marks.dye, move: :digested(ant.belly) })
 }
 
+spec fn has_moved_with(marks: Marks, drop: Swallow, ants: [Ant]) -> Bool {
+  giver = ants.get(drop.giver) else return false
+  taker = ants.get(drop.taker) else return false
+  marks.page.has(Entry { dye: drop.dye, move: :passed(giver.belly, taker.belly) })
+}
+
 // Call this after each of the colony's ticks.
 pub fn Offering.watch(edit self, colony: Colony) {
   claim @marks.dye == old @marks.dye
   claim if old @marks.are_a_page_behind(colony.ledger) { @marks.agree_with(colony.ledger) }
+
+  // A swallow is only marked if a mark moved with it.
+  claim every drop in @swallows { drop.age > 0 or has_moved_with(@marks, drop, colony.ants) }
 
   // Drips land before anything else happens in a tick, in the order that they were let fall.
   is_landing = @age == -1

@@ -40,8 +40,21 @@ pub proof fn every_drop_has_an_owner(ants: [Ant], puddles: [Puddle], vessels: [V
       + puddles.sum(puddle => vessels[puddle.vessel].drops.count(dye))
     == vessels.sum(vessel => vessel.drops.count(dye))
 
+  every_amount_has_an_owner(ants, puddles, vessels, vessels.map(vessel => vessel.drops.count(dye)))
+}
+
+// The same for anything else that's counted vessel by vessel.
+pub proof fn every_amount_has_an_owner(
+  ants: [Ant],
+  puddles: [Puddle],
+  vessels: [Vessel],
+  amounts: [Int],
+) {
+  require have_own_vessels(ants, puddles, vessels) and amounts.size == vessels.size
+  claim ants.sum(ant => amounts[ant.belly]) + puddles.sum(puddle => amounts[puddle.vessel])
+    == amounts.sum()
+
   owned = ants.map(ant => ant.belly) + puddles.map(puddle => puddle.vessel)
-  amounts = vessels.map(vessel => vessel.drops.count(dye))
   pigeonhole_in_range(owned, id => id, 0, vessels.size)
   sum_in_any_order(owned, amounts)
 }

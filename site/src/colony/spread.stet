@@ -6,6 +6,7 @@ import ./colony { Colony }
 import ./meadow { drops_per_drip }
 import ./nest { ChamberId }
 import ./offering { Offering }
+import ./ownership
 import ./time { ticks_per_second }
 
 pub const curve_steps = 60
@@ -32,6 +33,14 @@ pub data Spread {
 
 // It's none until the offering has landed.
 pub fn Spread.of(offering: Offering, colony: Colony) -> Spread? {
+  proved require offering.marks.agree_with(colony.ledger)
+  claim (result is not none) == offering.has_landed()
+
+  // No marked drop is missed, or counted twice.
+  claim if result?.drops is some(drops) {
+    drops.in_puddles + drops.in_ants + drops.in_jars + drops.digested == drops_per_drip
+  }
+
   if not offering.has_landed() { return none }
   var households = List<Household>()
   for chamber in 0..nest.chamber_count {
@@ -54,12 +63,16 @@ pub fn Spread.of(offering: Offering, colony: Colony) -> Spread? {
 }
 
 fn whereabouts(offering: Offering, colony: Colony) -> Whereabouts {
-  claim if offering.has_landed() and offering.marks.agree_with(colony.ledger) {
-    result.in_puddles + result.in_ants + result.in_jars + result.digested == drops_per_drip
-  }
+  proved require offering.has_landed() and offering.marks.agree_with(colony.ledger)
+  claim result.in_puddles + result.in_ants + result.in_jars + result.digested == drops_per_drip
 
+  spec (marked, vessels) = (offering.marks.marked, colony.ledger.vessels)
+  spec amounts = marked.map(count => Int(count)) + range_list(marked.size, vessels.size).map(_ => 0)
+  proof ownership.every_amount_has_an_owner(colony.ants, colony.meadow.puddles, vessels, amounts)
   var in_ants = 0, in_jars = 0
-  for ant in colony.ants {
+  for done, ant in colony.ants {
+    invariant in_ants + in_jars == colony.ants[..done].sum(other => amounts[other.belly])
+
     if ant.caste == :jar {
       in_jars += offering.marked_in(ant)
     } else {

@@ -58,6 +58,9 @@ pub type Session {
   // Every mark is on a real drop.
   claim if @offering is some(offering) { offering.marks.agree_with(@colony.ledger) }
 
+  // A followed drop is only marked while its offering is traced.
+  claim if @tracer is some(tracer) and tracer.is_marked { @offering?.marks.dye == tracer.dye }
+
 pub fn Session.new(viewpoint: Viewpoint, seed: Int = 1) -> Session {
   Session { colony: Colony(seed), viewpoint, seed }
 }

@@ -40,11 +40,33 @@ pub spec fn Marks.agree_with(self, ledger: Ledger) -> Bool {
     and every vessel: Size { @drops_in(vessel) == ledger.count(vessel, @dye) }
 }
 
+// So no vessel has more marked drops than drops of their dye.
+pub proof fn are_on_real_drops(marks: Marks, ledger: Ledger, vessel: Size) {
+  require marks.agree_with(ledger)
+  claim marks.count(vessel) <= ledger.count(vessel, marks.dye)
+}
+
 // Whether they agreed with the ledger before the moves on its page.
 pub spec fn Marks.are_a_page_behind(self, ledger: Ledger) -> Bool {
   @marked.size <= ledger.vessels.size and every vessel: Size {
     @drops_in(vessel) + gain(ledger.page, vessel, @dye) == ledger.count(vessel, @dye)
   }
+}
+
+// Whether each of these entries is a different one of `all`.
+spec fn are_among(entries: [Entry], all: [Entry]) -> Bool {
+  every entry: Entry {
+    entries.count(other => other == entry) <= all.count(other => other == entry)
+  }
+}
+
+// Whether the marks have changed by just the moves on their own page, which are all of their dye.
+spec fn Marks.have_moved_as_listed(self, before: Marks) -> Bool {
+  (every entry in @page { entry.dye == @dye })
+    and @digested == before.digested + @page.count(entry => entry.move is :digested(_))
+    and every vessel: Size {
+      @count(vessel) == before.count(vessel) + gain(@page, vessel, @dye)
+    }
 }
 
 // How many drops of a dye an entry pours.
@@ -61,22 +83,23 @@ pub fn Marks.watch(edit self, ledger: Ledger, to_mark: Size?) {
     == old @poured + (if to_mark is some(place) { poured_by(ledger.page[place], @dye) } else { 0 })
 
   // A mark only moves with a real drop of its dye, and only ends as one is digested.
-  claim every entry: Entry {
-    @page.count(other => other == entry) <= ledger.page.count(other => other == entry)
-  }
-
-  claim every entry in @page { entry.dye == @dye }
-  claim every vessel: Size {
-    @count(vessel) == old @count(vessel) + gain(@page, vessel, @dye)
-  }
-
-  claim @digested == old @digested + @page.count(entry => entry.move is :digested(_))
+  claim are_among(@page, ledger.page) and @have_moved_as_listed(old self)
 
   added = ledger.vessels.size - @marked.size
   @marked.grow_by(added, 0)
   @plain.grow_by(added, 0)
   @page.clear()
   for place, entry in ledger.page {
+    invariant every vessel: Size {
+      @drops_in(vessel) == old @drops_in(vessel) + gain(ledger.page[..place], vessel, @dye)
+    }
+
+    invariant @poured
+      == old @poured
+        + (if to_mark is some(at) and at < place { poured_by(ledger.page[at], @dye) } else { 0 })
+    invariant are_among(@page, ledger.page[..place])
+    invariant @have_moved_as_listed(old self)
+
     if entry.dye != @dye { continue }
     is_marked = match entry.move {
       :poured(_, _) => to_mark == place
