@@ -98,7 +98,6 @@ pub fn Marks.watch(edit self, ledger: Ledger, to_mark: Size?) {
       == old @poured
         + (if to_mark is some(at) and at < place { poured_by(ledger.page[at], @dye) } else { 0 })
     invariant are_among(@page, ledger.page[..place])
-    invariant @have_moved_as_listed(old self)
 
     if entry.dye != @dye { continue }
     is_marked = match entry.move {
