@@ -2,10 +2,12 @@
 import shading { Vec2, vec2 }
 import test_tabs { BoundingBox, BrowserTab, TestColor, becomes_true, css, wait }
 import ./colony/caste { Caste }
+import ./colony/land
 import ./colony/nest
 import ./colony/spread { Spread }
 import ./looking { brightness, color_of, draw_frame, open_world, tap_at }
 import ./page/session { Wish }
+import ./page/viewpoint { Viewpoint }
 import ./twin { Twin, belly_of }
 
 with test_tabs
@@ -236,6 +238,20 @@ test "in a window of any shape, the trace keeps clear of the other panels and th
 
       expect not tab.overflows_horizontally(css(".trace"))
     }
+  }
+}
+
+test "on a phone the panel keeps to the sky, though on its side it has to be folded for that" {
+  set_time_limit(5m)
+  (tab, _) = traced_for(2s)
+  for (width, height, is_unfolded) in [(667, 375, false), (375, 667, false), (375, 667, true)] {
+    tab.resize(width, height)
+    if is_unfolded { tab.click("Details") }
+    wait(100ms)
+    expect tab.is_visible("In puddles") == is_unfolded
+    panel = tab.bounding_box(css(".trace"))
+    foot = Viewpoint(F64(width), F64(height)).place_under(0, panel.y + panel.height)
+    expect foot.y < land.horizon
   }
 }
 
