@@ -85,7 +85,7 @@ fn Viewer.traffic_after(self, start: Int) -> Int {
 }
 
 // Left alone, the first colony sends out a wave of foragers in this very minute, so the crowd only
-// makes it 1.41 times as busy as its twin. README.md asks the owner about that.
+// makes it 1.41 times as busy as its twin.
 test "a crowd raises a young colony's traffic, in the first colony and the next" {
   set_time_limit(5m)
   (is_next, percent_of_twin) = each((false, 140), (true, 150))
