@@ -11,6 +11,7 @@ pub fn Vessel.room(self) -> Int { @capacity - @load() }
 
 pub type Move =
   | poured(into: Size, amount: Size)
+  | taken_back(from: Size, amount: Size)
   | passed(giver: Size, taker: Size)
   | digested(eater: Size)
 
@@ -20,6 +21,7 @@ pub data Entry { dye: Dye, move: Move }
 pub spec fn Move.gain(self, vessel: Int) -> Int {
   match self {
     :poured(into, amount) => if into == vessel { amount } else { 0 }
+    :taken_back(from, amount) => if from == vessel { -amount } else { 0 }
     :passed(giver, taker) => Int(taker == vessel) - Int(giver == vessel)
     :digested(eater) => -Int(eater == vessel)
   }
@@ -100,6 +102,20 @@ pub fn Ledger.pour(edit self, into: Size, dye: Dye, amount: Size) {
   @vessels[into].drops.add(dye, added)
   @poured.add(dye, added)
   @page.push(Entry { dye, move: :poured(into, added) })
+}
+
+// Takes drops out of the world again, so that they no longer count as poured.
+pub fn Ledger.take_back(edit self, from: Size, dye: Dye, amount: Size) {
+  require from < @vessels.size and amount <= @vessels[from].drops.count(dye)
+
+  claim differs_by(old @vessels[from].drops, @vessels[from].drops, dye, -amount)
+  claim differs_by(old @poured, @poured, dye, -amount) and @digested == old @digested
+  claim same_apart_from(old @vessels, @vessels, from, from)
+  claim @page == old @page + [Entry { dye, move: :taken_back(from, amount) }]
+
+  @vessels[from].drops.add(dye, -amount)
+  @poured.add(dye, -amount)
+  @page.push(Entry { dye, move: :taken_back(from, amount) })
 }
 
 // Moves one drop, chosen by `luck`, and returns its dye. Nothing moves if the giver is empty or the

@@ -44,3 +44,14 @@ test "the page lists each move that was made, in order, until it's turned" {
   ledger.turn_page()
   expect ledger.page.is_empty() and ledger.vessels[puddle].drops == Drops { blue: 9 }
 }
+
+test "syrup that's taken back is no longer counted as poured, and the page lists it" {
+  var ledger = Ledger()
+  puddle = ledger.add_vessel(10)
+  ledger.pour(puddle, :rose, 4)
+  ledger.pour(puddle, :gold, 5)
+  ledger.take_back(puddle, :gold, 3)
+  expect ledger.vessels[puddle].drops == Drops { rose: 4, gold: 2 }
+  expect (ledger.poured, ledger.digested) == (Drops { rose: 4, gold: 2 }, Drops {})
+  expect ledger.page.last() == Entry { dye: :gold, move: :taken_back(puddle, 3) }
+}

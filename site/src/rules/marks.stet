@@ -75,6 +75,7 @@ pub fn poured_by(entry: Entry, dye: Dye) -> Size {
 }
 
 // Call this once for each page. `to_mark` is the place on it of a pour whose drops are marked.
+// Only plain drops may be taken back.
 pub fn Marks.watch(edit self, ledger: Ledger, to_mark: Size?) {
   require if to_mark is some(place) { place < ledger.page.size }
   claim @dye == old @dye
@@ -102,6 +103,7 @@ pub fn Marks.watch(edit self, ledger: Ledger, to_mark: Size?) {
     if entry.dye != @dye { continue }
     is_marked = match entry.move {
       :poured(_, _) => to_mark == place
+      :taken_back(_, _) => false
       :passed(from, _) | :digested(from) => draw(@marked[from], @plain[from], edit @rng)
     }
 
@@ -122,6 +124,7 @@ fn Marks.move_marks(edit self, entry: Entry) {
 fn enter(move: Move, edit counts: [Size]) {
   match move {
     :poured(into, amount) => counts[into] += amount
+    :taken_back(from, amount) => counts[from] -= amount
     :passed(giver, taker) => {
       counts[giver] -= 1
       counts[taker] += 1

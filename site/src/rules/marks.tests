@@ -42,6 +42,15 @@ test "a drop's chance of being marked is the marked share of its own dye, just a
   expect 2350 < left < 2650
 }
 
+test "once the plain drops are taken back, each that leaves is a marked one" (seed: u8) {
+  var (ledger, marks) = begin(seed)
+  for amount in [Size(5), 90] { ledger.pour(0, :rose, amount) }
+  ledger.take_back(0, :rose, 90)
+  for _ in 0..3 { _ = ledger.pass(0, 1, 0) }
+  marks.watch(ledger, 0)
+  expect marks.marked == [2, 3, 0] and marks.poured == 5
+}
+
 type Jug = Int where 0 <= it < 3
 type Step = pour(Jug, Dye) | pass(Jug, Jug, u8) | digest(Jug, u8) | turn
 
