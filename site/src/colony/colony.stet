@@ -52,13 +52,14 @@ pub type Colony {
   claim meet_in_pairs(@ants, @meetings)
   claim every ant in @ants { ant.is_meeting or ant.given == 0 }
 
-  // Syrup only comes, goes or moves as time passes, and only `drip` puts any in the air.
-  claim every pub method except [step] {
+  // Unless it's taken back, syrup only comes, goes or moves as time passes. Only `drip` puts any in
+  // the air.
+  claim every pub method except [step, take_back] {
     @ledger.poured == old @ledger.poured
       and @ledger.digested == old @ledger.digested
       and @ledger.vessels.starts_with(old @ledger.vessels)
   }
-  claim every pub method except [step, drip] { identical(@meadow, old @meadow) }
+  claim every pub method except [step, drip, take_back] { identical(@meadow, old @meadow) }
 
   // Nor is any ant told anything between ticks.
   claim every pub method except [step] {
@@ -102,12 +103,24 @@ pub fn Colony.sealed_chambers(self) -> List<ChamberId> {
 }
 
 // Lets a drip of syrup fall on the meadow, as near to `at` as it can.
-pub fn Colony.drip(edit self, at: Vec2, dye: Dye) {
+pub fn Colony.drip(edit self, at: Vec2, dye: Dye, is_viewers: Bool = false) {
   claim every other: Dye {
     @meadow.falling(other) == old @meadow.falling(other) + (if other == dye { 1 } else { 0 })
   }
 
-  @meadow.drip(at, dye)
+  @meadow.drip(at, dye, is_viewers: is_viewers)
+}
+
+pub fn Colony.drops_to_take_back(self) -> Int { @meadow.drops_to_take_back(@ledger) }
+
+// Takes back what's left of the viewer's last drip. That has a page of the ledger to itself.
+pub fn Colony.take_back(edit self) {
+  // It only leaves the puddles, and what the ants have had stays theirs.
+  claim @ledger.digested == old @ledger.digested
+  claim every id in 0..@ants.size { @drops_in(id) == old @drops_in(id) }
+
+  @ledger.turn_page()
+  @meadow.take_back(edit @ledger)
 }
 
 pub fn Colony.step(edit self) {

@@ -16,7 +16,12 @@ const margin: F32 = 32
 
 // A drip isn't in the ledger until it lands, which is when its `age` reaches `fall_ticks`. It's
 // kept for as long again, for its splash.
-pub data Drip { at: Vec2, dye: Dye, age: Int = 0 }
+pub data Drip { at: Vec2, dye: Dye, age: Int = 0, is_viewers_last: Bool = false }
+
+// The puddle that the viewer's last drip went into. `others` is how many drops of its dye were
+// there already or have landed since, and only those beyond that are the drip's. So every sip
+// counts against the drip, and no other's drop can be taken back with it.
+data Landed { puddle: Size, dye: Dye, others: Int }
 
 // A puddle smells stronger for `fresh_for` more ticks.
 pub data Puddle { at: Vec2, vessel: Size, fresh_for: Int = 0 }
@@ -35,7 +40,11 @@ fn Puddle.has_room_for_drip(self, ledger: Ledger) -> Bool {
 }
 
 // A puddle that has been drunk dry stays in the list, and is used again by a later drip.
-pub type Meadow { pub readonly puddles: List<Puddle> = [], pub readonly drips: List<Drip> = [] }
+pub type Meadow {
+  pub readonly puddles: List<Puddle> = [],
+  pub readonly drips: List<Drip> = [],
+  landed: Landed? = none,
+}
 
 pub fn Meadow.new() -> Meadow { Meadow {} }
 
@@ -62,8 +71,34 @@ spec fn spares_bellies(before: [Vessel], after: [Vessel], puddles: [Puddle]) -> 
   }
 }
 
-pub fn Meadow.drip(edit self, at: Vec2, dye: Dye) {
-  @drips.push(Drip { at: land.on_meadow(at, margin), dye })
+pub fn Meadow.drip(edit self, at: Vec2, dye: Dye, is_viewers: Bool = false) {
+  if is_viewers {
+    @landed = none
+    for edit drip in @drips { drip.is_viewers_last = false }
+  }
+
+  @drips.push(Drip { at: land.on_meadow(at, margin), dye, is_viewers_last: is_viewers })
+}
+
+// What's left of the viewer's last drip, in the air or in its puddle.
+pub fn Meadow.drops_to_take_back(self, ledger: Ledger) -> Int {
+  drops_per_drip * @drips.count(drip => drip.is_viewers_last and drip.age < fall_ticks)
+    + @left_in_puddle(ledger)
+}
+
+fn Meadow.left_in_puddle(self, ledger: Ledger) -> Int {
+  last = @landed else return 0
+  max(ledger.vessels[@puddles[last.puddle].vessel].drops.count(last.dye) - last.others, 0)
+}
+
+// Any splash goes too.
+pub fn Meadow.take_back(edit self, edit ledger: Ledger) {
+  if @landed is some(last) {
+    ledger.take_back(@puddles[last.puddle].vessel, last.dye, @left_in_puddle(ledger))
+  }
+
+  @landed = none
+  @drips.retain(drip => not drip.is_viewers_last)
 }
 
 pub fn Meadow.step(edit self, edit ledger: Ledger) {
@@ -84,26 +119,34 @@ pub fn Meadow.step(edit self, edit ledger: Ledger) {
     }
 
     @drips[k].age += 1
-    (at, dye) = (@drips[k].at, @drips[k].dye)
-    if @drips[k].age == fall_ticks { @spill(at, dye, edit ledger) }
+    drip = @drips[k]
+    if drip.age == fall_ticks { @spill(drip, edit ledger) }
   }
 
   @drips.retain(drip => drip.age < 2 * fall_ticks)
 }
 
 // Syrup that lands in or beside a puddle mixes with it.
-fn Meadow.spill(edit self, at: Vec2, dye: Dye, edit ledger: Ledger) {
+fn Meadow.spill(edit self, drip: Drip, edit ledger: Ledger) {
   claim every other: Dye {
-    has_poured(old ledger, ledger, other, if other == dye { 1 } else { 0 })
+    has_poured(old ledger, ledger, other, if other == drip.dye { 1 } else { 0 })
   }
 
-  place = @run_off(at, ledger)
+  place = @run_off(drip.at, ledger)
   joined = @puddles.find_where(
     puddle => puddle.touches(place, ledger) and puddle.has_room_for_drip(ledger)
   )
   id = joined else @dry_puddle_at(place, edit ledger)
   @puddles[id].fresh_for = fresh_ticks
-  ledger.pour(@puddles[id].vessel, dye, drops_per_drip)
+  vessel = @puddles[id].vessel
+  if drip.is_viewers_last {
+    others = ledger.vessels[vessel].drops.count(drip.dye)
+    @landed = Landed { puddle: id, dye: drip.dye, others }
+  } else if edit @landed is some(last) and last.puddle == id and last.dye == drip.dye {
+    last.others += drops_per_drip
+  }
+
+  ledger.pour(vessel, drip.dye, drops_per_drip)
 }
 
 // Where a drip comes to rest. It runs off a full puddle, sideways to the nearest place that has

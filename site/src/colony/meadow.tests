@@ -1,7 +1,7 @@
 import ../rules/drops { Drops }
 
-fn let_fall(edit meadow: Meadow, edit ledger: Ledger, x: F32, dye: Dye) {
-  meadow.drip(vec2(x, 0), dye)
+fn let_fall(edit meadow: Meadow, edit ledger: Ledger, x: F32, dye: Dye, is_viewers: Bool = false) {
+  meadow.drip(vec2(x, 0), dye, is_viewers: is_viewers)
   for _ in 0..100 { meadow.step(edit ledger) }
 }
 
@@ -77,4 +77,48 @@ test "drips on one spot flood the meadow from edge to edge, and even then none i
   across = meadow.puddles.map(puddle => puddle.at.x)
   expect across.all(at => 32 <= at <= 1568)
   expect across.any(at => at < 125) and across.any(at => at > 1475)
+}
+
+// Stands in for the foragers. The luck of 0 takes rose while there's any.
+fn sip(edit ledger: Ledger, vessel: Size, drops: Int) {
+  for _ in 0..drops { _ = ledger.digest(vessel, 0) }
+}
+
+test "only what's left of the viewer's drip is taken back, whatever lands before and after it" {
+  var meadow = Meadow(), ledger = Ledger()
+  let_fall(edit meadow, edit ledger, 300, :rose)
+  sip(edit ledger, 0, 200)
+  let_fall(edit meadow, edit ledger, 300, :rose, is_viewers: true)
+  sip(edit ledger, 0, 500)
+  for dye in [Dye.rose, :blue] { let_fall(edit meadow, edit ledger, 300, dye) }
+  let_fall(edit meadow, edit ledger, 900, :rose)
+  sip(edit ledger, 1, 100)
+  expect meadow.drops_to_take_back(ledger) == 700
+
+  for _ in 0..2 {
+    meadow.take_back(edit ledger)
+    expect ledger.vessels.map(vessel => vessel.drops)
+      == [Drops { rose: 2200, blue: 1200 }, Drops { rose: 1100 }]
+    expect ledger.poured == Drops { rose: 4100, blue: 1200 }
+  }
+}
+
+test "a drip that has been drunk can't be taken back once its vessel is used again" {
+  var meadow = Meadow(), ledger = Ledger()
+  let_fall(edit meadow, edit ledger, 300, :rose, is_viewers: true)
+  sip(edit ledger, 0, 1200)
+  let_fall(edit meadow, edit ledger, each(F32(300), 900), :rose)
+  expect meadow.drops_to_take_back(ledger) == 0
+  meadow.take_back(edit ledger)
+  expect ledger.vessels.map(vessel => vessel.drops) == [Drops { rose: 1200 }]
+}
+
+test "a drip that lies on top of a flooded meadow is the one that's taken back" {
+  var meadow = Meadow(), ledger = Ledger()
+  for _ in 0..151 {
+    let_fall(edit meadow, edit ledger, 700, :gold, is_viewers: true)
+  }
+
+  meadow.take_back(edit ledger)
+  expect ledger.vessels.map(vessel => vessel.load()) == List.filled(30, 6000) + [0]
 }

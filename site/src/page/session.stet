@@ -167,7 +167,7 @@ fn Session.let_go(edit self) {
 
 pub fn Session.advance(edit self, seconds: F64) {
   // With Refill off, the ants get only what the viewer gives them. No crowd comes unasked.
-  claim before Colony.drip(_, _, _) { old @is_refilling }
+  claim before Colony.drip(_, _, _, _) { old @is_refilling }
   claim never uses Colony.open
 
   @unspent += seconds * @pace.factor * ticks_per_second
