@@ -69,6 +69,9 @@ pub fn Offering.watch(edit self, colony: Colony) {
   @note_swallows(colony)
 }
 
+// Call this after another drip has been taken back.
+pub fn Offering.watch_take_back(edit self, colony: Colony) { @marks.watch(colony.ledger, none) }
+
 fn Offering.note_arrivals(edit self) {
   @reached_at.grow_by(@marks.marked.size - @reached_at.size, none)
   for entry in @marks.page {

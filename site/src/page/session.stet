@@ -33,6 +33,7 @@ pub type Wish =
   | follow_drop
   | let_go
   | drip
+  | take_back
   | trace_next
   | end_trace
   | toggle(Pace)
@@ -52,6 +53,7 @@ pub type Session {
   pub readonly offering: Offering? = none,
   pub readonly history: History = History {},
   pub readonly pace: Pace = :normal,
+  is_last_drip_traced: Bool = false,
   seed: Int,
   director: Director = Director(),
 }
@@ -67,10 +69,10 @@ pub fn Session.new(viewpoint: Viewpoint, seed: Int = 1) -> Session {
 
 pub fn Session.grant(edit self, wish: Wish) {
   // Only these touch the colony. Looking around, following and tracing leave it just as it was.
-  claim wish is :tap(_, _) | :drip | :add_crowd | :start_over or identical(@colony, old @colony)
+  claim wish is :tap(_, _) | :drip | :take_back | :add_crowd | :start_over or identical(@colony, old @colony)
 
   // Nor can following, or letting go, change how an offering spreads.
-  claim wish is :tap(_, _) | :drip | :end_trace | :start_over or identical(@offering, old @offering)
+  claim wish is :tap(_, _) | :drip | :take_back | :end_trace | :start_over or identical(@offering, old @offering)
 
   match wish {
     :move(motion) => {
@@ -82,6 +84,7 @@ pub fn Session.grant(edit self, wish: Wish) {
     :follow_drop => @follow_drop()
     :let_go => @let_go()
     :drip => @drip_in_view()
+    :take_back => @take_back()
     :trace_next => @awaits_offering = not @awaits_offering
     :end_trace => @end_trace()
     :toggle(pace) => @pace = if @pace == pace { :normal } else { pace }
@@ -135,12 +138,23 @@ fn Session.drip_in_view(edit self) {
 }
 
 fn Session.pour(edit self, at: Vec2) {
+  @is_last_drip_traced = @awaits_offering
   if @awaits_offering {
     @end_trace()
     (@offering, @awaits_offering) = (Offering.of_next_drip(@colony, @dye), false)
   }
 
-  @colony.drip(at, @dye)
+  @colony.drip(at, @dye, is_viewers: true)
+}
+
+pub fn Session.can_take_back(self) -> Bool { @colony.drops_to_take_back() > 0 }
+
+// An offering always has all of its drops, so its trace can't outlast it.
+fn Session.take_back(edit self) {
+  if not @can_take_back() { return }
+  if @is_last_drip_traced { @end_trace() }
+  @colony.take_back()
+  if edit @offering is some(offering) { offering.watch_take_back(@colony) }
 }
 
 fn Session.end_trace(edit self) {

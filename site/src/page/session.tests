@@ -176,6 +176,7 @@ type Input =
   | follow_ant
   | let_go
   | drip
+  | take_back
   | trace
   | end_trace
   | pause
@@ -191,6 +192,7 @@ table wish_for(input: Input) -> Wish {
   :follow_ant   => :follow_ant
   :let_go       => :let_go
   :drip         => :drip
+  :take_back    => :take_back
   :trace        => :trace_next
   :end_trace    => :end_trace
   :pause        => :toggle(:paused)

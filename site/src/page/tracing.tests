@@ -8,24 +8,24 @@ import ./session { Session, Wish }
 import ./viewpoint { Viewpoint }
 
 // The window is the same size as the world, so a tap's pixels are the world's units.
-const west = Wish.tap(500, 180)
-const far_left = Wish.tap(0, 180)
-const fall = 24.0 / 30
+pub const west = Wish.tap(500, 180)
+pub const far_left = Wish.tap(0, 180)
+pub const fall = 24.0 / 30
 
-fn session_with(wishes: [Wish]) -> Session {
+pub fn session_with(wishes: [Wish]) -> Session {
   var session = Session(Viewpoint(1600, 1000))
   ask(edit session, wishes)
   session
 }
 
-fn ask(edit session: Session, wishes: [Wish]) {
+pub fn ask(edit session: Session, wishes: [Wish]) {
   for wish in wishes { session.grant(wish) }
 }
 
 // The little extra keeps rounding from losing a tick.
-fn watch(edit session: Session, seconds: F64) { session.advance(seconds + 1e-9) }
+pub fn watch(edit session: Session, seconds: F64) { session.advance(seconds + 1e-9) }
 
-fn panel(session: Session) -> Spread {
+pub fn panel(session: Session) -> Spread {
   offering = session.offering else panic("nothing is traced")
   found = Spread.of(offering, session.colony) else panic("it hasn't landed")
   drops = found.drops

@@ -1,0 +1,154 @@
+// A viewer takes back a drip in the first colony.
+import ../colony/census
+import ../rules/drops { Drops, Dye }
+import ./session { Session, Wish }
+import ./tracing { ask, fall, far_left, panel, session_with, watch, west }
+
+const at_first = Drops { rose: 9960, gold: 18_434, blue: 9665 }
+
+fn puddles(session: Session) -> List<Drops> {
+  session.colony.meadow.puddles
+    .map(puddle => session.colony.ledger.vessels[puddle.vessel].drops)
+    .filter(drops => drops.total() > 0)
+}
+
+fn expect_nothing_to_take_back(session: Session) {
+  var after = copy session
+  after.grant(:take_back)
+  expect not session.can_take_back() and after.offering?.age == session.offering?.age
+  expect_same_colony(after, session)
+}
+
+fn expect_same_colony(first: Session, second: Session) {
+  (colony, twin) = (first.colony, second.colony)
+  expect colony.ants == twin.ants and colony.ledger == twin.ledger
+  expect colony.meadow == twin.meadow and colony.swallows == twin.swallows
+}
+
+test "a drip that's taken back at any time in its fall might never have been poured" {
+  set_time_limit(2m)
+  (ticks, seconds) = each((0, 2), (12, 60), (23, 2))
+  var sorry = session_with([far_left]), idle = session_with([])
+  watch(edit sorry, F64(ticks) / 30)
+  watch(edit idle, F64(ticks) / 30)
+  ask(edit sorry, [:take_back])
+  expect sorry.colony.meadow == idle.colony.meadow
+  for _ in 0..seconds * 30 {
+    watch(edit sorry, 1.0 / 30)
+    watch(edit idle, 1.0 / 30)
+    expect_same_colony(sorry, idle)
+  }
+}
+
+test "the last drip leaves a mixed puddle, whichever syrup is chosen, and the one before stays" {
+  var session = session_with([:refill(false), :choose(:rose), far_left, :choose(:blue), far_left])
+  watch(edit session, each(fall, 1))
+  expect puddles(session) == [Drops { rose: 1200, blue: 1200 }]
+  ask(edit session, [:choose(:gold), :take_back])
+  expect puddles(session) == [Drops { rose: 1200 }]
+  expect session.colony.ledger.poured == Drops { ..at_first, rose: 11_160 }
+  expect session.colony.meadow.drips.map(drip => drip.dye) == [Dye.rose]
+  expect_nothing_to_take_back(session)
+}
+
+test "a drip that ran off is taken from where it came to rest" {
+  var session = session_with([Wish.refill(false)] + List.filled(6, far_left))
+  watch(edit session, 1)
+  expect puddles(session) == [Drops { gold: 6000 }, Drops { gold: 1200 }]
+  ask(edit session, [:take_back])
+  expect puddles(session) == [Drops { gold: 6000 }] and session.colony.ledger.poured.gold == 24_434
+}
+
+test "Refill's drips are never taken back, even when they fall after the viewer's" {
+  var session = session_with([far_left]), idle = session_with([])
+  for seconds in [0.4, 0.6] {
+    watch(edit session, seconds)
+    watch(edit idle, seconds)
+    expect_nothing_to_take_back(idle)
+  }
+
+  ask(edit session, [:take_back])
+  expect puddles(session) == [Drops { rose: 1200 }, Drops { blue: 1200 }]
+  expect session.colony.ledger.poured == Drops { rose: 11_160, gold: 18_434, blue: 10_865 }
+}
+
+test "each new drip can be taken back, but not in a new colony" {
+  var session = session_with([:refill(false), :drip])
+  watch(edit session, 0.4)
+  ask(edit session, [:take_back])
+  expect_nothing_to_take_back(session)
+  ask(edit session, [:drip])
+  expect session.can_take_back()
+  ask(edit session, [:start_over])
+  expect_nothing_to_take_back(session)
+}
+
+test "a tap that pours nothing leaves the last drip to be taken back" {
+  var session = session_with([:refill(false), far_left, :tap(158, 362), :tap(800, 300), :take_back])
+  expect session.colony.meadow.drips.is_empty() and session.colony.opened_at[8] == 0
+}
+
+test "what the ants have sipped stays theirs, and still counts as poured" {
+  var session = session_with([:refill(false), west])
+  watch(edit session, 8)
+  before = census.account(session.colony, :gold)
+  expect 0 < before.in_puddles < 1200 and session.colony.ants.any(ant => ant.errand == :drinking)
+  ask(edit session, [:take_back])
+  expect census.account(session.colony, :gold)
+    == census.Account { ..before, poured: 19_634 - before.in_puddles, in_puddles: 0 }
+
+  watch(edit session, 1)
+  expect not session.colony.ants.any(ant => ant.errand is :drinking | :approaching)
+}
+
+test "once it's all drunk there's nothing to take back, and its trace goes on" {
+  set_time_limit(2m)
+  var session = session_with([:refill(false), :trace_next, west])
+  watch(edit session, 40)
+  expect puddles(session).is_empty()
+  expect_nothing_to_take_back(session)
+}
+
+test "taking back a traced drip ends its trace, and takes just what it would have untraced" {
+  var traced = session_with([:refill(false), west, :trace_next, west])
+  var plain = session_with([:refill(false), west, west])
+  seconds = each(0.4, 1, 8)
+  watch(edit traced, seconds)
+  watch(edit plain, seconds)
+  ask(edit traced, [:follow_drop, :take_back])
+  ask(edit plain, [:take_back])
+  expect traced.offering is none and not traced.awaits_offering
+  expect traced.tracer?.is_marked == false
+
+  watch(edit traced, 2)
+  watch(edit plain, 2)
+  expect_same_colony(traced, plain)
+}
+
+test "taking back a later drip leaves every mark, even in the same puddle" {
+  set_time_limit(2m)
+  var session = session_with([:refill(false), :trace_next, west, west])
+  watch(edit session, each(0.4, 1, 8))
+  before = copy session.offering else panic("nothing is traced")
+  expect session.can_take_back()
+  ask(edit session, [:take_back])
+  expect session.offering?.marks.marked == before.marks.marked
+
+  watch(edit session, 40)
+  expect puddles(session).is_empty() and panel(session).drops.in_puddles == 0
+}
+
+// These numbers are from before a drip could be taken back.
+test "a viewer who takes nothing back sees the colony that they always did" {
+  set_time_limit(2m)
+  var session = session_with([:choose(:rose), west])
+  watch(edit session, 10)
+  ask(edit session, [:choose(:blue), west, :drip, :add_crowd])
+  watch(edit session, 20)
+  ask(edit session, [:trace_next, west, west])
+  watch(edit session, 30)
+  accounts = Dye.all.map(dye => census.account(session.colony, dye))
+  expect accounts.map(found => (found.poured, found.in_puddles, found.in_ants, found.in_jars))
+    == [(12_360, 189, 6981, 3761), (19_634, 1157, 9759, 5657), (20_465, 1131, 14_250, 3617)]
+  expect (census.foragers_out(session.colony), census.hungry(session.colony)) == (39, 70)
+}
