@@ -1,6 +1,7 @@
 // A viewer takes back a drip in the first colony.
 import ../colony/census
 import ../rules/drops { Drops, Dye }
+import ../rules/ledger { Entry }
 import ./session { Session, Wish }
 import ./tracing { ask, fall, far_left, panel, session_with, watch, west }
 
@@ -151,4 +152,63 @@ test "a viewer who takes nothing back sees the colony that they always did" {
   expect accounts.map(found => (found.poured, found.in_puddles, found.in_ants, found.in_jars))
     == [(12_360, 189, 6981, 3761), (19_634, 1157, 9759, 5657), (20_465, 1131, 14_250, 3617)]
   expect (census.foragers_out(session.colony), census.hungry(session.colony)) == (39, 70)
+}
+
+// An auditor's own count of the viewer's last drip, which she keeps from the ledger's pages.
+// `place` is its turn among the drips that land with it.
+data Tally { dye: Dye, lands_at: Int, place: Int, vessel: Size? = none, left: Int = 1200 }
+
+fn Tally.read(edit self, tick: Int, page: [Entry]) {
+  if tick == @lands_at and page[@place].move is :poured(into, _) { @vessel = into }
+  sips = page.count(entry => {
+    entry.dye == @dye and entry.move is :passed(giver, _) and @vessel == giver
+  })
+
+  @left = max(@left - sips, 0)
+}
+
+type Act = pour(is_rose: Bool, is_traced: Bool) | take_back | wait(ticks: u8)
+
+// The drips fall on Refill's first puddle of rose, while the foragers are drinking it.
+test "whatever is poured, traced and taken back, only the last drip's unsipped drops ever go" (
+  acts: [Act; 10],
+) {
+  set_time_limit(5m)
+  var session = session_with([]), tally: Tally? = none
+  watch(edit session, 4)
+  x = session.colony.meadow.puddles[0].at.x
+  var untraced = copy session
+  for act in acts[..] + [Act.take_back, :wait(30)] {
+    match act {
+      :pour(is_rose, is_traced) => {
+        dye = if is_rose { Dye.rose } else { :gold }
+        place = session.colony.meadow.drips.count(drip => drip.age == 0)
+        if is_traced { session.grant(:trace_next) }
+        ask(edit session, [:choose(dye), :tap(x, 100)])
+        ask(edit untraced, [:choose(dye), :tap(x, 100)])
+        tally = Tally { dye, lands_at: session.colony.tick + 24, place }
+      }
+      :take_back => {
+        var poured = copy session.colony.ledger.poured
+        var held = session.colony.ledger.vessels.map(vessel => vessel.drops)
+        if tally.take() is some(last) and last.vessel is some(vessel) {
+          poured.add(last.dye, -last.left)
+          held[vessel].add(last.dye, -last.left)
+        }
+
+        session.grant(:take_back)
+        untraced.grant(:take_back)
+        expect session.colony.ledger.poured == poured
+        expect session.colony.ledger.vessels.map(vessel => vessel.drops) == held
+      }
+      :wait(ticks) => for _ in 0..ticks {
+        watch(edit session, 1.0 / 30)
+        watch(edit untraced, 1.0 / 30)
+        if edit tally is some(last) { last.read(session.colony.tick, session.colony.ledger.page) }
+      }
+    }
+
+    expect session.colony.drops_to_take_back() == (tally?.left else 0)
+    expect_same_colony(session, untraced)
+  }
 }
