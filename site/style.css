@@ -121,7 +121,7 @@ dialog h2 { outline: none; }
   .dye-label { display: none; }
 }
 
-@media (width < 760px) {
+@media (width < 790px) {
   .cluster:nth-child(2) svg { display: none; }
 }
 
@@ -133,7 +133,7 @@ dialog h2 { outline: none; }
   .toolbar { flex-wrap: wrap; max-width: calc(100% - 12px); column-gap: 0; }
   .cluster { gap: 0; }
   .cluster:nth-child(2) { order: 1; gap: 6px; }
-  .refill { padding: 0 2px; }
+  .refill { margin: 0 7px; padding: 0; }
   .ant-card { bottom: 104px; max-height: calc(100% - 104px - var(--above-card, 60px)); }
   .zoom { display: none; }
 }
@@ -145,6 +145,6 @@ dialog h2 { outline: none; }
 }
 
 /* Narrower buttons keep the toolbar to two rows. */
-@media (width < 360px) {
-  .toolbar .ghost { width: 29px; min-width: 0; padding: 0; }
+@media (width < 390px) {
+  .toolbar .ghost { width: min(32px, (100vw - 112px) / 8); min-width: 0; padding: 0; }
 }

@@ -14,6 +14,7 @@ pub live commands: List<Command<Action>> = [
   Command { id: :ask(:choose(Dye.gold)), label: "Choose gold syrup", keys: "2" },
   Command { id: :ask(:choose(Dye.blue)), label: "Choose blue syrup", keys: "3" },
   Command { id: :ask(:drip), label: "Drip it on the meadow", keys: "d" },
+  Command { id: :ask(:take_back), label: "Take back my last drip", keys: "z" },
   Command { id: :ask(:add_crowd), label: "Add a crowd", keys: "c" },
   Command { id: :ask(:follow_ant), label: "Follow the ant in the middle", keys: "a" },
   Command { id: :ask(:follow_drop), label: "Follow a drop", keys: "f" },

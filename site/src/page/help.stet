@@ -22,6 +22,9 @@ pub view Help() {
     <p>
       "Tap the meadow to pour, a dashed chamber to open it, or an ant to follow her. Drag to look around, and scroll or pinch to look closer. Turn off Refill, and the ants get only what you give them."
     </p>
+    <p>
+      "If you pour by mistake, press the curled arrow, Take back my last drip. A falling drip vanishes, and one that has landed leaves its puddle, less what the ants have sipped of that color since. It only goes back one drip, and never takes Refill's. Taking back a traced drip ends its trace."
+    </p>
     <p class="wide-only">
       "With a keyboard, Tab to the picture. The arrows move it, and + and − zoom."
     </p>

@@ -19,6 +19,7 @@ pub data Report {
   can_zoom_out: Bool,
   dye: Dye,
   is_refilling: Bool,
+  can_take_back: Bool,
   pace: Pace,
   has_sealed_chamber: Bool,
   followed: Followed?,
@@ -36,6 +37,7 @@ pub fn Report.of(session: Session) -> Report {
     can_zoom_out: session.viewpoint.can_zoom_out(),
     dye: session.dye,
     is_refilling: session.is_refilling,
+    can_take_back: session.can_take_back(),
     pace: session.pace,
     has_sealed_chamber: not session.colony.sealed_chambers().is_empty(),
     awaits_offering: session.awaits_offering,
