@@ -106,6 +106,7 @@ dialog h2 { outline: none; }
   .trace header { min-height: 28px; }
   .trace .prompt { text-align: center; }
   .trace .details { display: grid; grid-template-columns: 112px minmax(0, 1fr) 144px; gap: 20px; font-size: 12px; }
+  .reach svg { margin-bottom: 5px; }
   .trace .summary, .trace .fold { display: none; }
 }
 

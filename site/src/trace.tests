@@ -255,6 +255,16 @@ test "on a phone the panel keeps to the sky, though on its side it has to be fol
   }
 }
 
+test "on a desktop, the curve is as far from the panel's bottom as the text is from its side" {
+  set_time_limit(5m)
+  (tab, _) = traced_for(2s)
+  tab.resize(1280, 800)
+  wait(100ms)
+  (panel, curve) = (tab.bounding_box(css(".trace")), tab.bounding_box(css(".reach svg")))
+  margin = tab.bounding_box(css(".whereabouts")).x - panel.x
+  expect panel.y + panel.height - (curve.y + curve.height) == margin
+}
+
 test "the help explains tracing" {
   set_time_limit(5m)
   tab = open_world()
