@@ -91,7 +91,7 @@ canvas { position: absolute; inset: 0; width: 100%; height: 100%; touch-action: 
 dialog.accounts { width: min(640px, 100vw - 24px); max-width: none; font-variant-numeric: tabular-nums; }
 dialog { background: #1c141b; }
 dialog::backdrop { background: #0006; backdrop-filter: none; }
-dialog.help { width: min(600px, 100vw - 24px); max-width: none; }
+dialog.help { width: min(760px, 100vw - 24px); max-width: none; }
 dialog h2 { outline: none; }
 .help dl { display: block; columns: 2; column-gap: 32px; }
 
