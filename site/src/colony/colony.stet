@@ -10,7 +10,7 @@ import ./foraging
 import ./founding
 import ./housework
 import ./jars { Jars }
-import ./meadow { Meadow, drops_per_drip }
+import ./meadow { Meadow, drops_per_drip, fall_ticks }
 import ./meeting {
   Meeting, Swallow, drops_given, meet_in_pairs, net_gain, pass_mouth_to_mouth, stays_put,
   swallow_ticks,
@@ -61,6 +61,9 @@ pub type Colony {
   }
   claim every pub method except [step, drip, take_back] { identical(@meadow, old @meadow) }
 
+  // Only a drip of the viewer's gives them more to take back, and never more than that one drip.
+  claim every pub method except [drip] { @drops_to_take_back() <= old @drops_to_take_back() }
+
   // Nor is any ant told anything between ticks.
   claim every pub method except [step] {
     @ants.size >= old @ants.size and identical(@ants[..old @ants.size], old @ants)
@@ -68,6 +71,7 @@ pub type Colony {
 
 pub fn Colony.new(seed: Int) -> Colony {
   claim result.meadow.drips.is_empty() and result.meadow.puddles.is_empty()
+  claim result.drops_to_take_back() == 0
   claim every ant in result.ants { ant.memory == Memory {} }
 
   var colony = Colony { rng: random.new(seed) }
@@ -108,13 +112,37 @@ pub fn Colony.drip(edit self, at: Vec2, dye: Dye, is_viewers: Bool = false) {
     @meadow.falling(other) == old @meadow.falling(other) + (if other == dye { 1 } else { 0 })
   }
 
+  claim @drops_to_take_back() == if is_viewers { drops_per_drip } else { old @drops_to_take_back() }
+
   @meadow.drip(at, dye, is_viewers: is_viewers)
 }
 
 pub fn Colony.drops_to_take_back(self) -> Int { @meadow.drops_to_take_back(@ledger) }
 
+// All that has been poured or is falling.
+spec fn Colony.syrup(self) -> Int {
+  @ledger.poured.total() + drops_per_drip * @meadow.drips.count(drip => drip.age < fall_ticks)
+}
+
 // Takes back what's left of the viewer's last drip. That has a page of the ledger to itself.
 pub fn Colony.take_back(edit self) {
+  // Just that much leaves the world, and it can't be taken back again.
+  claim @syrup() == old @syrup() - old @drops_to_take_back() and @drops_to_take_back() == 0
+  claim every dye: Dye {
+    @ledger.poured.count(dye) <= old @ledger.poured.count(dye)
+      and @meadow.falling(dye) <= old @meadow.falling(dye)
+  }
+
+  claim identical(@meadow.drips, old @meadow.drips.filter(drip => not drip.is_viewers_last))
+
+  claim every vessel: Size {
+    every dye: Dye {
+      @ledger.count(vessel, dye) == old @ledger.count(vessel, dye) + gain(@ledger.page, vessel, dye)
+    }
+  }
+
+  claim every entry in @ledger.page { entry.move is :taken_back(_, _) }
+
   // It only leaves the puddles, and what the ants have had stays theirs.
   claim @ledger.digested == old @ledger.digested
   claim every id in 0..@ants.size { @drops_in(id) == old @drops_in(id) }
@@ -180,6 +208,7 @@ pub fn Colony.step(edit self) {
 pub fn Colony.drops_in(self, ant: Size) -> Drops { @ledger.vessels[@ants[ant].belly].drops }
 
 fn Colony.run_errands(edit self) {
+  claim @drops_to_take_back() <= old @drops_to_take_back()
   claim @ledger.has_noted_all_since(old @ledger)
   claim @ants.size == old @ants.size
   claim every id, before in old @ants {
@@ -268,6 +297,7 @@ fn Colony.partner_for(self, id: Size) -> Size? {
 }
 
 fn Colony.hold_meetings(edit self) {
+  claim @drops_to_take_back() <= old @drops_to_take_back()
   claim @ledger.has_noted_all_since(old @ledger)
   claim have_met(old self, @ants, @ledger, @swallows) and pass_mouth_to_mouth(@swallows, @meetings)
 
@@ -275,6 +305,7 @@ fn Colony.hold_meetings(edit self) {
   @swallows.retain(drop => drop.age < swallow_ticks)
   for done, edit meeting in @meetings {
     invariant @ledger.has_noted_all_since(old @ledger)
+    invariant @meadow.drops_to_take_back(@ledger) <= old @drops_to_take_back()
     invariant have_met(old self, @ants, @ledger, @swallows)
     invariant pass_mouth_to_mouth(@swallows, @meetings[..done])
     invariant every ant in @ants { ant.is_meeting or ant.given == 0 }
@@ -291,6 +322,7 @@ fn Colony.hold_meetings(edit self) {
 
 // Each ant keeps her own time, so that they don't all get hungry at once.
 fn Colony.digest(edit self) {
+  claim @drops_to_take_back() <= old @drops_to_take_back()
   claim @ledger.has_noted_all_since(old @ledger)
   claim every id, ant in @ants {
     every dye: Dye {

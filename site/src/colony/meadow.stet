@@ -21,7 +21,7 @@ pub data Drip { at: Vec2, dye: Dye, age: Int = 0, is_viewers_last: Bool = false 
 // The puddle that the viewer's last drip went into. `others` is how many drops of its dye were
 // there already or have landed since, and only those beyond that are the drip's. So every sip
 // counts against the drip, and no other's drop can be taken back with it.
-data Landed { puddle: Size, dye: Dye, others: Int }
+data Landed { vessel: Size, dye: Dye, others: Size }
 
 // A puddle smells stronger for `fresh_for` more ticks.
 pub data Puddle { at: Vec2, vessel: Size, fresh_for: Int = 0 }
@@ -45,6 +45,12 @@ pub type Meadow {
   pub readonly drips: List<Drip> = [],
   landed: Landed? = none,
 }
+  claim if @landed is some(last) {
+    any puddle in @puddles { puddle.vessel == last.vessel }
+  }
+
+  // The viewer has one last drip at most.
+  claim last_in_air(@drips) + Int(@landed is not none) <= 1
 
 pub fn Meadow.new() -> Meadow { Meadow {} }
 
@@ -71,6 +77,13 @@ spec fn spares_bellies(before: [Vessel], after: [Vessel], puddles: [Puddle]) -> 
   }
 }
 
+// Whether each puddle has kept its vessel, and each new one has the next of the new vessels.
+spec fn keep_their_vessels(before: [Puddle], after: [Puddle], had: Int, has: Int) -> Bool {
+  after.size - before.size == has - had >= 0 and every k, puddle in after {
+    puddle.vessel == if k < before.size { before[k].vessel } else { had + k - before.size }
+  }
+}
+
 pub fn Meadow.drip(edit self, at: Vec2, dye: Dye, is_viewers: Bool = false) {
   if is_viewers {
     @landed = none
@@ -82,19 +95,22 @@ pub fn Meadow.drip(edit self, at: Vec2, dye: Dye, is_viewers: Bool = false) {
 
 // What's left of the viewer's last drip, in the air or in its puddle.
 pub fn Meadow.drops_to_take_back(self, ledger: Ledger) -> Int {
-  drops_per_drip * @drips.count(drip => drip.is_viewers_last and drip.age < fall_ticks)
-    + @left_in_puddle(ledger)
+  drops_per_drip * last_in_air(@drips) + @left_in_puddle(ledger)
+}
+
+fn last_in_air(drips: [Drip]) -> Int {
+  drips.count(drip => drip.is_viewers_last and drip.age < fall_ticks)
 }
 
 fn Meadow.left_in_puddle(self, ledger: Ledger) -> Int {
   last = @landed else return 0
-  max(ledger.vessels[@puddles[last.puddle].vessel].drops.count(last.dye) - last.others, 0)
+  max(ledger.count(last.vessel, last.dye) - last.others, 0)
 }
 
 // Any splash goes too.
 pub fn Meadow.take_back(edit self, edit ledger: Ledger) {
   if @landed is some(last) {
-    ledger.take_back(@puddles[last.puddle].vessel, last.dye, @left_in_puddle(ledger))
+    ledger.take_back(last.vessel, last.dye, @left_in_puddle(ledger))
   }
 
   @landed = none
@@ -108,12 +124,23 @@ pub fn Meadow.step(edit self, edit ledger: Ledger) {
   }
 
   claim spares_bellies(old ledger.vessels, ledger.vessels, @puddles)
+  claim keep_their_vessels(old @puddles, @puddles, old ledger.vessels.size, ledger.vessels.size)
   claim ledger.has_noted_all_since(old ledger)
+
+  // The viewer's drip lands whole, and no other adds to it.
+  claim @drops_to_take_back(ledger) == old @drops_to_take_back(ledger)
 
   for edit puddle in @puddles { puddle.fresh_for = max(puddle.fresh_for - 1, 0) }
   for k in 0..@drips.size {
     invariant spares_bellies(old ledger.vessels, ledger.vessels, @puddles)
+    invariant keep_their_vessels(
+      old @puddles,
+      @puddles,
+      old ledger.vessels.size,
+      ledger.vessels.size,
+    )
     invariant ledger.has_noted_all_since(old ledger)
+    invariant @drops_to_take_back(ledger) == old @drops_to_take_back(ledger)
     invariant every color: Dye {
       has_poured(old ledger, ledger, color, landing_among((old @drips)[..k], color))
     }
@@ -128,9 +155,13 @@ pub fn Meadow.step(edit self, edit ledger: Ledger) {
 
 // Syrup that lands in or beside a puddle mixes with it.
 fn Meadow.spill(edit self, drip: Drip, edit ledger: Ledger) {
+  proved require not drip.is_viewers_last or last_in_air(@drips) == 0
   claim every other: Dye {
     has_poured(old ledger, ledger, other, if other == drip.dye { 1 } else { 0 })
   }
+
+  claim @left_in_puddle(ledger)
+    == if drip.is_viewers_last { drops_per_drip } else { old @left_in_puddle(ledger) }
 
   place = @run_off(drip.at, ledger)
   joined = @puddles.find_where(
@@ -140,9 +171,8 @@ fn Meadow.spill(edit self, drip: Drip, edit ledger: Ledger) {
   @puddles[id].fresh_for = fresh_ticks
   vessel = @puddles[id].vessel
   if drip.is_viewers_last {
-    others = ledger.vessels[vessel].drops.count(drip.dye)
-    @landed = Landed { puddle: id, dye: drip.dye, others }
-  } else if edit @landed is some(last) and last.puddle == id and last.dye == drip.dye {
+    @landed = Landed { vessel, dye: drip.dye, others: ledger.count(vessel, drip.dye) }
+  } else if edit @landed is some(last) and last.vessel == vessel and last.dye == drip.dye {
     last.others += drops_per_drip
   }
 

@@ -70,7 +70,15 @@ pub fn Offering.watch(edit self, colony: Colony) {
 }
 
 // Call this after another drip has been taken back.
-pub fn Offering.watch_take_back(edit self, colony: Colony) { @marks.watch(colony.ledger, none) }
+pub fn Offering.watch_take_back(edit self, colony: Colony) {
+  claim @marks.dye == old @marks.dye
+  claim if old @marks.are_a_page_behind(colony.ledger) { @marks.agree_with(colony.ledger) }
+  claim if colony.ledger.page.all(entry => entry.move is :taken_back(_, _)) {
+    every vessel: Size { @marks.count(vessel) == old @marks.count(vessel) }
+  }
+
+  @marks.watch(colony.ledger, none)
+}
 
 fn Offering.note_arrivals(edit self) {
   @reached_at.grow_by(@marks.marked.size - @reached_at.size, none)

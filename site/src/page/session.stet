@@ -69,10 +69,18 @@ pub fn Session.new(viewpoint: Viewpoint, seed: Int = 1) -> Session {
 
 pub fn Session.grant(edit self, wish: Wish) {
   // Only these touch the colony. Looking around, following and tracing leave it just as it was.
-  claim wish is :tap(_, _) | :drip | :take_back | :add_crowd | :start_over or identical(@colony, old @colony)
+  claim wish is :tap(_, _) | :drip | :take_back | :add_crowd | :start_over
+    or identical(@colony, old @colony)
 
   // Nor can following, or letting go, change how an offering spreads.
-  claim wish is :tap(_, _) | :drip | :take_back | :end_trace | :start_over or identical(@offering, old @offering)
+  claim wish is :tap(_, _) | :drip | :take_back | :end_trace | :start_over
+    or identical(@offering, old @offering)
+
+  // There's one step of undo, and only the viewer's own pouring gives them another.
+  claim wish is :tap(_, _) | :drip
+    or @colony.drops_to_take_back() <= old @colony.drops_to_take_back()
+  claim if wish is :take_back | :start_over { not @can_take_back() }
+  claim if wish is :take_back and not old @can_take_back() { identical(self, old self) }
 
   match wish {
     :move(motion) => {
@@ -151,6 +159,12 @@ pub fn Session.can_take_back(self) -> Bool { @colony.drops_to_take_back() > 0 }
 
 // An offering always has all of its drops, so its trace can't outlast it.
 fn Session.take_back(edit self) {
+  // The trace only ends with its own drip, and otherwise every mark stays where it was.
+  claim if old @offering is some(before) and not old @is_last_drip_traced {
+    @offering is some(after)
+      and every vessel: Size { after.marks.count(vessel) == before.marks.count(vessel) }
+  }
+
   if not @can_take_back() { return }
   if @is_last_drip_traced { @end_trace() }
   @colony.take_back()
@@ -184,8 +198,14 @@ pub fn Session.advance(edit self, seconds: F64) {
   claim before Colony.drip(_, _, _, _) { old @is_refilling }
   claim never uses Colony.open
 
+  // Refill's drips are never the viewer's to take back, and nothing is taken back unasked.
+  claim @colony.drops_to_take_back() <= old @colony.drops_to_take_back()
+  claim never uses Colony.take_back
+
   @unspent += seconds * @pace.factor * ticks_per_second
   while @unspent >= 1 {
+    invariant @colony.drops_to_take_back() <= old @colony.drops_to_take_back()
+
     @tick()
     @unspent -= 1
   }

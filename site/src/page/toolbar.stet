@@ -24,7 +24,11 @@ pub view Toolbar(report: Report) {
       </button>
     </div>
     <div class="cluster">
-      <Tool label="Take back my last drip" action={:ask(:take_back)} is_disabled={not report.can_take_back}>
+      <Tool
+        label="Take back my last drip"
+        action={:ask(:take_back)}
+        is_disabled={not report.can_take_back}
+      >
         <Icon name={icons.undo_2}/>
       </Tool>
       <Tool label="Pause" action={:ask(:toggle(:paused))} is_on={report.pace == :paused}>
@@ -64,7 +68,13 @@ view Syrups(chosen: Dye, is_refilling: Bool) {
   </div>
 }
 
-view Tool(label: Str, action: Action, children: view(), is_on: Bool? = none, is_disabled: Bool = false) {
+view Tool(
+  label: Str,
+  action: Action,
+  children: view(),
+  is_on: Bool? = none,
+  is_disabled: Bool = false,
+) {
   <button
     class="ghost icon"
     aria-label={label}

@@ -47,7 +47,7 @@ pub type Ledger {
 pub fn Ledger.new() -> Ledger { Ledger {} }
 
 // A vessel that's still to be added has nothing in it.
-pub spec fn Ledger.count(self, vessel: Size, dye: Dye) -> Int {
+pub fn Ledger.count(self, vessel: Size, dye: Dye) -> Size {
   if vessel < @vessels.size { @vessels[vessel].drops.count(dye) } else { 0 }
 }
 

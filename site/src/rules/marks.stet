@@ -115,6 +115,8 @@ pub fn Marks.watch(edit self, ledger: Ledger, to_mark: Size?) {
 fn draw(marked: Size, plain: Size, edit rng: Rng) -> Bool { rng.below(marked + plain) < marked }
 
 fn Marks.move_marks(edit self, entry: Entry) {
+  proved require entry.move is not :taken_back(_, _)
+
   enter(entry.move, edit @marked)
   @poured += poured_by(entry, entry.dye)
   if entry.move is :digested(_) { @digested += 1 }
