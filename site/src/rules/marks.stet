@@ -98,6 +98,8 @@ pub fn Marks.watch(edit self, ledger: Ledger, to_mark: Size?) {
     invariant @poured
       == old @poured
         + (if to_mark is some(at) and at < place { poured_by(ledger.page[at], @dye) } else { 0 })
+
+    // Each entry on their page is one of those that have been read.
     invariant are_among(@page, ledger.page[..place])
 
     if entry.dye != @dye { continue }
