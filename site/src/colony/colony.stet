@@ -216,6 +216,7 @@ fn Colony.run_errands(edit self) {
   }
 
   for done, edit ant in @ants {
+    invariant @meadow.drops_to_take_back(@ledger) <= old @drops_to_take_back()
     invariant @ledger.has_noted_all_since(old @ledger)
     invariant every id, before in old @ants {
       (had, has) = (old @drops_in(id), @ledger.vessels[before.belly].drops)
