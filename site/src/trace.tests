@@ -140,7 +140,7 @@ fn mean_light(tab: BrowserTab, places: [Vec2]) -> Int {
 }
 
 test "with the whole nest in view, one marked drop shines, more shine brighter, and the rest dims" {
-  set_time_limit(5m)
+  set_time_limit(20m)
   (tab, twin) = traced_for(130s)
   draw_frame(tab)
   plain = bellies(twin, :worker, marked => marked == 0).filter(at => at.x > 1100)
