@@ -30,3 +30,26 @@ These may be deliberate, but could hurt a viewer.
 - 140 runs with crowds and famines at random times, 60 of them with heavy pouring on one side. In a minute with over 300 hungry, the jars gained 49 drops at most.
 - Two hours of one colony, through plenty, six crowds, a 25-minute famine and recovery. A flood of 9,000 drips, and then a traced one that was taken back.
 - On the page: tracing and taking back twice while paused, losing the GPU with a drip in the air, a new colony in the middle of a trace, and 150 random steps.
+
+## 2027-01-09, of 5f1c8d6
+A second look, at the camera, the keys, the browser and the gaps that README.md names. One small bug, and none in the colony's rules. The program hasn't changed since the review above, so its two bugs are still open.
+
+### Bug 3. "Show all" is grayed out while the meadow is off the screen
+- **Input.** At 1280 by 800, click the queen, at (650, 686). Wait 3 s, and click "Zoom out" three times.
+- **Right answer.** Either the whole world shows, or "Show all" is offered, since it's the control that brings the rest into view.
+- **What it did.** The queen stays in the middle. The top 358 of the world's 1,000 units are off the screen, with the meadow, both gates and most of both halls. "Zoom out" and "Show all" are both gray, with `aria-disabled="true"`. A viewer isn't stuck: Escape goes back, and the gray "Show all" does still work if it's clicked.
+
+### For the owner to decide
+- **A forager's card says "She'll stay in until she's empty", and she usually doesn't.** It's only true of her meetings so far, and she has had none as she comes in. From 60 to 360 s in the first colony, 354 stays had that line at some point. In 299 of them she went out with syrup, as much as 29 drops.
+- **A drip at the meadow's end can lie there for over ten minutes.** With Refill on, trace one at the far left at 120 s. None is sipped in 29 s, and 479 drops are still in the puddle after 599 s. One that's poured by a gate is gone within 29 s.
+- **More slips.** Holding C opens a chamber at each repeat of the key, so all six go in five repeats, and only a new colony undoes that. At 1280 by 800, a double click on "Stop tracing" pours a drip, and so does a click on the title.
+- **While paused, the chart doesn't count a new crowd.** Pause and add two. It says "0 hungry" until time runs again, and then 480.
+- **In high contrast, the syrups that aren't chosen are blank buttons** in a window under 900 wide, where they have no words. I saw that at 800 by 500, with Chromium emulating `forced-colors`. The card's gauge is blank too.
+
+### What I tried that held
+- **Where things are, which isn't proved.** Six more colonies ran for 15 minutes each, with crowds, famines, pours and takings back at random. No drop passed between chambers, or between mouths over 7 units apart, and no ant took 13 s over a tunnel.
+- **Each caste,** through plenty, a 12-minute famine and recovery, with no crowd and with six. The queen and the larvae were fed, and every jar gave all of its syrup back.
+- **The ticket's "same colony as today".** Six five-minute sessions of random play with nothing taken back gave the same places and drops, ten times a second, as at 037415c.
+- **Following a drop.** With Refill on, all of 9,000 started in a forager. Forty that I followed to the end were digested within 263 s. Two hundred new colonies in a row each took a trace, a crowd and a followed drop.
+- **In Chromium, under `stet run`.** With a mouse, no panel overlapped another or left the window in 528 sizes from 320 by 320 up, with the trace folded, unfolded and closed. The keys still worked after a focused button went or was disabled. Pinches and canceled touches poured nothing. It survived a window of 1 by 1, and Refill's switch stayed true through a lost GPU.
+- **Speed and memory.** With six crowds, a trace and "Speed up", a frame took about 7 ms of the page's time, and memory was flat over 15 of the colony's minutes. That was with drawing off, so a real GPU is still unmeasured. The release build ran too, and traced and took back a drip.
