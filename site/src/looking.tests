@@ -4,10 +4,16 @@ import shading { Vec2, vec2 }
 import test_tabs { BrowserTab, TestColor, css, open_blank_tab, wait }
 import ./rules/drops { Dye }
 
-pub fn open_world() -> BrowserTab {
+pub type Pointer = mouse | finger
+
+pub fn open_world() -> BrowserTab { open_window(800, 500, :mouse) }
+
+// The helpers that take a place in the world don't suit a window of another size.
+pub fn open_window(width: Int, height: Int, pointer: Pointer) -> BrowserTab {
   tab = open_blank_tab()
   tab.add_gpu()
-  tab.resize(800, 500)
+  if pointer == :finger { tab.add_touch_screen() }
+  tab.resize(width, height)
   tab.set_frame_rate(10)
   tab.set_gpu_drawing(false)
   tab.visit("/")
