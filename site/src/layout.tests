@@ -1,6 +1,6 @@
 // Tests that the controls and the panels fit the window, with a finger as well as a mouse.
 import test_tabs { BoundingBox, BrowserTab, css, wait }
-import ./looking { open_window }
+import ./looking { Pointer, open_window }
 
 with test_tabs
 
@@ -54,4 +54,22 @@ test "on a tablet or a phone on its side, a finger can reach the last buttons" {
   tab.tap("Start a new colony")
   wait(200ms)
   expect tab.count(css("dialog")) == 0 and tab.attribute("Gold syrup", "aria-pressed") == "true"
+}
+
+test "at any width, the controls are in the window and apart, and tall enough for a finger" {
+  set_time_limit(10m)
+  pointer = each(Pointer.mouse, :finger)
+  tab = open_window(320, 568, pointer)
+  wait(200ms)
+  for width in 320..=1440 by 10 {
+    tab.resize(width, if width < 568 { 568 } else { 320 })
+    expect misfits(tab, controls) == []
+    expect misfits(tab, ".panel, .zoom button") == []
+
+    toolbar = tab.bounding_box(css(".toolbar"))
+    for button in tab.bounding_boxes(css(".toolbar button")) {
+      expect is_within(button, toolbar) and button.width >= 24
+      expect pointer == :mouse or button.height >= 44
+    }
+  }
 }
