@@ -5,7 +5,9 @@
 :root { --font-size: 14px; --radius: 10px; }
 
 html, body { margin: 0; height: 100%; overflow: hidden; background: #120b10; }
-main { position: fixed; inset: 0; }
+
+/* The toolbar has the second row, however tall it is. A panel that's placed in the first can't reach it. */
+main { position: fixed; inset: 0; display: grid; grid-template: minmax(0, 1fr) auto / 100%; container-type: inline-size; }
 canvas { position: absolute; inset: 0; width: 100%; height: 100%; touch-action: none; outline-offset: -2px; }
 
 .no-gpu { position: absolute; inset: 40% 1rem auto; text-align: center; }
@@ -22,7 +24,7 @@ canvas { position: absolute; inset: 0; width: 100%; height: 100%; touch-action: 
 .title h1 { margin: 0; font: italic 500 clamp(19px, 2vw, 28px) / 1.25 Georgia, "Iowan Old Style", serif; letter-spacing: 0; }
 .title p { margin: 0; }
 
-.toolbar { inset: auto 0 10px; width: fit-content; margin: 0 auto; display: flex; justify-content: center; gap: 4px 10px; padding: 5px; white-space: nowrap; }
+.toolbar { position: relative; grid-row: 2; width: fit-content; margin: 0 auto 10px; display: flex; flex-wrap: wrap; justify-content: center; gap: 4px 10px; padding: 5px; white-space: nowrap; }
 .cluster { display: flex; align-items: center; gap: 4px; }
 .toolbar [aria-pressed="true"] { background: #ffffff2b; }
 .refill { display: flex; align-items: center; gap: 6px; padding: 0 6px; }
@@ -110,19 +112,20 @@ dialog h2 { outline: none; }
   .trace .summary, .trace .fold { display: none; }
 }
 
-@media (width < 1220px) {
-  .zoom { bottom: 58px; }
+/* A touch screen has larger text and buttons, so the room for the toolbar is measured in ems. */
+@container (width < 87em) {
+  .zoom { grid-row: 1 / 2; bottom: 4px; }
 }
 
-@media (width < 1000px) {
+@container (width < 71em) {
   .long-label { display: none; }
 }
 
-@media (width < 900px) {
+@container (width < 64.25em) {
   .dye-label { display: none; }
 }
 
-@media (width < 790px) {
+@container (width < 56.5em) {
   .cluster:nth-child(2) svg { display: none; }
 }
 
@@ -131,7 +134,7 @@ dialog h2 { outline: none; }
   .title p { font-size: 12px; }
   .pulse { top: 60px; width: min(270px, 50% - 44px); font-size: 12px; }
   .pulse svg { height: 24px; }
-  .toolbar { flex-wrap: wrap; max-width: calc(100% - 12px); column-gap: 0; }
+  .toolbar { max-width: calc(100% - 12px); column-gap: 0; }
   .cluster { gap: 0; }
   .cluster:nth-child(2) { order: 1; gap: 6px; }
   .refill { margin: 0 7px; padding: 0; }
@@ -148,4 +151,14 @@ dialog h2 { outline: none; }
 /* Narrower buttons keep the toolbar to two rows. */
 @media (width < 390px) {
   .toolbar .ghost { width: min(32px, (100vw - 112px) / 8); min-width: 0; padding: 0; }
+}
+
+/* A finger's buttons keep their height, and get narrower where that saves a row. */
+@media (pointer: coarse) and ((width < 480px) or (700px <= width < 840px)) {
+  .toolbar, .toolbar button { font-size: 14px; }
+  .toolbar .ghost { width: min(44px, (100vw - var(--rest-of-row, 432px)) / 8); min-width: 0; padding: 0; }
+}
+
+@media (width < 480px) {
+  .toolbar { --rest-of-row: 112px; }
 }
