@@ -1,6 +1,7 @@
 // Tests that the controls and the panels fit the window, with a finger as well as a mouse.
-import test_tabs { BoundingBox, BrowserTab, css, wait }
-import ./looking { Pointer, open_window }
+import test_tabs { BoundingBox, BrowserTab, becomes_true, css, wait }
+import ./looking { Pointer, open_window, tap_at }
+import ./twin { Twin }
 
 with test_tabs
 
@@ -72,4 +73,86 @@ test "at any width, the controls are in the window and apart, and tall enough fo
       expect pointer == :mouse or button.height >= 44
     }
   }
+}
+
+// The camera keeps a followed ant in the middle, or 35% of the way down a tall window.
+fn box_of_ant(tab: BrowserTab, radius: F64) -> BoundingBox {
+  window = tab.bounding_box(css("main"))
+  down = if window.height > window.width { 0.35 } else { 0.5 }
+  BoundingBox {
+    x: window.width / 2 - radius,
+    y: window.height * down - radius,
+    width: radius * 2,
+    height: radius * 2,
+  }
+}
+
+// Close up, a full worker's belly ends this many pixels behind her middle.
+const worker_radius = 40.0
+
+// Pauses, and taps one in the first view who has no other caste near her.
+fn follow_a_worker(tab: BrowserTab) {
+  var twin = Twin()
+  twin.catch_up(tab)
+  ants = twin.session.colony.ants
+  others = ants.filter(ant => ant.caste != :worker)
+  worker = ants.first_where(ant => {
+    ant.home == 2 and others.all(other => (other.body.at - ant.body.at).length() > 15)
+  }) else panic("there's no such worker")
+
+  tap_at(tab, worker.body.at)
+  wait(200ms)
+  expect tab.texts(css(".ant-card h2")) == ["Worker"]
+}
+
+// Scrolls the card until something in it shows, and says whether it ever does.
+fn can_scroll_to(tab: BrowserTab, target: Str) -> Bool {
+  card = tab.bounding_box(css(".ant-card"))
+  box = tab.bounding_box(target)
+  tab.scroll_by(css(".ant-card"), 0, box.y + box.height / 2 - (card.y + card.height / 2))
+  becomes_true(1s, () => is_within(tab.bounding_box(target), card))
+}
+
+test "on a phone, a worker's card is clear of the toolbar and of her, and shows her load" {
+  set_time_limit(5m)
+  trace = each("none", "folded", "unfolded")
+  tab = open_window(800, 500, :finger)
+  wait(200ms)
+  follow_a_worker(tab)
+  if trace != "none" {
+    for key in ["t", "d", "p"] { tab.press(key) }
+    wait(2s)
+    tab.press("p")
+    expect tab.is_visible("Details")
+  }
+
+  if trace == "unfolded" { tab.tap("Details") }
+  for (width, height) in [(390, 780), (320, 568), (375, 667), (430, 932), (667, 375)] {
+    tab.resize(width, height)
+    wait(100ms)
+    card = tab.bounding_box(css(".ant-card"))
+    expect misfits(tab, ".panel") == []
+    expect not card.overlaps(box_of_ant(tab, worker_radius))
+    for part in [css(".gauge"), css(".holding")] {
+      expect is_within(tab.bounding_box(part), card)
+        or (trace != "none" and can_scroll_to(tab, part))
+    }
+  }
+}
+
+test "on a phone, a tap on the middle of Follow another follows another drop" {
+  set_time_limit(10m)
+  tab = open_window(390, 780, :finger)
+  wait(200ms)
+  tab.tap("Follow a drop")
+  tab.press("s")
+  expect becomes_true(2m, () => tab.is_visible("Follow another"))
+
+  // This touches whatever is on top there, and scrolls nothing.
+  button = tab.bounding_box("Follow another")
+  tab.finger_down(css("main"), button.x + button.width / 2, button.y + button.height / 2)
+  tab.finger_up()
+  wait(200ms)
+  expect tab.has_text(css(".story"), "1 mouth so far")
+  expect tab.attribute("Gold syrup", "aria-pressed") == "true"
 }
