@@ -1,4 +1,5 @@
 // Tests that the controls and the panels fit the window, with a finger as well as a mouse.
+import random { Rng }
 import test_tabs { BoundingBox, BrowserTab, becomes_true, css, wait }
 import ./looking { Pointer, open_window, tap_at }
 import ./twin { Twin }
@@ -155,4 +156,66 @@ test "on a phone, a tap on the middle of Follow another follows another drop" {
   wait(200ms)
   expect tab.has_text(css(".story"), "1 mouth so far")
   expect tab.attribute("Gold syrup", "aria-pressed") == "true"
+}
+
+// The smallest windows, those on each side of where the layout changes, and a few more at random.
+fn awkward_windows(edit rng: Rng) -> List<(Int, Int)> {
+  upright: List<(Int, Int)> = [
+    (320, 568), (480, 568), (567, 568), (568, 569), (699, 700), (700, 701),
+  ]
+  sideways: List<(Int, Int)> = [(568, 320), (699, 320), (700, 320), (840, 320), (568, 568)]
+  large: List<(Int, Int)> = [(1100, 559), (1100, 560), (1220, 560), (1400, 560)]
+  var windows = upright + sideways + large
+  for _ in 0..2 {
+    (long, short) = (rng.between(568, 1400), rng.between(320, 900))
+    windows.extend([(long, short), (short, long)])
+  }
+
+  windows
+}
+
+fn expect_panels_to_fit(tab: BrowserTab, edit rng: Rng) {
+  for (width, height) in awkward_windows(edit rng) {
+    tab.resize(width, height)
+    expect misfits(tab, ".panel, .title, .zoom button") == []
+
+    // The card may scroll, so long as there's room in it for a whole button.
+    card = tab.bounding_box(css(".ant-card"))
+    expect is_within(tab.bounding_box("Stop following"), card)
+    expect not card.overlaps(box_of_ant(tab, worker_radius))
+  }
+}
+
+test "whichever panels are open, with a finger or a mouse, none covers another or a control" {
+  set_time_limit(10m)
+  var rng = random.new(1)
+  tab = open_window(800, 500, each(Pointer.mouse, :finger))
+  wait(5s)
+
+  // The card is at its tallest with a forager's meetings and a drop's story.
+  tab.press("f")
+  expect becomes_true(10s, () => tab.count(css(".meetings")) == 1)
+  tab.press("p")
+  expect_panels_to_fit(tab, edit rng)
+
+  tab.press("t")
+  wait(100ms)
+  expect_panels_to_fit(tab, edit rng)
+
+  for key in ["d", "p"] { tab.press(key) }
+  wait(1200ms)
+  tab.press("p")
+  expect tab.count(css(".meetings")) == 1 and tab.count(css(".trace .details")) == 1
+  expect_panels_to_fit(tab, edit rng)
+
+  // The trace is folded and then unfolded, each time with and without a request for another.
+  tab.press("t")
+  wait(100ms)
+  expect_panels_to_fit(tab, edit rng)
+  tab.resize(800, 500)
+  tab.click("Details")
+  expect_panels_to_fit(tab, edit rng)
+  tab.press("t")
+  wait(100ms)
+  expect_panels_to_fit(tab, edit rng)
 }
