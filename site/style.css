@@ -34,8 +34,8 @@ canvas { position: absolute; inset: 0; width: 100%; height: 100%; touch-action: 
 .panel h3 { margin: 6px 0 0; font-size: 12px; font-weight: 500; color: var(--muted-foreground); }
 .panel p { margin: 0; }
 
-/* The card keeps to the left of the ant and below the title, and scrolls if that's too little room. */
-.ant-card { left: 12px; bottom: 66px; width: min(270px, 50% - 44px); max-height: calc(100% - 66px - var(--above-card, 66px)); overflow-y: auto; display: grid; gap: 6px; padding: 8px 14px 14px; }
+/* The card keeps to the left of the ant, between the title and the toolbar, and scrolls if that's too little room. */
+.ant-card { grid-row: 1 / 2; left: 12px; bottom: 12px; width: min(270px, 50% - 56px); max-height: calc(100% - 12px - var(--above-card, 66px)); overflow-y: auto; display: grid; gap: 6px; padding: 8px 14px 14px; }
 .ant-card header { display: flex; align-items: center; justify-content: space-between; margin-right: -8px; }
 .ant-card .holding, .ant-card .marked { font-size: 12px; }
 .gauge { display: flex; height: 10px; overflow: hidden; border-radius: 5px; background: #ffffff1c; }
@@ -138,14 +138,14 @@ dialog h2 { outline: none; }
   .cluster { gap: 0; }
   .cluster:nth-child(2) { order: 1; gap: 6px; }
   .refill { margin: 0 7px; padding: 0; }
-  .ant-card { bottom: 104px; max-height: calc(100% - 104px - var(--above-card, 60px)); }
+  .ant-card { bottom: 6px; max-height: calc(100% - 6px - var(--above-card, 60px)); }
   .zoom { display: none; }
 }
 
 /* In a tall window, the camera keeps the ant 35% of the way down, between the chart and the card. */
 @media (width < 700px) and (aspect-ratio < 1) {
   .pulse, .trace { left: 12px; right: 12px; width: auto; }
-  .ant-card { right: 12px; width: auto; max-height: calc(65% - 136px); }
+  .ant-card { right: 12px; width: auto; max-height: calc(100% - 6px - 35dvh - 56px); }
 }
 
 /* Narrower buttons keep the toolbar to two rows. */
