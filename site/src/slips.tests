@@ -98,3 +98,54 @@ test "a click on the chart pours nothing, and one on the title or the request to
   wait(1s)
   expect gold_poured(tab) == 20_834
 }
+
+data Outcome { screen: Text, drops: List<List<Int>> }
+
+// What the page says a second later. It closes any dialog, to count the drops.
+fn outcome(tab: BrowserTab) -> Outcome {
+  wait(1s)
+  screen = tab.screen()
+  if tab.count(css("dialog")) > 0 { tab.press("escape") }
+  Outcome { screen, drops: counted(tab) }
+}
+
+// The keys come from the help, so a new shortcut is tried too.
+fn outcomes_of_shortcuts(repeats: Int) -> List<Outcome> {
+  tab = open_world()
+  wait(200ms)
+  tab.click("How it works")
+  keys = tab.texts(css("dialog kbd")).map(key => key.lower_ascii().replace("esc", "escape"))
+  tab.click("Close")
+  expect keys.has("d") and keys.has("c") and keys.has("escape")
+
+  outcomes = keys.map(key => {
+    hold(tab, key, repeats)
+    outcome(tab)
+  })
+
+  tab.close()
+  outcomes
+}
+
+test "any shortcut that's held does just what one press does" {
+  set_time_limit(5m)
+  expect outcomes_of_shortcuts(3) == outcomes_of_shortcuts(0)
+}
+
+test "a click on any panel does nothing to the world behind it" {
+  set_time_limit(5m)
+  (width, height) = each((1280, 800), (390, 780), (667, 375))
+  tab = open_window(width, height, :mouse)
+  wait(200ms)
+  for key in ["t", "d", "f"] { tab.press(key) }
+  wait(2s)
+  for key in ["p", "1"] { tab.press(key) }
+  before = outcome(tab)
+
+  // There's no control this near a panel's side. A click that went through would pour rose, follow
+  // another ant or let this one go.
+  panels = tab.bounding_boxes(css(".panel"))
+  expect panels.size == 4
+  for panel in panels { click_at(tab, panel.x + 2, panel.y + panel.height / 2) }
+  expect outcome(tab) == before
+}
