@@ -47,7 +47,8 @@ canvas { position: absolute; inset: 0; width: 100%; height: 100%; touch-action: 
 .story .drop { margin-right: 8px; }
 .story .mouths { font-size: 12px; }
 
-.pulse { top: 10px; right: 12px; width: 270px; display: grid; grid-template-columns: auto minmax(0, 1fr) auto; gap: 0 4px; padding: 4px 9px 3px; pointer-events: none; }
+/* A pinch that starts on the chart mustn't enlarge the page, which would put the toolbar out of reach. */
+.pulse { top: 10px; right: 12px; width: 270px; display: grid; grid-template-columns: auto minmax(0, 1fr) auto; gap: 0 4px; padding: 4px 9px 3px; touch-action: none; }
 .pulse p { grid-column: 1 / -1; margin-bottom: 6px; display: flex; justify-content: space-between; font-variant-numeric: tabular-nums; }
 .pulse svg { display: block; width: 100%; height: 46px; overflow: visible; }
 .scale, .times { display: flex; justify-content: space-between; font-size: 10px; line-height: 10px; font-variant-numeric: tabular-nums; }

@@ -19,7 +19,10 @@ view Page() {
   <main
     class="dark"
     on.keydown={
-      if @keyboard.press(event, commands.commands) is some(action) { commands.run(action) }
+      // The listener hears a held key's repeats too, so that the browser doesn't act on them.
+      if @keyboard.press(event, commands.commands) is some(action) and not event.repeat {
+        commands.run(action)
+      }
     }
   >
     <Stage/>
