@@ -111,6 +111,7 @@ test "a followed drop starts in a forager, who passes it to a porter" {
   // She has only just come in, so nobody has turned her away.
   expect becomes_true(10s, () => tab.is_visible("Offering her load"))
   expect tab.texts(css(".meetings li")) == ["–", "–", "–", "–", "–"]
+  expect tab.texts(css(".decision")) == ["No meetings to go by yet."]
   expect becomes_true(60s, () => tab.has_text(css(".mouths"), "Forager → Porter"))
 }
 
@@ -409,7 +410,8 @@ test "a forager's card shows the load and the meetings that she decides by" {
   expect tab.texts(css(".ant-card h2")) == ["Forager"]
   expect tab.texts(css(".holding"))[0].starts_with("{load} of 96 drops: ")
   expect tab.texts(css(".meetings li")) == unloaded.map(drops => drops.map(n => "{n}") else "–")
-  expect tab.texts(css(".decision")) == ["She'll go out when she's down to {limit} drops."]
+  expect tab.texts(css(".decision"))
+    == ["So far, her meetings tell her to go out when she's down to {limit} drops."]
 }
 
 test "with the whole nest in view, a new crowd's empty jars hang pale among the ants" {
