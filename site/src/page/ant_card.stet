@@ -47,13 +47,15 @@ view Decision(memory: Memory) {
       }
     }
   </ol>
-  <p class="decision">
-    if memory.leaving_load() == 0 {
-      "She'll stay in until she's empty."
-    } else {
-      "She'll go out when she's down to {memory.leaving_load().with_noun("drop", "drops")}."
-    }
-  </p>
+  <p class="decision">{decision(memory)}</p>
+}
+
+fn decision(memory: Memory) -> Text {
+  if memory.leaving_load() == 0 {
+    "She'll stay in until she's empty."
+  } else {
+    "She'll go out when she's down to {memory.leaving_load().with_noun("drop", "drops")}."
+  }
 }
 
 view DropStory(story: Story) {
