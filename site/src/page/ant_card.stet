@@ -50,11 +50,14 @@ view Decision(memory: Memory) {
   <p class="decision">{decision(memory)}</p>
 }
 
+// Her next meeting may change her mind, so this promises nothing.
 fn decision(memory: Memory) -> Text {
-  if memory.leaving_load() == 0 {
-    "She'll stay in until she's empty."
+  if memory.unloaded.all(drops => drops is none) { return "No meetings to go by yet." }
+  load = memory.leaving_load()
+  if load == 0 {
+    "So far, her meetings tell her to stay in until she's empty."
   } else {
-    "She'll go out when she's down to {memory.leaving_load().with_noun("drop", "drops")}."
+    "So far, her meetings tell her to go out when she's down to {load.with_noun("drop", "drops")}."
   }
 }
 

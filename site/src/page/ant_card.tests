@@ -27,7 +27,6 @@ test "a forager's card says what her meetings tell her so far" {
     == "So far, her meetings tell her to go out when she's down to 24 drops."
 }
 
-// Her next meeting may change her mind, so the card can only speak of those that she has had.
 test "whatever her meetings, the card promises nothing, and gives the load that she'd leave with" (
   taken: List<u8>,
 ) {
