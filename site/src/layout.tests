@@ -1,19 +1,12 @@
 // Tests that the controls and the panels fit the window, with a finger as well as a mouse.
 import random { Rng }
 import test_tabs { BoundingBox, BrowserTab, becomes_true, css, wait }
-import ./looking { Pointer, open_window, tap_at }
+import ./looking { Pointer, is_within, open_window, tap_at, touch_at }
 import ./twin { Twin }
 
 with test_tabs
 
 const controls = ".toolbar button, .toolbar label, .zoom button"
-
-fn is_within(box: BoundingBox, outer: BoundingBox) -> Bool {
-  outer.x <= box.x
-    and box.x + box.width <= outer.x + outer.width
-    and outer.y <= box.y
-    and box.y + box.height <= outer.y + outer.height
-}
 
 // Says what's out of the window or on top of something else, among the things that a selector
 // finds.
@@ -149,10 +142,8 @@ test "on a phone, a tap on the middle of Follow another follows another drop" {
   tab.press("s")
   expect becomes_true(2m, () => tab.is_visible("Follow another"))
 
-  // This touches whatever is on top there, and scrolls nothing.
   button = tab.bounding_box("Follow another")
-  tab.finger_down(css("main"), button.x + button.width / 2, button.y + button.height / 2)
-  tab.finger_up()
+  touch_at(tab, button.x + button.width / 2, button.y + button.height / 2)
   wait(200ms)
   expect tab.has_text(css(".story"), "1 mouth so far")
   expect tab.attribute("Gold syrup", "aria-pressed") == "true"

@@ -1,7 +1,7 @@
 // Helpers for the tests that open the page and look at it. The window is half the world's size, so
 // a place in the world is easy to find in the picture.
 import shading { Vec2, vec2 }
-import test_tabs { BrowserTab, TestColor, css, open_blank_tab, wait }
+import test_tabs { BoundingBox, BrowserTab, TestColor, css, open_blank_tab, wait }
 import ./rules/drops { Dye }
 
 pub type Pointer = mouse | finger
@@ -58,6 +58,26 @@ pub fn tap_at(tab: BrowserTab, at: Vec2) {
   tab.point_at(css("canvas"), F64(at.x) / 2, F64(at.y) / 2)
   tab.pointer_down()
   tab.pointer_up()
+}
+
+// This clicks whatever is on top at a point of the window.
+pub fn click_at(tab: BrowserTab, x: F64, y: F64) {
+  tab.point_at(css("main"), x, y)
+  tab.pointer_down()
+  tab.pointer_up()
+}
+
+// And this touches it, without scrolling anything into view.
+pub fn touch_at(tab: BrowserTab, x: F64, y: F64) {
+  tab.finger_down(css("main"), x, y)
+  tab.finger_up()
+}
+
+pub fn is_within(box: BoundingBox, outer: BoundingBox) -> Bool {
+  outer.x <= box.x
+    and box.x + box.width <= outer.x + outer.width
+    and outer.y <= box.y
+    and box.y + box.height <= outer.y + outer.height
 }
 
 // The numbers in the table of drops, a row for each dye.

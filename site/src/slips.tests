@@ -1,6 +1,6 @@
 // Tests that the page does what it's asked once, and nothing that it isn't asked.
 import test_tabs { BrowserTab, css, wait }
-import ./looking { counted, open_window, open_world }
+import ./looking { click_at, counted, open_window, open_world }
 
 with test_tabs
 
@@ -8,13 +8,6 @@ fn hold(tab: BrowserTab, key: Str, repeats: Int) {
   tab.key_down(key)
   for _ in 0..repeats { tab.key_repeat(key) }
   tab.key_up(key)
-}
-
-// This clicks whatever is on top at a point of the window.
-fn click_at(tab: BrowserTab, x: F64, y: F64) {
-  tab.point_at(css("main"), x, y)
-  tab.pointer_down()
-  tab.pointer_up()
 }
 
 fn gold_poured(tab: BrowserTab) -> Int { counted(tab)[1][0] }

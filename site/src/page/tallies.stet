@@ -18,7 +18,7 @@ pub view Tallies(households: List<Household>, camera: Camera2d) {
 }
 
 // Just above the roof, and clear of the tunnels that come in there.
-fn place_of(id: ChamberId) -> Vec2 {
+pub fn place_of(id: ChamberId) -> Vec2 {
   chamber = nest.chambers[id]
   across: F32 = if chamber.purpose is :pantry | :cellar {
     0
