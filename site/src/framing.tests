@@ -109,3 +109,16 @@ test "on a phone on its side, the queen and the gates are clear at first and all
   pinch_all_the_way_out(tab)
   expect hidden_landmarks(tab) == []
 }
+
+test "in any window that's wider than tall, the queen and the gates are clear all the way out" {
+  set_time_limit(10m)
+  tab = open_labeled(800, 500, each(Pointer.mouse, :finger))
+  for width in [568, 640, 699, 700, 780, 932, 1100, 1400] {
+    for height in [320, 375, 430, 460, 500, 540, 560, 690] {
+      if height > width { continue }
+      tab.resize(width, height)
+      wait(100ms)
+      expect hidden_landmarks(tab) == []
+    }
+  }
+}

@@ -216,3 +216,37 @@ test "whatever the viewer does, the camera stays on the world and the drops add 
     expect found.in_puddles + found.in_ants + found.in_jars + found.digested == found.poured
   }
 }
+
+type Look = drag(i8, i8) | zoom_in | zoom_out | wheel(i8) | follow | let_go | wait
+
+// How many of the world's units there are between the edges of one view and the other's.
+fn distance_between(one: Viewpoint, other: Viewpoint) -> F32 {
+  (a, b) = (one.camera(), other.camera())
+  max((a.top_left - b.top_left).length(), (a.top_left + a.size - b.top_left - b.size).length())
+}
+
+test "wherever the camera has gone, Show all is offered if it would move it, and is gray after" (
+  looks: [Look; 10],
+  is_phone: Bool,
+) {
+  set_time_limit(5m)
+  var session = if is_phone { Session(Viewpoint(844, 390)) } else { new_session() }
+  session.grant(:toggle(:paused))
+  for look in looks {
+    match look {
+      :drag(dx, dy) => session.grant(wish_for(:drag(dx, dy)))
+      :zoom_in => session.grant(:zoom(2))
+      :zoom_out => session.grant(:zoom(0.5))
+      :wheel(turn) => session.grant(:move(Motion { x: 100, y: 300, scale: 1 + F64(turn) / 200 }))
+      :follow => session.grant(:follow_drop)
+      :let_go => session.grant(:let_go)
+      :wait => watch(edit session, 1)
+    }
+
+    session.advance(0.1)
+    var all = copy session.viewpoint
+    all.move(all.zoom_about_middle(0))
+    expect session.viewpoint.can_zoom_out() or distance_between(session.viewpoint, all) < 5
+    expect not all.can_zoom_out() and all.shows(vec2(1, 1)) and all.shows(vec2(1599, 999))
+  }
+}
