@@ -23,9 +23,9 @@ pub fn Director.pull_back(edit self) {
 }
 
 // If the viewer zooms, the camera stays on the ant. If they drag, or go all the way out, it's
-// theirs.
-pub fn Director.yield_to(edit self, motion: Motion) {
-  is_zoom = motion.scale != 1 and motion.scale != 0
+// theirs. `viewpoint` is where the motion has left it.
+pub fn Director.yield_to(edit self, motion: Motion, viewpoint: Viewpoint) {
+  is_zoom = motion.scale != 1 and viewpoint.can_zoom_out()
   @shot = if is_zoom and @shot is :closing_in | :tracking { :tracking } else { :still }
 }
 

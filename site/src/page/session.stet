@@ -84,8 +84,8 @@ pub fn Session.grant(edit self, wish: Wish) {
 
   match wish {
     :move(motion) => {
-      @director.yield_to(motion)
       @viewpoint.move(motion)
+      @director.yield_to(motion, @viewpoint)
     }
     :zoom(scale) => @grant(:move(@viewpoint.zoom_about_middle(scale)))
     :follow_ant => if @ant_at(@viewpoint.center(), land.width) is some(id) { @follow(id) }

@@ -54,6 +54,21 @@ test "a drag takes the camera back from the ant" {
   expect middle_of(session) == dragged_to
 }
 
+test "the camera stays on an ant as the viewer zooms out, until it's all the way out" {
+  var session = new_session()
+  id = tap_a_porter(edit session)
+  watch(edit session, 3)
+  for _ in 0..2 { session.grant(:zoom(0.5)) }
+  watch(edit session, 2)
+  expect (middle_of(session) - session.colony.ants[id].body.at).length() < 20
+  expect session.viewpoint.can_zoom_out()
+
+  session.grant(:zoom(0.5))
+  watch(edit session, 2)
+  expect middle_of(session) == vec2(800, 500) and not session.viewpoint.can_zoom_out()
+  expect session.followed == id
+}
+
 test "a tap on bare soil pours nothing, and lets the ant go" {
   var session = new_session()
   _ = tap_a_porter(edit session)

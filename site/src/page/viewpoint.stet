@@ -76,14 +76,20 @@ pub fn Viewpoint.glide(edit self, place: Vec2, pixels_per_unit: F32, share: F32)
 // Glides toward an earlier view, and returns true once it's there.
 pub fn Viewpoint.return_to(edit self, earlier: Viewpoint, share: F32) -> Bool {
   @glide(earlier.center(), @fit() * F32(earlier.zoom.scale), share)
-  is_there = (@center() - earlier.center()).length() < 0.5
-    and (@zoom.scale / earlier.zoom.scale - 1).abs() < 0.002
+  is_there = @is_near(earlier.zoom)
   if is_there { @zoom = earlier.zoom }
   is_there
 }
 
+fn Viewpoint.is_near(self, goal: Zoom) -> Bool {
+  (@center() - Viewpoint { ..self, zoom: goal }.center()).length() < 0.5
+    and (@zoom.scale / goal.scale - 1).abs() < 0.002
+}
+
 pub fn Viewpoint.can_zoom_in(self) -> Bool { @pixels_per_unit() < closest * 0.99 }
-pub fn Viewpoint.can_zoom_out(self) -> Bool { @zoom.scale > 1 }
+
+// The scale alone doesn't tell, since a glide can leave the middle at any scale.
+pub fn Viewpoint.can_zoom_out(self) -> Bool { not @is_near(Zoom()) }
 
 test "the place under the pointer stays there as the wheel zooms in" {
   var viewpoint = Viewpoint(800, 500)
