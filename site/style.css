@@ -133,14 +133,28 @@ dialog h2 { outline: none; }
 /* On a phone the toolbar takes two rows, and a pinch does the zooming. */
 @media (width < 700px) {
   .title p { font-size: 12px; }
-  .pulse { top: 60px; width: min(270px, 50% - 44px); font-size: 12px; }
-  .pulse svg { height: 24px; }
+  .pulse { top: 60px; width: min(270px, 50% - 44px); }
   .toolbar { max-width: calc(100% - 12px); column-gap: 0; }
   .cluster { gap: 0; }
   .cluster:nth-child(2) { order: 1; gap: 6px; }
   .refill { margin: 0 7px; padding: 0; }
   .ant-card { bottom: 6px; max-height: calc(100% - 6px - var(--above-card, 60px)); }
   .zoom { display: none; }
+}
+
+@media (width < 700px) or (height < 500px) {
+  .pulse { font-size: 12px; }
+  .pulse svg { height: 24px; }
+}
+
+/* In a wide window the chart keeps to the corner, and to the east of the east gate, which is within 17% of the world's width from its middle. */
+@media (width >= 568px) and (aspect-ratio >= 1) and ((width < 1100px) or (height < 560px)) {
+  .pulse { top: 10px; width: min(270px, 50vw - 12px - min(100vw, 160vh) * 0.17); }
+}
+
+/* On a phone on its side it lies over the meadow, so it leaves as much of that as it can. */
+@media (width >= 568px) and (height < 500px) {
+  .pulse { max-width: 196px; }
 }
 
 /* In a tall window, the camera keeps the ant 35% of the way down, between the chart and the card. */

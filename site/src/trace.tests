@@ -250,7 +250,9 @@ test "on a phone the panel keeps to the sky, though on its side it has to be fol
     wait(100ms)
     expect tab.is_visible("In puddles") == is_unfolded
     panel = tab.bounding_box(css(".trace"))
-    foot = Viewpoint(F64(width), F64(height)).place_under(0, panel.y + panel.height)
+    var viewpoint = Viewpoint(F64(width), F64(height))
+    viewpoint.resize(F64(width), F64(height), toolbar_top: tab.bounding_box(css(".toolbar")).y)
+    foot = viewpoint.place_under(0, panel.y + panel.height)
     expect foot.y < land.horizon
   }
 }

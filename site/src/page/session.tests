@@ -245,7 +245,8 @@ test "wherever the camera has gone, Show all is offered if it would move it, and
   is_phone: Bool,
 ) {
   set_time_limit(5m)
-  var session = if is_phone { Session(Viewpoint(844, 390)) } else { new_session() }
+  var session = new_session()
+  if is_phone { session.viewpoint.resize(844, 390, toolbar_top: 324) }
   session.grant(:toggle(:paused))
   for look in looks {
     match look {

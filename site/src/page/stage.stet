@@ -2,6 +2,7 @@
 import browser
 import gpu
 import graphics
+import page
 import shading { Camera2d }
 import extra/gestures
 import ../draw/scene
@@ -55,7 +56,8 @@ task play {
     if @has_gpu != true { continue }
 
     graphics.resize_to_display(canvas)
-    session.viewpoint.resize(F64(canvas.client_width), F64(canvas.client_height))
+    (width, height) = (F64(canvas.client_width), F64(canvas.client_height))
+    session.viewpoint.resize(width, height, toolbar_top: page.rect(".toolbar")?.y)
     asked = replace(edit @wishes, [])
     for wish in asked { session.grant(wish) }
     session.advance(seconds)
