@@ -35,7 +35,7 @@ canvas { position: absolute; inset: 0; width: 100%; height: 100%; touch-action: 
 .panel p { margin: 0; }
 
 /* The card keeps to the left of the ant, between the title and the toolbar, and scrolls if that's too little room. */
-.ant-card { grid-row: 1 / 2; left: 12px; bottom: 12px; width: min(270px, 50% - 56px); max-height: calc(100% - 12px - var(--above-card, 66px)); overflow-y: auto; display: grid; gap: 6px; padding: 8px 14px 14px; }
+.ant-card { grid-row: 1 / 2; left: 12px; bottom: 12px; width: min(270px, 50% - 56px); max-height: calc(100% - 12px - var(--above-card, 72px)); overflow-y: auto; display: grid; gap: 6px; padding: 8px 14px 14px; }
 .ant-card header { display: flex; align-items: center; justify-content: space-between; margin-right: -8px; }
 .ant-card .holding, .ant-card .marked { font-size: 12px; }
 .gauge { display: flex; height: 10px; overflow: hidden; border-radius: 5px; background: #ffffff1c; }

@@ -155,7 +155,7 @@ fn awkward_windows(edit rng: Rng) -> List<(Int, Int)> {
     (320, 568), (480, 568), (567, 568), (568, 569), (699, 700), (700, 701),
   ]
   sideways: List<(Int, Int)> = [(568, 320), (699, 320), (700, 320), (840, 320), (568, 568)]
-  large: List<(Int, Int)> = [(1100, 559), (1100, 560), (1220, 560), (1400, 560)]
+  large: List<(Int, Int)> = [(1100, 559), (1100, 560), (1220, 560), (1400, 320), (1400, 560)]
   var windows = upright + sideways + large
   for _ in 0..2 {
     (long, short) = (rng.between(568, 1400), rng.between(320, 900))
