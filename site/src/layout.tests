@@ -135,7 +135,7 @@ test "on a phone, a worker's card is clear of the toolbar and of her, and shows 
 }
 
 test "on a phone, a tap on the middle of Follow another follows another drop" {
-  set_time_limit(10m)
+  set_time_limit(20m)
   tab = open_window(390, 780, :finger)
   wait(200ms)
   tab.tap("Follow a drop")

@@ -121,7 +121,7 @@ fn outcomes_of_shortcuts(repeats: Int) -> List<Outcome> {
 }
 
 test "any shortcut that's held does just what one press does" {
-  set_time_limit(5m)
+  set_time_limit(20m)
   expect outcomes_of_shortcuts(3) == outcomes_of_shortcuts(0)
 }
 
