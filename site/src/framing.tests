@@ -122,3 +122,23 @@ test "in any window that's wider than tall, the queen and the gates are clear al
     }
   }
 }
+
+// How many pixels a drag with the mouse moves the picture.
+fn moved_by_drag(tab: BrowserTab, from: Vec2, to: Vec2) -> Vec2 {
+  before = Picture.of(tab)
+  tab.point_at(css("main"), from.x, from.y)
+  tab.pointer_down()
+  tab.point_at(css("main"), to.x, to.y)
+  tab.pointer_up()
+  wait(200ms)
+  (Picture.of(tab).origin - before.origin).map(F32.round)
+}
+
+test "a drag moves the picture as far as the mouse goes, unless it starts on the chart" {
+  set_time_limit(5m)
+  tab = open_labeled(1280, 800, :mouse)
+  tab.click("Zoom in")
+  wait(200ms)
+  expect moved_by_drag(tab, vec2(1160, 60), vec2(1000, 300)) == vec2(0, 0)
+  expect moved_by_drag(tab, vec2(1160, 200), vec2(1000, 300)) == vec2(-160, 100)
+}

@@ -210,3 +210,27 @@ test "whichever panels are open, with a finger or a mouse, none covers another o
   wait(100ms)
   expect_panels_to_fit(tab, edit rng)
 }
+
+test "the zoom buttons show from 700 pixels wide" {
+  set_time_limit(5m)
+  tab = open_window(700, 500, :mouse)
+  wait(200ms)
+  expect tab.is_visible("Zoom in")
+  tab.resize(699, 500)
+  expect not tab.is_visible("Zoom in")
+}
+
+test "the chart's width and the toolbar's height suit a desktop, a small window and a phone" {
+  set_time_limit(5m)
+  (width, height, pointer, chart_width, toolbar_height) = each(
+    (1280, 800, Pointer.mouse, 208.0, 44.0),
+    (1024, 768, Pointer.mouse, 270.0, 44.0),
+    (915, 412, Pointer.finger, 196.0, 56.0),
+    (390, 780, Pointer.finger, 366.0, 104.0),
+  )
+
+  tab = open_window(width, height, pointer)
+  wait(200ms)
+  expect tab.bounding_box(css(".pulse")).width.round() == chart_width
+  expect tab.bounding_box(css(".toolbar")).height == toolbar_height
+}

@@ -3,7 +3,7 @@ import ../colony/census
 import ../rules/drops { Drops, Dye }
 import ../rules/ledger { Entry }
 import ./session { Session, Wish }
-import ./tracing { ask, fall, far_left, panel, session_with, watch, west }
+import ./tracing { ask, fall, far_left, panel, row, session_with, watch, west }
 
 const at_first = Drops { rose: 9960, gold: 18_434, blue: 9665 }
 
@@ -211,4 +211,51 @@ test "whatever is poured, traced and taken back, only the last drip's unsipped d
     expect session.colony.drops_to_take_back() == (tally?.left else 0)
     expect_same_colony(session, untraced)
   }
+}
+
+// Refill is off, and a traced drip of gold has just landed out of the foragers' way.
+fn traced_at_far_left() -> Session {
+  var session = session_with([:refill(false), :trace_next, far_left])
+  watch(edit session, 1)
+  session
+}
+
+test "taking back a traced drip leaves a request to trace the next one" {
+  var session = traced_at_far_left()
+  ask(edit session, [:trace_next, :take_back])
+  expect session.offering is none and session.awaits_offering
+  expect session.colony.ledger.poured.gold == 18_434
+
+  ask(edit session, [:choose(:blue), far_left])
+  watch(edit session, 1)
+  expect (panel(session).dye, panel(session).drops.in_puddles) == (:blue, 1200)
+  expect session.colony.ledger.poured.blue == 10_865
+}
+
+test "a drip can still be taken back after its trace is stopped" {
+  var session = traced_at_far_left()
+  ask(edit session, [:end_trace])
+  expect session.can_take_back()
+  ask(edit session, [:take_back])
+  expect session.colony.ledger.poured.gold == 18_434 and puddles(session).is_empty()
+}
+
+test "taking back a second traced drip doesn't bring back the first one's trace" {
+  var session = traced_at_far_left()
+  ask(edit session, [:choose(:blue), :trace_next, far_left, :take_back])
+  watch(edit session, 1)
+  expect session.offering is none and not session.awaits_offering
+  expect_nothing_to_take_back(session)
+  expect session.colony.ledger.poured == Drops { ..at_first, gold: 19_634 }
+  expect puddles(session) == [Drops { gold: 1200 }]
+}
+
+test "the next colony, with a crowd and a drip taken back, has these counts after two minutes" {
+  set_time_limit(2m)
+  var session = session_with([:start_over, :tap(158, 362), :choose(:blue), west])
+  watch(edit session, 5)
+  ask(edit session, [:take_back])
+  watch(edit session, 115)
+  expect row(session, :blue) == [18_045, 1089, 10_167, 3785, 3004]
+  expect (census.foragers_out(session.colony), census.hungry(session.colony)) == (13, 2)
 }

@@ -33,6 +33,12 @@ pub fn panel(session: Session) -> Spread {
   found
 }
 
+// A dye's row of "Count every drop".
+pub fn row(session: Session, dye: Dye) -> List<Int> {
+  found = census.account(session.colony, dye)
+  [found.poured, found.in_puddles, found.in_ants, found.in_jars, found.digested]
+}
+
 // Rose is poured in the west at 31 seconds, after these wishes, and has just landed.
 fn rose_in_the_west(wishes: [Wish]) -> Session {
   var session = session_with([:choose(:rose)])
@@ -225,4 +231,33 @@ test "when a trace ends, its followed drop goes on as an ordinary one" {
   }
 
   expect before.is_marked and (session.tracer?.mouths.size else 0) > before.mouths.size
+}
+
+// Gold is poured in the west after these wishes, and a drop is followed from 10 seconds to 120.
+fn gold_followed(wishes: [Wish]) -> Session {
+  var session = session_with(wishes + [west])
+  watch(edit session, 10)
+  ask(edit session, [:follow_drop])
+  watch(edit session, 110)
+  expect row(session, :gold) == [22_034, 1266, 9238, 5843, 5687]
+  session
+}
+
+test "a traced drip of gold spreads just so, and its followed drop is in a fourth mouth" {
+  set_time_limit(2m)
+  session = gold_followed([:trace_next])
+  found = panel(session)
+  expect found.drops == Whereabouts { in_puddles: 0, in_ants: 862, in_jars: 129, digested: 209 }
+  expect found.reach == Reach { reached: 795, out_of: 2139 }
+  expect (found.first_jar, found.first_larva, found.first_queen) == (91, 44, 98)
+
+  drop = session.tracer else panic("no drop is followed")
+  expect drop.mouths == [:forager, :porter, :worker, :worker] and not drop.is_digested
+}
+
+test "untraced, the same drip gives the same counts, and its followed drop is digested" {
+  set_time_limit(2m)
+  drop = gold_followed([]).tracer else panic("no drop is followed")
+  expect drop.dye == :gold and drop.is_digested
+  expect drop.mouths == [:forager, :porter, :worker, :worker, :worker, :worker]
 }
