@@ -1,7 +1,9 @@
 import shading { Vec2, vec2 }
 import test_tabs { BoundingBox, BrowserTab, becomes_true, css, open_tab, wait }
 import ./colony/nest
-import ./looking { brightness, color_of, counted, draw_frame, dye_near, dye_of, open_world, tap_at }
+import ./looking {
+  brightness, click_at, color_of, counted, drag, draw_frame, dye_near, dye_of, open_world, pixel_of,
+}
 import ./rules/drops { Dye }
 import ./twin { Twin, belly_of }
 import ./colony/ant { Ant }
@@ -45,7 +47,7 @@ test "a tap on the meadow brings a pipette, and leaves a puddle of the chosen sy
   expect dye_of(color_of(tab, spot)) is none and dye_of(color_of(tab, in_pipette)) is none
 
   tab.click("Blue syrup")
-  tap_at(tab, spot)
+  click_at(tab, pixel_of(spot))
   draw_frame(tab)
   expect dye_of(color_of(tab, in_pipette)) == Dye.blue
   expect tab.attribute("Blue syrup", "aria-pressed") == "true"
@@ -68,7 +70,7 @@ test "a sealed chamber is marked, and a tap opens it on a crowd with empty belli
   expect brightness(color_of(tab, plus)) > brightness(color_of(tab, plus + vec2(40, 0))) + 30
   soil = brightness(color_of(tab, tunnel))
 
-  tap_at(tab, center)
+  click_at(tab, pixel_of(center))
   wait(2s)
   draw_frame(tab)
   expect brightness(color_of(tab, tunnel + vec2(-6, -6))) < soil - 15
@@ -79,7 +81,7 @@ test "a tap on a jar brings her to the middle, in a spotlight and with a card" {
   set_time_limit(5m)
   tab = open_world()
   wait(200ms)
-  tap_at(tab, nest.chambers[5].place(vec2(0, -0.7)))
+  click_at(tab, pixel_of(nest.chambers[5].place(vec2(0, -0.7))))
   wait(3s)
   draw_frame(tab)
   expect tab.texts(css(".ant-card h2")) == ["Living jar"]
@@ -134,7 +136,7 @@ test "the table accounts for every drop, including those that the viewer pours" 
   tab.click("Refill")
   wait(200ms)
   before = counted(tab)
-  tap_at(tab, vec2(800, 100))
+  click_at(tab, pixel_of(vec2(800, 100)))
   wait(3s)
   after = counted(tab)
 
@@ -403,7 +405,7 @@ test "a forager's card shows the load and the meetings that she decides by" {
   (load, unloaded) = (colony.drops_in(id).total(), colony.ants[id].memory.unloaded)
   var near = twin
   near.look_at(tab, belly_of(colony.ants[id], load))
-  near.tap(tab, belly_of(colony.ants[id], load))
+  click_at(tab, near.pixel_of(belly_of(colony.ants[id], load)))
   wait(200ms)
 
   limit = unloaded.sum(drops => Int(drops else 0)) / 2
@@ -503,10 +505,7 @@ test "zooming in and dragging show the nursery close up" {
   wait(200ms)
   expect tab.is_disabled("Zoom out")
   tab.click("Zoom in")
-  tab.point_at(css("canvas"), 400, 400)
-  tab.pointer_down()
-  tab.point_at(css("canvas"), 400, 150)
-  tab.pointer_up()
+  drag(tab, vec2(400, 400), vec2(400, 150))
   draw_frame(tab)
 
   // The window now shows the world from (400, 500) to (1200, 1000), at twice the size.

@@ -3,7 +3,7 @@ import shading { Vec2, vec2 }
 import test_tabs { BoundingBox, BrowserTab, css, wait }
 import ./colony/land
 import ./colony/nest
-import ./looking { Pointer, click_at, is_within, open_window, touch_at }
+import ./looking { Pointer, click_at, drag, is_within, open_window, touch_at }
 import ./page/tallies { place_of }
 
 with test_tabs
@@ -71,7 +71,7 @@ fn pinch_all_the_way_out(tab: BrowserTab) {
 test "after zooming out from the queen, Show all is only gray once the whole world shows" {
   set_time_limit(5m)
   tab = open_labeled(1280, 800, :mouse)
-  click_at(tab, 650, 686)
+  click_at(tab, vec2(650, 686))
   wait(3s)
   expect tab.texts(css(".ant-card h2")) == ["Queen"]
   for _ in 0..3 {
@@ -94,8 +94,7 @@ test "on a phone on its side, the queen and the gates are clear at first and all
   tab = open_labeled(width, height, :finger)
   expect hidden_landmarks(tab) == []
 
-  pixel = Picture.of(tab).pixel_of(queen)
-  touch_at(tab, pixel.x, pixel.y)
+  touch_at(tab, Picture.of(tab).pixel_of(queen))
   wait(2s)
   expect tab.texts(css(".ant-card h2")) == ["Queen"]
 
@@ -126,10 +125,7 @@ test "in any window that's wider than tall, the queen and the gates are clear al
 // How many pixels a drag with the mouse moves the picture.
 fn moved_by_drag(tab: BrowserTab, from: Vec2, to: Vec2) -> Vec2 {
   before = Picture.of(tab)
-  tab.point_at(css("main"), from.x, from.y)
-  tab.pointer_down()
-  tab.point_at(css("main"), to.x, to.y)
-  tab.pointer_up()
+  drag(tab, from, to)
   wait(200ms)
   (Picture.of(tab).origin - before.origin).map(F32.round)
 }

@@ -1,7 +1,7 @@
 // Tests that the controls and the panels fit the window, with a finger as well as a mouse.
 import random { Rng }
 import test_tabs { BoundingBox, BrowserTab, becomes_true, css, wait }
-import ./looking { Pointer, is_within, open_window, tap_at, touch_at }
+import ./looking { Pointer, click_at, is_within, middle_of, open_window, pixel_of, touch_at }
 import ./twin { Twin }
 
 with test_tabs
@@ -94,7 +94,7 @@ fn follow_a_worker(tab: BrowserTab) {
     ant.home == 2 and others.all(other => (other.body.at - ant.body.at).length() > 15)
   }) else panic("there's no such worker")
 
-  tap_at(tab, worker.body.at)
+  click_at(tab, pixel_of(worker.body.at))
   wait(200ms)
   expect tab.texts(css(".ant-card h2")) == ["Worker"]
 }
@@ -142,8 +142,7 @@ test "on a phone, a tap on the middle of Follow another follows another drop" {
   tab.press("s")
   expect becomes_true(2m, () => tab.is_visible("Follow another"))
 
-  button = tab.bounding_box("Follow another")
-  touch_at(tab, button.x + button.width / 2, button.y + button.height / 2)
+  touch_at(tab, middle_of(tab.bounding_box("Follow another")))
   wait(200ms)
   expect tab.has_text(css(".story"), "1 mouth so far")
   expect tab.attribute("Gold syrup", "aria-pressed") == "true"

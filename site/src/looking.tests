@@ -27,8 +27,13 @@ pub fn draw_frame(tab: BrowserTab) {
   tab.set_gpu_drawing(false)
 }
 
-pub fn color_of(tab: BrowserTab, at: Vec2) -> TestColor {
-  tab.color_at(css("canvas"), F64(at.x) / 2, F64(at.y) / 2)
+// Where a place in the world is in the first view of `open_world`. Once the camera has moved, ask a
+// twin.
+pub fn pixel_of(place: Vec2) -> Vec2 { place / 2 }
+
+pub fn color_of(tab: BrowserTab, place: Vec2) -> TestColor {
+  pixel = pixel_of(place)
+  tab.color_at(css("canvas"), pixel.x, pixel.y)
 }
 
 pub fn brightness(color: TestColor) -> Int { max(color.r, max(color.g, color.b)) }
@@ -54,23 +59,28 @@ pub fn dye_of(color: TestColor) -> Dye? {
   none
 }
 
-pub fn tap_at(tab: BrowserTab, at: Vec2) {
-  tab.point_at(css("canvas"), F64(at.x) / 2, F64(at.y) / 2)
-  tab.pointer_down()
-  tab.pointer_up()
-}
-
 // This clicks whatever is on top at a point of the window.
-pub fn click_at(tab: BrowserTab, x: F64, y: F64) {
-  tab.point_at(css("main"), x, y)
+pub fn click_at(tab: BrowserTab, pixel: Vec2) {
+  tab.point_at(css("main"), pixel.x, pixel.y)
   tab.pointer_down()
   tab.pointer_up()
 }
 
 // And this touches it, without scrolling anything into view.
-pub fn touch_at(tab: BrowserTab, x: F64, y: F64) {
-  tab.finger_down(css("main"), x, y)
+pub fn touch_at(tab: BrowserTab, pixel: Vec2) {
+  tab.finger_down(css("main"), pixel.x, pixel.y)
   tab.finger_up()
+}
+
+pub fn drag(tab: BrowserTab, from: Vec2, to: Vec2) {
+  tab.point_at(css("main"), from.x, from.y)
+  tab.pointer_down()
+  tab.point_at(css("main"), to.x, to.y)
+  tab.pointer_up()
+}
+
+pub fn middle_of(box: BoundingBox) -> Vec2 {
+  vec2(F32(box.x + box.width / 2), F32(box.y + box.height / 2))
 }
 
 pub fn is_within(box: BoundingBox, outer: BoundingBox) -> Bool {

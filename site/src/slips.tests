@@ -1,6 +1,7 @@
 // Tests that the page does what it's asked once, and nothing that it isn't asked.
+import shading { vec2 }
 import test_tabs { BrowserTab, css, wait }
-import ./looking { click_at, counted, open_window, open_world }
+import ./looking { click_at, counted, middle_of, open_window, open_world }
 
 with test_tabs
 
@@ -77,17 +78,17 @@ test "a click on the chart pours nothing, and one on the title or the request to
   set_time_limit(5m)
   tab = open_window(1280, 800, :mouse)
   wait(200ms)
-  click_at(tab, 1160, 60)
+  click_at(tab, vec2(1160, 60))
   wait(1s)
   expect gold_poured(tab) == 18_434 and tab.is_disabled("Take back my last drip")
 
   tab.press("t")
   wait(100ms)
-  click_at(tab, 640, 20)
+  click_at(tab, vec2(640, 20))
   wait(1200ms)
   expect gold_poured(tab) == 19_634 and tab.texts(css(".trace h2")) == ["Gold offering"]
 
-  click_at(tab, 60, 25)
+  click_at(tab, vec2(60, 25))
   wait(1s)
   expect gold_poured(tab) == 20_834
 }
@@ -139,6 +140,6 @@ test "a click on any panel does nothing to the world behind it" {
   // another ant or let this one go.
   panels = tab.bounding_boxes(css(".panel"))
   expect panels.size == 4
-  for panel in panels { click_at(tab, panel.x + 2, panel.y + panel.height / 2) }
+  for panel in panels { click_at(tab, vec2(F32(panel.x) + 2, middle_of(panel).y)) }
   expect outcome(tab) == before
 }

@@ -1,7 +1,9 @@
 // Tests of what the page shows as a drip is taken back.
 import shading { vec2 }
 import test_tabs { BrowserTab, css, wait }
-import ./looking { brightness, color_of, counted, draw_frame, dye_near, dye_of, open_world, tap_at }
+import ./looking {
+  brightness, click_at, color_of, counted, draw_frame, dye_near, dye_of, open_world, pixel_of,
+}
 import ./rules/drops { Dye }
 
 with test_tabs
@@ -24,7 +26,7 @@ test "while it's paused, Z takes a puddle and its splash out of the picture and 
   set_time_limit(5m)
   tab = open_quiet_world()
   expect tab.is_disabled(button)
-  tap_at(tab, far_left)
+  click_at(tab, pixel_of(far_left))
   wait(1s)
   tab.press("p")
   draw_frame(tab)
@@ -46,7 +48,7 @@ test "the button takes the blue out of a mixed puddle, which shrinks and looks r
   tab = open_quiet_world()
   for key in ["1", "3"] {
     tab.press(key)
-    tap_at(tab, far_left)
+    click_at(tab, pixel_of(far_left))
   }
 
   wait(2s)
@@ -93,7 +95,7 @@ test "the trace's panel closes as its drip is taken back" {
   set_time_limit(5m)
   tab = open_quiet_world()
   tab.press("t")
-  tap_at(tab, far_left)
+  click_at(tab, pixel_of(far_left))
   wait(each(400ms, 1200ms))
   expect tab.count(css(".trace")) == 1
   tab.press("z")

@@ -5,7 +5,7 @@ import ./colony/caste { Caste }
 import ./colony/land
 import ./colony/nest
 import ./colony/spread { Spread }
-import ./looking { brightness, color_of, draw_frame, open_world, tap_at }
+import ./looking { brightness, click_at, color_of, draw_frame, open_world, pixel_of }
 import ./page/session { Wish }
 import ./page/viewpoint { Viewpoint }
 import ./twin { Twin, belly_of }
@@ -19,7 +19,7 @@ fn traced_for(time: Duration) -> (BrowserTab, Twin) {
   wait(200ms)
   twin.catch_up(tab)
   for key in ["1", "t"] { tab.press(key) }
-  tap_at(tab, vec2(500, 130))
+  click_at(tab, pixel_of(vec2(500, 130)))
   for wish in [Wish.choose(:rose), :trace_next, :tap(250, 65)] { twin.session.grant(wish) }
   tab.press("s")
   wait(time / 4)
@@ -45,7 +45,7 @@ test "T asks for a drip and takes that back, and the panel opens as the next one
   expect tab.count(css(".trace")) == 0
 
   tab.press("t")
-  tap_at(tab, vec2(20, 180))
+  click_at(tab, pixel_of(vec2(20, 180)))
   wait(400ms)
   expect tab.texts(css(".trace")) == ["Your offering is falling…"]
   wait(800ms)
@@ -195,7 +195,7 @@ test "once the panel is closed, the picture is as if nothing had been traced" {
     tab = open_world()
     wait(200ms)
     if is_traced { tab.press("t") }
-    tap_at(tab, vec2(500, 130))
+    click_at(tab, pixel_of(vec2(500, 130)))
     wait(8s)
     tab.press("p")
     if is_traced { tab.click("Stop tracing") }

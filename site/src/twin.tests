@@ -5,7 +5,7 @@ import test_tabs { BrowserTab, TestColor, css, wait }
 import extra/gestures { Motion }
 import ./colony/ant { Ant }
 import ./colony/census
-import ./looking { counted }
+import ./looking { counted, drag }
 import ./page/session { Session }
 import ./page/viewpoint { Viewpoint }
 import ./rules/drops { Dye }
@@ -50,22 +50,12 @@ fn Twin.drag_to_middle(edit self, tab: BrowserTab, place: Vec2) {
   by = (middle - @pixel_of(place)).map(F32.round).min(middle - 5).max(vec2(5, 5) - middle)
   if by.length() < 20 { return }
   to = middle + by
-  tab.point_at(css("canvas"), middle.x, middle.y)
-  tab.pointer_down()
-  tab.point_at(css("canvas"), to.x, to.y)
-  tab.pointer_up()
+  drag(tab, middle, to)
   @session.grant(:move(Motion { x: to.x, y: to.y, dx: by.x, dy: by.y, pointer_count: 1 }))
 }
 
-fn Twin.pixel_of(self, place: Vec2) -> Vec2 {
+pub fn Twin.pixel_of(self, place: Vec2) -> Vec2 {
   (place - @session.viewpoint.camera().top_left) * @session.viewpoint.pixels_per_unit()
-}
-
-pub fn Twin.tap(self, tab: BrowserTab, place: Vec2) {
-  pixel = @pixel_of(place)
-  tab.point_at(css("canvas"), pixel.x, pixel.y)
-  tab.pointer_down()
-  tab.pointer_up()
 }
 
 pub fn Twin.color_of(self, tab: BrowserTab, place: Vec2) -> TestColor {
