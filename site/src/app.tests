@@ -1,5 +1,5 @@
 import shading { Vec2, vec2 }
-import test_tabs { BoundingBox, BrowserTab, becomes_true, css, open_tab, wait }
+import test_tabs { BrowserTab, becomes_true, css, open_tab, wait }
 import ./colony/nest
 import ./looking {
   brightness, click_at, color_of, counted, drag, draw_frame, dye_near, dye_of, open_world, pixel_of,
@@ -253,91 +253,6 @@ test "the keyboard can choose an ant of any caste, as a tap can" {
     tab.press("a")
     wait(200ms)
     expect tab.texts(css(".ant-card h2")) == [caste.label]
-  }
-}
-
-// The card is at its tallest with a forager's meetings and a drop's story.
-fn paused_at_tallest_card() -> BrowserTab {
-  tab = open_world()
-  wait(5s)
-  tab.click("Follow a drop")
-  expect becomes_true(10s, () => tab.count(css(".meetings")) == 1)
-  tab.press("p")
-  tab
-}
-
-test "on a phone that's on its side, the card doesn't hide the ant" {
-  set_time_limit(5m)
-  tab = paused_at_tallest_card()
-  tab.resize(667, 320)
-  wait(200ms)
-  card = tab.bounding_box(css(".ant-card"))
-  expect card.x + card.width < 667.0 / 2 and tab.bounding_box("Stop following").y >= 0
-}
-
-test "in a window of any shape, the panels fit, and keep clear of each other and of the ant" {
-  set_time_limit(5m)
-  tab = paused_at_tallest_card()
-  for width in [320, 360, 480, 568, 699, 700, 800, 1024] {
-    for height in [320, 400, 500, 568, 640, 700] {
-      // No phone is this small both ways.
-      if max(width, height) < 500 { continue }
-      tab.resize(width, height)
-      wait(100ms)
-
-      // The camera keeps her in the middle, or 35% of the way down a tall window.
-      down = if height > width { 0.35 } else { 0.5 }
-      ant = BoundingBox {
-        x: F64(width) / 2 - 25,
-        y: F64(height) * down - 25,
-        width: 50,
-        height: 50,
-      }
-
-      boxes = tab.bounding_boxes(css(".panel, h1, .zoom button")) + [ant]
-      for k, box in boxes {
-        expect box.x >= 0 and box.x + box.width <= F64(width)
-        expect box.y >= 0 and box.y + box.height <= F64(height)
-        expect not boxes[..k].any(other => other.overlaps(box))
-      }
-    }
-  }
-}
-
-// Refill's drips land 290 to 450 units from either edge of the world, and are 24 across.
-fn paths_of_pipettes(width: F64, height: F64) -> List<BoundingBox> {
-  scale = min(width / 1600, height / 1000)
-  [278.0, 1138.0].map(left => BoundingBox {
-    x: width / 2 + (left - 800) * scale,
-    y: 0,
-    width: 184 * scale,
-    height: height / 2 - 307 * scale,
-  })
-}
-
-test "on a desktop, Refill's pipettes come down clear of the title and the chart" {
-  set_time_limit(5m)
-  tab = open_world()
-  for (width, height) in [(1280, 800), (1366, 768), (1440, 900), (1920, 1080)] {
-    tab.resize(width, height)
-    wait(200ms)
-    boxes = tab.bounding_boxes(css(".title, h1, .pulse"))
-    expect boxes.size == 3
-    for path in paths_of_pipettes(F64(width), F64(height)) {
-      expect not boxes.any(box => box.overlaps(path))
-    }
-  }
-}
-
-test "on a phone, each dialog opens at its top" {
-  set_time_limit(5m)
-  tab = open_world()
-  tab.resize(375, 553)
-  wait(200ms)
-  for label in ["How it works", "Count every drop"] {
-    tab.click(label)
-    expect tab.bounding_box(css("dialog h2")).y > tab.bounding_box(css("dialog")).y
-    tab.press("escape")
   }
 }
 

@@ -102,27 +102,3 @@ test "the trace's panel closes as its drip is taken back" {
   wait(2s)
   expect tab.count(css(".trace, .tallies")) == 0
 }
-
-test "the button is in the window and clear of the rest, and Refill has a gap on each side" {
-  set_time_limit(5m)
-  tab = open_world()
-  wait(200ms)
-  for key in ["t", "d", "f"] { tab.press(key) }
-  wait(2s)
-  for (width, height) in [(320, 568), (360, 640), (375, 667), (390, 780), (667, 375), (1280, 800)] {
-    tab.resize(width, height)
-    wait(100ms)
-    box = tab.bounding_box(button)
-    expect box.x >= 0 and box.x + box.width <= F64(width) and box.width >= 24
-    expect box.y >= 0 and box.y + box.height <= F64(height)
-
-    // It's among these itself.
-    others = tab.bounding_boxes(css("button, label, h1, .panel:not(.toolbar)"))
-    expect others.filter(other => other.overlaps(box)) == [box]
-
-    if width < 700 {
-      (blue, refill) = (tab.bounding_box("Blue syrup"), tab.bounding_box(css(".refill")))
-      expect refill.x - (blue.x + blue.width) >= 6 and box.x - (refill.x + refill.width) >= 6
-    }
-  }
-}

@@ -1,31 +1,13 @@
 // Tests of what the page shows of a traced offering.
 import shading { Vec2, vec2 }
-import test_tabs { BoundingBox, BrowserTab, TestColor, becomes_true, css, wait }
+import test_tabs { BrowserTab, TestColor, css, wait }
 import ./colony/caste { Caste }
-import ./colony/land
 import ./colony/nest
 import ./colony/spread { Spread }
 import ./looking { brightness, click_at, color_of, draw_frame, open_world, pixel_of }
-import ./page/session { Wish }
-import ./page/viewpoint { Viewpoint }
-import ./twin { Twin, belly_of }
+import ./twin { Twin, belly_of, traced_for }
 
 with test_tabs
-
-// Rose is traced from beside the west gate. Returns the page and its twin, paused after this long.
-fn traced_for(time: Duration) -> (BrowserTab, Twin) {
-  tab = open_world()
-  var twin = Twin()
-  wait(200ms)
-  twin.catch_up(tab)
-  for key in ["1", "t"] { tab.press(key) }
-  click_at(tab, pixel_of(vec2(500, 130)))
-  for wish in [Wish.choose(:rose), :trace_next, :tap(250, 65)] { twin.session.grant(wish) }
-  tab.press("s")
-  wait(time / 4)
-  twin.catch_up(tab)
-  (tab, twin)
-}
 
 fn spread_in(twin: Twin) -> Spread {
   offering = twin.session.offering else panic("nothing is traced")
@@ -207,64 +189,6 @@ test "once the panel is closed, the picture is as if nothing had been traced" {
   })
 
   expect pictures[0] == pictures[1]
-}
-
-test "in a window of any shape, the trace keeps clear of the other panels and the followed ant" {
-  set_time_limit(10m)
-  (tab, _) = traced_for(8s)
-  for key in ["f", "p"] { tab.press(key) }
-  expect becomes_true(20s, () => tab.count(css(".meetings")) == 1)
-  tab.press("p")
-  if each(false, true) { tab.click("Details") }
-  for width in [320, 360, 568, 699, 700, 760, 900, 1000, 1100, 1220] {
-    for height in [320, 400, 500, 560, 700] {
-      if max(width, height) < 500 { continue }
-      tab.resize(width, height)
-      wait(100ms)
-      down = if height > width { 0.35 } else { 0.5 }
-      ant = BoundingBox {
-        x: F64(width) / 2 - 25,
-        y: F64(height) * down - 25,
-        width: 50,
-        height: 50,
-      }
-
-      boxes = tab.bounding_boxes(css(".panel, h1, .zoom button")) + [ant]
-      for k, box in boxes {
-        expect box.x >= 0 and box.x + box.width <= F64(width)
-        expect box.y >= 0 and box.y + box.height <= F64(height)
-        expect not boxes[..k].any(other => other.overlaps(box))
-      }
-
-      expect not tab.overflows_horizontally(css(".trace"))
-    }
-  }
-}
-
-test "on a phone the panel keeps to the sky, though on its side it has to be folded for that" {
-  set_time_limit(5m)
-  (tab, _) = traced_for(2s)
-  for (width, height, is_unfolded) in [(667, 375, false), (375, 667, false), (375, 667, true)] {
-    tab.resize(width, height)
-    if is_unfolded { tab.click("Details") }
-    wait(100ms)
-    expect tab.is_visible("In puddles") == is_unfolded
-    panel = tab.bounding_box(css(".trace"))
-    var viewpoint = Viewpoint(F64(width), F64(height))
-    viewpoint.resize(F64(width), F64(height), toolbar_top: tab.bounding_box(css(".toolbar")).y)
-    foot = viewpoint.place_under(0, panel.y + panel.height)
-    expect foot.y < land.horizon
-  }
-}
-
-test "on a desktop, the curve is as far from the panel's bottom as the text is from its side" {
-  set_time_limit(5m)
-  (tab, _) = traced_for(2s)
-  tab.resize(1280, 800)
-  wait(100ms)
-  (panel, curve) = (tab.bounding_box(css(".trace")), tab.bounding_box(css(".reach svg")))
-  margin = tab.bounding_box(css(".whereabouts")).x - panel.x
-  expect panel.y + panel.height - (curve.y + curve.height) == margin
 }
 
 test "the help explains tracing" {

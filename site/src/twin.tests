@@ -5,8 +5,8 @@ import test_tabs { BrowserTab, TestColor, css, wait }
 import extra/gestures { Motion }
 import ./colony/ant { Ant }
 import ./colony/census
-import ./looking { counted, drag }
-import ./page/session { Session }
+import ./looking { click_at, counted, drag, open_world, pixel_of }
+import ./page/session { Session, Wish }
 import ./page/viewpoint { Viewpoint }
 import ./rules/drops { Dye }
 
@@ -78,4 +78,19 @@ pub fn Twin.is_clear(self, place: Vec2, except: [Int]) -> Bool {
   }
 
   true
+}
+
+// Rose is traced from beside the west gate. Returns the page and its twin, paused after this long.
+pub fn traced_for(time: Duration) -> (BrowserTab, Twin) {
+  tab = open_world()
+  var twin = Twin()
+  wait(200ms)
+  twin.catch_up(tab)
+  for key in ["1", "t"] { tab.press(key) }
+  click_at(tab, pixel_of(vec2(500, 130)))
+  for wish in [Wish.choose(:rose), :trace_next, :tap(250, 65)] { twin.session.grant(wish) }
+  tab.press("s")
+  wait(time / 4)
+  twin.catch_up(tab)
+  (tab, twin)
 }
