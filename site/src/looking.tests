@@ -8,6 +8,14 @@ pub type Pointer = mouse | finger
 
 pub fn open_world() -> BrowserTab { open_window(800, 500, :mouse) }
 
+// Refill is turned off after its first drips, so it has a puddle of rose and one of blue.
+pub fn open_quiet_world() -> BrowserTab {
+  tab = open_world()
+  wait(200ms)
+  tab.click("Refill")
+  tab
+}
+
 // The helpers that take a place in the world don't suit a window of another size.
 pub fn open_window(width: Int, height: Int, pointer: Pointer) -> BrowserTab {
   tab = open_blank_tab()

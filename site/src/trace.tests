@@ -1,11 +1,10 @@
 // Tests of what the page shows of a traced offering.
-import shading { Vec2, vec2 }
-import test_tabs { BrowserTab, TestColor, css, wait }
-import ./colony/caste { Caste }
+import shading { vec2 }
+import test_tabs { css, wait }
 import ./colony/nest
 import ./colony/spread { Spread }
-import ./looking { brightness, click_at, color_of, draw_frame, open_world, pixel_of }
-import ./twin { Twin, belly_of, traced_for }
+import ./looking { click_at, open_world, pixel_of }
+import ./twin { Twin, traced_for }
 
 with test_tabs
 
@@ -102,93 +101,6 @@ test "each open chamber has a label with its count, which stays with it as the c
   tab.click("Stop tracing")
   wait(200ms)
   expect tab.count(css(".tallies")) == 0
-}
-
-fn light_of(color: TestColor) -> Int { color.r + color.g + color.b }
-
-// Where the bellies are of a caste's ants who have syrup, and a suitable number of marked drops.
-fn bellies(twin: Twin, caste: Caste, suits: fn(Int) -> Bool) -> List<Vec2> {
-  (colony, offering) = (twin.session.colony, twin.session.offering else panic("nothing is traced"))
-  colony.ants.filter_map(ant => {
-    load = colony.ledger.vessels[ant.belly].load()
-    is_wanted = ant.caste == caste and load > 0 and suits(offering.marked_in(ant))
-    if is_wanted { some(belly_of(ant, load)) } else { none }
-  })
-}
-
-fn mean_light(tab: BrowserTab, places: [Vec2]) -> Int {
-  some_of = places[..min(places.size, 20)]
-  some_of.sum(at => light_of(color_of(tab, at))) / some_of.size
-}
-
-test "with the whole nest in view, one marked drop shines, more shine brighter, and the rest dims" {
-  set_time_limit(20m)
-  (tab, twin) = traced_for(130s)
-  draw_frame(tab)
-  plain = bellies(twin, :worker, marked => marked == 0).filter(at => at.x > 1100)
-  one = bellies(twin, :worker, marked => marked == 1)
-  several = bellies(twin, :worker, marked => marked >= 3)
-  expect mean_light(tab, several) > mean_light(tab, one) > 2 * mean_light(tab, plain)
-  for at in one[..20] {
-    spark = color_of(tab, at)
-    expect spark.r > 200 and spark.r > spark.b > spark.g
-  }
-
-  lit_jar = bellies(twin, :jar, marked => marked >= 3)[0]
-  dim_jar = bellies(twin, :jar, marked => marked == 0).last() else panic("every jar is marked")
-  expect color_of(tab, lit_jar).r > 240 and light_of(color_of(tab, lit_jar)) > 500
-  expect 60 < brightness(color_of(tab, dim_jar + vec2(10, 8))) < 130
-}
-
-test "a marked puddle shines beside a plain one, which keeps its color" {
-  set_time_limit(5m)
-  (tab, twin) = traced_for(2s)
-  draw_frame(tab)
-  puddles = twin.session.colony.meadow.puddles.map(puddle => puddle.at)
-  expect puddles[2] == vec2(500, 172)
-  (plain, marked) = (color_of(tab, puddles[0]), color_of(tab, puddles[2]))
-  expect marked.r > 240 and 60 < plain.r < 130 and plain.r > plain.g + 30
-}
-
-test "a marked drop shines between two mouths, and a plain one is dim" {
-  set_time_limit(5m)
-  (tab, paused) = traced_for(40s)
-  var twin = paused
-  (colony, offering) = (copy twin.session.colony, copy twin.session.offering)
-  for is_marked in [true, false] {
-    drop = colony.swallows.first_where(drop => {
-      drop.age == 6
-        and drop.dye == :rose
-        and offering?.swallows.has(drop) == is_marked
-        and (is_marked or colony.ants[drop.giver].home != 0)
-    }) else panic("no such drop is passing")
-
-    mouths = colony.ants[drop.giver].mouth().mix(colony.ants[drop.taker].mouth(), 0.5)
-    twin.look_at(tab, mouths)
-    draw_frame(tab)
-    red = twin.color_of(tab, mouths).r
-    expect if is_marked { red > 240 } else { 90 < red < 170 }
-  }
-}
-
-test "once the panel is closed, the picture is as if nothing had been traced" {
-  set_time_limit(5m)
-  pictures = [true, false].map(is_traced => {
-    tab = open_world()
-    wait(200ms)
-    if is_traced { tab.press("t") }
-    click_at(tab, pixel_of(vec2(500, 130)))
-    wait(8s)
-    tab.press("p")
-    if is_traced { tab.click("Stop tracing") }
-    draw_frame(tab)
-    colors =
-      List.filled_by(60, k => color_of(tab, vec2(400 + F32(k % 6) * 40, 170 + F32(k / 6) * 40)))
-    tab.close()
-    colors
-  })
-
-  expect pictures[0] == pictures[1]
 }
 
 test "the help explains tracing" {

@@ -80,6 +80,23 @@ pub fn Twin.is_clear(self, place: Vec2, except: [Int]) -> Bool {
   true
 }
 
+pub fn find_ant(twin: Twin, is_wanted: fn(Size, Ant) -> Bool) -> Size {
+  for id, ant in twin.session.colony.ants {
+    if is_wanted(id, ant) { return id }
+  }
+
+  panic("there's no such ant")
+}
+
+// Opens the page, and pauses it and its twin after this long.
+pub fn paused_after(time: Duration) -> (BrowserTab, Twin) {
+  tab = open_world()
+  wait(time)
+  var twin = Twin()
+  twin.catch_up(tab)
+  (tab, twin)
+}
+
 // Rose is traced from beside the west gate. Returns the page and its twin, paused after this long.
 pub fn traced_for(time: Duration) -> (BrowserTab, Twin) {
   tab = open_world()
