@@ -1,10 +1,14 @@
-// Tests of how much of the world the page shows, and of "Show all".
+// Tests of which part of the world the page shows, as the viewer drags, zooms or asks to see it
+// all.
 import shading { Vec2, vec2 }
 import test_tabs { BoundingBox, BrowserTab, css, wait }
 import ./colony/land
 import ./colony/nest
-import ./looking { Pointer, click_at, drag, is_within, open_window, touch_at }
+import ./looking {
+  Pointer, click_at, drag, draw_frame, dye_near, is_within, open_window, open_world, touch_at,
+}
 import ./page/tallies { place_of }
+import ./rules/drops { Dye }
 
 with test_tabs
 
@@ -137,4 +141,19 @@ test "a drag moves the picture as far as the mouse goes, unless it starts on the
   wait(200ms)
   expect moved_by_drag(tab, vec2(1160, 60), vec2(1000, 300)) == vec2(0, 0)
   expect moved_by_drag(tab, vec2(1160, 200), vec2(1000, 300)) == vec2(-160, 100)
+}
+
+test "zooming in and dragging show the nursery close up" {
+  set_time_limit(5m)
+  tab = open_world()
+  wait(200ms)
+  expect tab.is_disabled("Zoom out")
+  tab.click("Zoom in")
+  drag(tab, vec2(400, 400), vec2(400, 150))
+  draw_frame(tab)
+
+  // The window now shows the world from (400, 500) to (1200, 1000), at twice the size.
+  in_picture = (nest.chambers[7].center - vec2(400, 500)) * 2
+  expect dye_near(tab, in_picture, 48) == Dye.gold
+  expect tab.is_enabled("Zoom out")
 }
