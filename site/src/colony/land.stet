@@ -2,8 +2,10 @@
 // a strip of meadow runs back to the horizon.
 import shading { Vec2, clamp, vec2 }
 
+// style.css works out --world-width and its shares from these two, so it must match.
 pub const width: F32 = 1600
 pub const height: F32 = 1000
+
 pub const horizon: F32 = 140
 pub const surface: F32 = 225
 

@@ -30,6 +30,7 @@ pub const chambers: List<Chamber> = [
   oval(:crowd, 1222, 886, 155, 52, 0.03),
 ]
 
+// style.css keeps the chart clear of the east gate by --beside-gate, which must match.
 pub const tunnels: List<Tunnel> = [
   entrance(565, 0),
   entrance(1035, 1),

@@ -4,6 +4,7 @@ import shading { Vec2, exp }
 import extra/gestures { Motion }
 import ./viewpoint { Viewpoint }
 
+// style.css leaves room for an ant at this scale, by --clear-of-ant.
 const close_up_pixels_per_unit: F32 = 4.5
 
 type Shot = still | closing_in | tracking | pulling_back

@@ -10,6 +10,10 @@ import ../rules/drops { Dye }
 const ticks_between_checks = 2 * ticks_per_second
 const low_on_drops = 900
 
+// Its drips fall at least this far inside the world. style.css keeps the title and the chart out of
+// their way by --beside-pipettes, which must match.
+const least_from_edge: F32 = 290
+
 // A dye stays on each side for long enough to reach the deepest chambers.
 const ticks_per_dye = 220 * ticks_per_second
 
@@ -17,7 +21,7 @@ pub fn top_up(edit colony: Colony) {
   if colony.tick % ticks_between_checks != 0 { return }
   for is_east in [false, true] {
     if drops_on_side(colony, is_east) >= low_on_drops { continue }
-    from_edge = 290 + random(2 * colony.tick) * 160
+    from_edge = least_from_edge + random(2 * colony.tick) * 160
     x = if is_east { land.width - from_edge } else { from_edge }
     y = land.horizon + random(2 * colony.tick + 1) * (land.surface - land.horizon)
     colony.drip(vec2(x, y), dye_in_season(colony.tick, is_east))

@@ -13,8 +13,13 @@ const closest: F32 = 9
 const queen_foot: F32 = 882
 const nest_foot: F32 = 950
 
-// In a short window, the title or a folded trace takes this many CSS pixels at the top.
+// In a short window, the title or a folded trace takes this many CSS pixels at the top. Their
+// sizes are in style.css, which keeps the card below them by --below-title.
 const title_height: F32 = 56
+
+// In a tall window, a followed ant is kept this share of its height above the middle. style.css
+// keeps her card below her by --down-to-ant, which must match.
+const lift_when_tall: F32 = 0.15
 
 // The band of the window that the world is fitted to, in CSS pixels. The picture goes on beyond it.
 data Frame { top: F32, height: F32 }
@@ -90,7 +95,7 @@ pub fn Viewpoint.shows(self, at: Vec2) -> Bool {
 
 // Where to aim so that a place is clear of the panels. In a tall window they cover the lower part.
 pub fn Viewpoint.aim_for(self, at: Vec2) -> Vec2 {
-  if @window.y > @window.x { at + vec2(0, @camera().size.y * 0.15) } else { at }
+  if @window.y > @window.x { at + vec2(0, @camera().size.y * lift_when_tall) } else { at }
 }
 
 pub fn Viewpoint.move(edit self, motion: Motion) {
