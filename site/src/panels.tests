@@ -157,7 +157,7 @@ test "the panel and an ant's card give the trace's numbers, and Escape leaves th
   for key in ["3", "f"] { tab.press(key) }
   twin.session.grant(:follow_drop)
   wait(200ms)
-  holder = twin.session.colony.ants[twin.session.followed else panic("nobody is followed")]
+  holder = twin.session.colony.ants[twin.session.followed_ant else panic("nobody is followed")]
   marked = twin.session.offering.map(offering => offering.marked_in(holder)) else 0
   expect marked > 1 and tab.texts(css(".marked")) == ["{marked} marked drops"]
   expect tab.has_text(css(".story"), "One rose drop")

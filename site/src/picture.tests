@@ -206,7 +206,7 @@ test "a followed drop leaves a thread where it has been" {
   for wish in [Wish.choose(:rose), :follow_drop] { twin.session.grant(wish) }
   wait(2s)
   twin.catch_up(tab)
-  trail = twin.session.tracer?.trail else panic("no drop is followed")
+  trail = twin.session.followed_drop?.trail else panic("no drop is followed")
   twin.look_at(tab, trail[2])
   draw_frame(tab)
 

@@ -36,7 +36,7 @@ test "wherever an ant's body is drawn, a tap follows her or an ant who overlaps 
     session.grant(:let_go)
     session.viewpoint.glide(place, 9, 1)
     session.grant(:tap(800, 500))
-    followed = session.followed else panic("the tap missed a {caste.name}")
+    followed = session.followed_ant else panic("the tap missed a {caste.name}")
     expect followed == id or cover_at(session, followed, place, 5) > 0
     taps += 1
   }

@@ -5,7 +5,7 @@ import gpu
 import graphics { Fragment, Frame, RenderPass, Texture }
 import shading { Camera2d, Rgb, black, transparent }
 import ../colony/time { tick_seconds, ticks_per_second }
-import ../colony/tracer { Tracer }
+import ../colony/followed_drop { FollowedDrop }
 import ../page/session { Session }
 import ./beads
 import ./figure { Figure }
@@ -45,7 +45,10 @@ pub fn draw(canvas: HTMLCanvasElement, session: Session) {
     outdoors.draw_grass(edit pass, lens)
     puddles.draw(edit pass, pools, lens)
     figure.draw(edit pass, figures, lens)
-    if session.followed is some(id) { draw_followed(edit pass, ants[id], session.tracer, lens) }
+    if session.followed_ant is some(id) {
+      draw_followed(edit pass, ants[id], session.followed_drop, lens)
+    }
+
     shine.draw(edit pass, lights, lens)
     beads.draw(edit pass, colony.swallows, marked_swallows, ants, lens)
     seals.draw(edit pass, colony, lens)
@@ -66,9 +69,9 @@ fn lens_for(session: Session, frame: Frame) -> Lens {
 }
 
 // She's drawn a second time, so that nothing can hide her, and an offering dims her less.
-fn draw_followed(edit pass: RenderPass, ant: Figure, tracer: Tracer?, lens: Lens) {
+fn draw_followed(edit pass: RenderPass, ant: Figure, drop: FollowedDrop?, lens: Lens) {
   spotlight.draw(edit pass, ant, lens)
-  if tracer is some(drop) { thread.draw(edit pass, drop, lens) }
+  if drop is some(followed) { thread.draw(edit pass, followed, lens) }
   figure.draw(edit pass, gpu.Buffer.of([ant]), Lens { ..lens, brightness: lens.brightness.sqrt() })
 }
 

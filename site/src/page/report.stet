@@ -50,11 +50,11 @@ pub fn Report.of(session: Session) -> Report {
     history: session.history,
     arrivals: history.arrivals(session.colony),
     accounts: Dye.all.map(dye => census.account(session.colony, dye)),
-    followed: session.followed.map(id => Followed {
+    followed: session.followed_ant.map(id => Followed {
       ant: session.colony.ants[id],
       belly: session.colony.drops_in(id),
       marked: session.offering.map(offering => offering.marked_in(session.colony.ants[id])),
-      story: session.tracer.map(drop => Story {
+      story: session.followed_drop.map(drop => Story {
         dye: drop.dye,
         mouths: drop.mouths,
         is_digested: drop.is_digested,

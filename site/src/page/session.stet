@@ -6,7 +6,7 @@ import ../colony/land
 import ../colony/nest
 import ../colony/offering { Offering }
 import ../colony/time { ticks_per_second }
-import ../colony/tracer { Tracer }
+import ../colony/followed_drop { FollowedDrop }
 import ../draw/figure { Figure }
 import ../rules/drops { Dye }
 import ./director { Director }
@@ -39,16 +39,17 @@ pub type Wish =
   | toggle(Pace)
   | start_over
 
-// `unspent` is the part of a tick that has gone by since the last one, and `followed` is an ant.
-// The viewer's next drip becomes the `offering` if it `awaits_offering`.
+// `unspent` is the part of a tick that has gone by since the last one. To trace is to watch all
+// of an `offering`, which the viewer's next drip becomes if it `awaits_offering`. To follow is to
+// keep the camera on one ant, or on whoever holds one drop.
 pub type Session {
   pub readonly colony: Colony,
   pub viewpoint: Viewpoint,
   pub readonly unspent: F64 = 0,
   pub readonly dye: Dye = :gold,
   pub readonly is_refilling: Bool = true,
-  pub readonly followed: Size? = none,
-  pub readonly tracer: Tracer? = none,
+  pub readonly followed_ant: Size? = none,
+  pub readonly followed_drop: FollowedDrop? = none,
   pub readonly awaits_offering: Bool = false,
   pub readonly offering: Offering? = none,
   pub readonly history: History = History {},
@@ -61,7 +62,7 @@ pub type Session {
   claim if @offering is some(offering) { offering.marks.agree_with(@colony.ledger) }
 
   // A followed drop is only marked while its offering is traced.
-  claim if @tracer is some(tracer) and tracer.is_marked { @offering?.marks.dye == tracer.dye }
+  claim if @followed_drop is some(drop) and drop.is_marked { @offering?.marks.dye == drop.dye }
 
 pub fn Session.new(viewpoint: Viewpoint, seed: Int = 1) -> Session {
   Session { colony: Colony(seed), viewpoint, seed }
@@ -173,23 +174,28 @@ fn Session.take_back(edit self) {
 
 fn Session.end_trace(edit self) {
   @offering = none
-  if edit @tracer is some(tracer) { tracer.unmark() }
+  if edit @followed_drop is some(drop) { drop.unmark() }
 }
 
 fn Session.follow(edit self, ant: Size) {
-  (@followed, @tracer) = (ant, none)
+  (@followed_ant, @followed_drop) = (ant, none)
   @director.close_in(@viewpoint)
 }
 
 fn Session.follow_drop(edit self) {
-  marked = if @offering is some(offering) { Tracer.begin_marked(@colony, offering) } else { none }
-  tracer = (marked else Tracer.begin(@colony, @dye)) else return
-  @follow(tracer.holder)
-  @tracer = tracer
+  marked = if @offering is some(offering) {
+    FollowedDrop.begin_marked(@colony, offering)
+  } else {
+    none
+  }
+
+  drop = (marked else FollowedDrop.begin(@colony, @dye)) else return
+  @follow(drop.holder)
+  @followed_drop = drop
 }
 
 fn Session.let_go(edit self) {
-  (@followed, @tracer) = (none, none)
+  (@followed_ant, @followed_drop) = (none, none)
   @director.pull_back()
 }
 
@@ -210,7 +216,7 @@ pub fn Session.advance(edit self, seconds: F64) {
     @unspent -= 1
   }
 
-  subject = @followed.map(id => @viewpoint.aim_for(@colony.ants[id].seen_at(F32(@unspent))))
+  subject = @followed_ant.map(id => @viewpoint.aim_for(@colony.ants[id].seen_at(F32(@unspent))))
   @director.aim(edit @viewpoint, subject, seconds * max(@pace.factor, 1))
 }
 
@@ -219,8 +225,8 @@ fn Session.tick(edit self) {
   if @is_refilling { keeper.top_up(edit @colony) }
   @colony.step()
   if edit @offering is some(offering) { offering.watch(@colony) }
-  if edit @tracer is some(tracer) {
-    tracer.watch(@colony, offering: @offering)
-    @followed = tracer.holder
+  if edit @followed_drop is some(drop) {
+    drop.watch(@colony, offering: @offering)
+    @followed_ant = drop.holder
   }
 }

@@ -16,7 +16,7 @@ fn tap_a_porter(edit session: Session) -> Size {
     else panic("there are no porters")
   at = session.colony.ants[id].body.at
   session.grant(:tap(at.x, at.y))
-  session.followed else panic("the tap missed")
+  session.followed_ant else panic("the tap missed")
 }
 
 test "the camera closes in on a tapped ant, and goes back when she's let go" {
@@ -28,7 +28,7 @@ test "the camera closes in on a tapped ant, and goes back when she's let go" {
 
   session.grant(:let_go)
   watch(edit session, 4)
-  expect session.followed is none
+  expect session.followed_ant is none
   expect middle_of(session) == vec2(800, 500) and not session.viewpoint.can_zoom_out()
 }
 
@@ -41,7 +41,7 @@ test "close up, a tap on the head of the queen or of a forager outside follows h
   body = session.colony.ants[id].body
   session.viewpoint.glide(body.at + body.facing * caste.size * 2.85, 4.5, 1)
   session.grant(:tap(800, 500))
-  expect session.followed == id and session.colony.meadow.drips.is_empty()
+  expect session.followed_ant == id and session.colony.meadow.drips.is_empty()
 }
 
 test "a drag takes the camera back from the ant" {
@@ -66,14 +66,14 @@ test "the camera stays on an ant as the viewer zooms out, until it's all the way
   session.grant(:zoom(0.5))
   watch(edit session, 2)
   expect middle_of(session) == vec2(800, 500) and not session.viewpoint.can_zoom_out()
-  expect session.followed == id
+  expect session.followed_ant == id
 }
 
 test "a tap on bare soil pours nothing, and lets the ant go" {
   var session = new_session()
   _ = tap_a_porter(edit session)
   session.grant(:tap(800, 300))
-  expect session.followed is none and session.colony.meadow.drips.is_empty()
+  expect session.followed_ant is none and session.colony.meadow.drips.is_empty()
 }
 
 test "time stands still when it's paused, and runs at four times the rate when it's sped up" {
@@ -97,7 +97,7 @@ test "a new colony has its chambers sealed again, and nobody is followed" {
   watch(edit session, 2)
   session.grant(:start_over)
   expect session.colony.sealed_chambers().size == 6
-  expect session.followed is none and not session.viewpoint.can_zoom_out()
+  expect session.followed_ant is none and not session.viewpoint.can_zoom_out()
 }
 
 test "watching the ants doesn't change what they do" {
@@ -117,13 +117,13 @@ test "the camera stays with a drop to its end, and the colony is none the wiser"
   watch(edit watched, 5)
   watched.grant(:follow_drop)
   var seconds = 5
-  while watched.tracer is some(tracer) and not tracer.is_digested {
-    expect seconds < 300 and watched.followed == tracer.holder
+  while watched.followed_drop is some(drop) and not drop.is_digested {
+    expect seconds < 300 and watched.followed_ant == drop.holder
     watch(edit watched, 1)
     seconds += 1
   }
 
-  expect (watched.tracer?.mouths.size else 0) >= 3
+  expect (watched.followed_drop?.mouths.size else 0) >= 3
   watch(edit watched, 2)
   watch(edit ignored, seconds + 2)
   expect watched.colony.ants == ignored.colony.ants

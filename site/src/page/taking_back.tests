@@ -119,7 +119,7 @@ test "taking back a traced drip ends its trace, and takes just what it would hav
   ask(edit traced, [:follow_drop, :take_back])
   ask(edit plain, [:take_back])
   expect traced.offering is none and not traced.awaits_offering
-  expect traced.tracer?.is_marked == false
+  expect traced.followed_drop?.is_marked == false
 
   watch(edit traced, 2)
   watch(edit plain, 2)

@@ -177,17 +177,17 @@ test "a marked drop is followed whichever syrup is chosen, and that leaves the s
   watch(edit followed, 30)
   ask(edit followed, [:choose(:blue), :follow_drop])
   var ticks = 30 * 30
-  while ticks < 280 * 30 and followed.tracer is some(tracer) and not tracer.is_digested {
-    expect tracer.dye == :rose and followed.followed == tracer.holder
-    holder = followed.colony.ants[tracer.holder]
+  while ticks < 280 * 30 and followed.followed_drop is some(drop) and not drop.is_digested {
+    expect drop.dye == :rose and followed.followed_ant == drop.holder
+    holder = followed.colony.ants[drop.holder]
     expect followed.offering is some(offering) and offering.marked_in(holder) > 0
     watch(edit followed, 1.0 / 30)
     ticks += 1
   }
 
-  expect (followed.tracer?.mouths.size else 0) >= 3
+  expect (followed.followed_drop?.mouths.size else 0) >= 3
   ask(edit followed, [:let_go])
-  expect followed.tracer is none
+  expect followed.followed_drop is none
   watch(edit followed, 300 - F64(ticks) / 30)
   watch(edit ignored, 300)
   expect panel(followed) == panel(ignored) and panel(followed).seconds == 300
@@ -199,7 +199,7 @@ test "while no ant holds a marked drop, an ordinary one is followed" {
   var plain = copy session
   ask(edit plain, [:end_trace, :choose(:blue), :follow_drop])
   ask(edit session, [:choose(:blue), :follow_drop])
-  expect session.tracer is not none and session.tracer == plain.tracer
+  expect session.followed_drop is not none and session.followed_drop == plain.followed_drop
 }
 
 test "when a trace ends, its followed drop goes on as an ordinary one" {
@@ -209,7 +209,7 @@ test "when a trace ends, its followed drop goes on as an ordinary one" {
 
   // The camera stays put until time passes, so a tap still lands where it's aimed.
   ask(edit session, [:follow_drop])
-  before = copy session.tracer else panic("no drop is followed")
+  before = copy session.followed_drop else panic("no drop is followed")
   next = each(some(Dye.blue), some(Dye.rose), none)
   if next is some(dye) {
     ask(edit session, [:choose(dye), :trace_next, far_left])
@@ -224,13 +224,13 @@ test "when a trace ends, its followed drop goes on as an ordinary one" {
 
   for _ in 0..120 * 30 {
     watch(edit session, 1.0 / 30)
-    tracer = session.tracer else panic("it was dropped")
-    expect tracer.dye == :rose and not tracer.is_marked and tracer.mouths.starts_with(before.mouths)
-    if tracer.is_digested { break }
-    expect session.colony.drops_in(tracer.holder).rose > 0
+    drop = session.followed_drop else panic("it was dropped")
+    expect drop.dye == :rose and not drop.is_marked and drop.mouths.starts_with(before.mouths)
+    if drop.is_digested { break }
+    expect session.colony.drops_in(drop.holder).rose > 0
   }
 
-  expect before.is_marked and (session.tracer?.mouths.size else 0) > before.mouths.size
+  expect before.is_marked and (session.followed_drop?.mouths.size else 0) > before.mouths.size
 }
 
 // Gold is poured in the west after these wishes, and a drop is followed from 10 seconds to 120.
@@ -251,13 +251,13 @@ test "a traced drip of gold spreads just so, and its followed drop is in a fourt
   expect found.reach == Reach { reached: 795, out_of: 2139 }
   expect (found.first_jar, found.first_larva, found.first_queen) == (91, 44, 98)
 
-  drop = session.tracer else panic("no drop is followed")
+  drop = session.followed_drop else panic("no drop is followed")
   expect drop.mouths == [:forager, :porter, :worker, :worker] and not drop.is_digested
 }
 
 test "untraced, the same drip gives the same counts, and its followed drop is digested" {
   set_time_limit(2m)
-  drop = gold_followed([]).tracer else panic("no drop is followed")
+  drop = gold_followed([]).followed_drop else panic("no drop is followed")
   expect drop.dye == :gold and drop.is_digested
   expect drop.mouths == [:forager, :porter, :worker, :worker, :worker, :worker]
 }

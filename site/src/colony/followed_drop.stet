@@ -1,7 +1,7 @@
 // Follows one drop from mouth to mouth, until it's digested. It only watches the colony.
 //
 // Drops of one dye are all alike, so any of them can stand for the one that's followed. Whenever
-// one leaves the holder, the tracer is free to choose whether that was it, unless it was her last.
+// one leaves the holder, the page is free to choose whether that was it, unless it was her last.
 // It chooses so as to keep the story moving. For a marked drop, only marked ones can stand.
 import shading { Vec2 }
 import ../rules/drops { Dye }
@@ -17,7 +17,7 @@ const trail_spacing: F32 = 4
 const longest_trail = 1500
 
 // `mouths` has the caste of each ant that has held the drop, and `holder` is the last of them.
-pub type Tracer {
+pub type FollowedDrop {
   pub readonly dye: Dye,
   pub readonly holder: Size,
   pub readonly mouths: List<Caste>,
@@ -30,7 +30,7 @@ pub type Tracer {
 
 // Starts with a forager who's at a puddle or bringing a load home, or else with whoever has most to
 // give. It's none if nobody has a drop.
-pub fn Tracer.begin(colony: Colony, favorite: Dye) -> Tracer? {
+pub fn FollowedDrop.begin(colony: Colony, favorite: Dye) -> FollowedDrop? {
   ids = List.filled_by(colony.ants.size, id => Size(id))
   holder = try ids.filter(id => colony.drops_in(id).total() > 0).max_by(id => {
     (ant, drops) = (colony.ants[id], colony.drops_in(id))
@@ -45,16 +45,16 @@ pub fn Tracer.begin(colony: Colony, favorite: Dye) -> Tracer? {
     try Dye.all.max_by(dye => drops.count(dye))
   }
 
-  Tracer { dye, holder, mouths: [colony.ants[holder].caste], held_since: colony.tick }
+  FollowedDrop { dye, holder, mouths: [colony.ants[holder].caste], held_since: colony.tick }
 }
 
 // The same for one of an offering's marked drops. It's none if no ant has one.
-pub fn Tracer.begin_marked(colony: Colony, offering: Offering) -> Tracer? {
+pub fn FollowedDrop.begin_marked(colony: Colony, offering: Offering) -> FollowedDrop? {
   claim (result is none) == colony.ants.all(ant => offering.marked_in(ant) == 0)
-  claim if result is some(tracer) {
-    tracer.is_marked
-      and tracer.dye == offering.marks.dye
-      and offering.marked_in(colony.ants[tracer.holder]) > 0
+  claim if result is some(drop) {
+    drop.is_marked
+      and drop.dye == offering.marks.dye
+      and offering.marked_in(colony.ants[drop.holder]) > 0
   }
 
   ids = List.filled_by(colony.ants.size, id => Size(id))
@@ -63,7 +63,7 @@ pub fn Tracer.begin_marked(colony: Colony, offering: Offering) -> Tracer? {
     (is_bringing_home(ant), ant.caste.can_walk(), offering.marked_in(ant))
   })
 
-  Tracer {
+  FollowedDrop {
     dye: offering.marks.dye,
     holder,
     mouths: [colony.ants[holder].caste],
@@ -77,10 +77,10 @@ fn is_bringing_home(ant: Ant) -> Bool {
 }
 
 // Once its offering is no longer traced, it goes on as an ordinary drop.
-pub fn Tracer.unmark(edit self) { @is_marked = false }
+pub fn FollowedDrop.unmark(edit self) { @is_marked = false }
 
 // Call this after each of the colony's ticks, once any offering has watched it.
-pub fn Tracer.watch(edit self, colony: Colony, offering: Offering? = none) {
+pub fn FollowedDrop.watch(edit self, colony: Colony, offering: Offering? = none) {
   // It only changes mouths as its holder gives a drop of its dye and the next takes one, and only
   // ends with one that its holder digests.
   claim @dye == old @dye
@@ -127,7 +127,7 @@ pub fn Tracer.watch(edit self, colony: Colony, offering: Offering? = none) {
 // A forager saves it for a porter, who'll take it deeper.
 fn is_a_good_turn(giver: Caste, taker: Caste) -> Bool { giver != :forager or taker == :porter }
 
-fn Tracer.goes(self, colony: Colony, offering: Offering?, is_wanted: Bool) -> Bool {
+fn FollowedDrop.goes(self, colony: Colony, offering: Offering?, is_wanted: Bool) -> Bool {
   alike = if @is_marked and offering is some(traced) {
     traced.marked_in(colony.ants[@holder])
   } else {
@@ -138,7 +138,7 @@ fn Tracer.goes(self, colony: Colony, offering: Offering?, is_wanted: Bool) -> Bo
   (is_wanted and has_rested) or alike == 0
 }
 
-fn Tracer.extend_trail(edit self, at: Vec2) {
+fn FollowedDrop.extend_trail(edit self, at: Vec2) {
   if @trail.last() is some(last) and (at - last).length() < trail_spacing { return }
   if @trail.size == longest_trail { _ = @trail.remove(0) }
   @trail.push(at)
