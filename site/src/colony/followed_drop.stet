@@ -4,7 +4,7 @@
 // one leaves the holder, the page is free to choose whether that was it, unless it was her last.
 // It chooses so as to keep the story moving. For a marked drop, only marked ones can stand.
 import shading { Vec2 }
-import ../rules/drops { Dye }
+import ../rules/drops { Drops, Dye }
 import ./ant { Ant }
 import ./caste { Caste }
 import ./colony { Colony, Digestion }
@@ -29,47 +29,50 @@ pub type FollowedDrop {
 }
 
 // Starts with a forager who's at a puddle or bringing a load home, or else with whoever has most to
-// give. It's none if nobody has a drop.
-pub fn FollowedDrop.begin(colony: Colony, favorite: Dye) -> FollowedDrop? {
+// give. It's one of the offering's marked drops if any ant has one, and none if nobody has a drop.
+pub fn FollowedDrop.begin(
+  colony: Colony,
+  favorite: Dye,
+  offering: Offering? = none,
+) -> FollowedDrop? {
+  claim (result?.is_marked == true)
+    == (offering is some(traced) and not colony.ants.all(ant => traced.marked_in(ant) == 0))
+  claim if result is some(drop) and drop.is_marked and offering is some(traced) {
+    drop.dye == traced.marks.dye and traced.marked_in(colony.ants[drop.holder]) > 0
+  }
+
+  is_marked = offering is some(traced) and colony.ants.any(ant => traced.marked_in(ant) > 0)
+  marked_by = if is_marked { offering } else { none }
   ids = List.filled_by(colony.ants.size, id => Size(id))
-  holder = try ids.filter(id => colony.drops_in(id).total() > 0).max_by(id => {
-    (ant, drops) = (colony.ants[id], colony.drops_in(id))
+  holder = try ids.filter(id => candidates(colony, marked_by, id).total() > 0).max_by(id => {
+    (ant, drops) = (colony.ants[id], candidates(colony, marked_by, id))
     is_inbound = is_bringing_home(ant)
     (is_inbound, is_inbound and drops.count(favorite) > 0, ant.caste.can_walk(), drops.total())
   })
 
-  drops = colony.drops_in(holder)
+  drops = candidates(colony, marked_by, holder)
   dye = if drops.count(favorite) > 0 {
     favorite
   } else {
     try Dye.all.max_by(dye => drops.count(dye))
   }
 
-  FollowedDrop { dye, holder, mouths: [colony.ants[holder].caste], held_since: colony.tick }
-}
-
-// The same for one of an offering's marked drops. It's none if no ant has one.
-pub fn FollowedDrop.begin_marked(colony: Colony, offering: Offering) -> FollowedDrop? {
-  claim (result is none) == colony.ants.all(ant => offering.marked_in(ant) == 0)
-  claim if result is some(drop) {
-    drop.is_marked
-      and drop.dye == offering.marks.dye
-      and offering.marked_in(colony.ants[drop.holder]) > 0
-  }
-
-  ids = List.filled_by(colony.ants.size, id => Size(id))
-  holder = try ids.filter(id => offering.marked_in(colony.ants[id]) > 0).max_by(id => {
-    ant = colony.ants[id]
-    (is_bringing_home(ant), ant.caste.can_walk(), offering.marked_in(ant))
-  })
-
   FollowedDrop {
-    dye: offering.marks.dye,
+    dye,
     holder,
     mouths: [colony.ants[holder].caste],
-    is_marked: true,
+    is_marked,
     held_since: colony.tick,
   }
+}
+
+// Those of an ant's drops that can stand for one that's `marked_by` an offering, or for a plain
+// one.
+fn candidates(colony: Colony, marked_by: Offering?, ant: Size) -> Drops {
+  offering = marked_by else return colony.drops_in(ant)
+  var marked = Drops {}
+  marked.add(offering.marks.dye, offering.marked_in(colony.ants[ant]))
+  marked
 }
 
 fn is_bringing_home(ant: Ant) -> Bool {
@@ -104,11 +107,12 @@ pub fn FollowedDrop.watch(edit self, colony: Colony, offering: Offering? = none)
   }
 
   if @is_digested { return }
+  marked_by = if @is_marked { offering } else { none }
   for drop in colony.swallows {
     if drop.age > 0 or drop.giver != @holder or drop.dye != @dye { continue }
-    if @is_marked and offering is some(traced) and not traced.swallows.has(drop) { continue }
+    if marked_by?.swallows.has(drop) == false { continue }
     taker = colony.ants[drop.taker]
-    if @goes(colony, offering, is_a_good_turn(colony.ants[@holder].caste, taker.caste)) {
+    if @goes(colony, marked_by, is_a_good_turn(colony.ants[@holder].caste, taker.caste)) {
       (@holder, @held_since) = (drop.taker, colony.tick)
       @mouths.push(taker.caste)
       @handoffs.push(taker.mouth())
@@ -116,9 +120,9 @@ pub fn FollowedDrop.watch(edit self, colony: Colony, offering: Offering? = none)
   }
 
   holder = colony.ants[@holder]
-  could_be_it = if @is_marked and offering is some(traced) { traced.has_fed(holder) } else { true }
+  could_be_it = marked_by?.has_fed(holder) else true
   if could_be_it and colony.digestions.has(Digestion { eater: @holder, dye: @dye }) {
-    @is_digested = @goes(colony, offering, holder.caste is not :forager | :porter)
+    @is_digested = @goes(colony, marked_by, holder.caste is not :forager | :porter)
   }
 
   @extend_trail(holder.body.at)
@@ -127,15 +131,10 @@ pub fn FollowedDrop.watch(edit self, colony: Colony, offering: Offering? = none)
 // A forager saves it for a porter, who'll take it deeper.
 fn is_a_good_turn(giver: Caste, taker: Caste) -> Bool { giver != :forager or taker == :porter }
 
-fn FollowedDrop.goes(self, colony: Colony, offering: Offering?, is_wanted: Bool) -> Bool {
-  alike = if @is_marked and offering is some(traced) {
-    traced.marked_in(colony.ants[@holder])
-  } else {
-    colony.drops_in(@holder).count(@dye)
-  }
-
+// Whether it was the drop that just left its holder, as it has to be if she has no other.
+fn FollowedDrop.goes(self, colony: Colony, marked_by: Offering?, is_wanted: Bool) -> Bool {
   has_rested = colony.tick - @held_since >= ticks_to_rest
-  (is_wanted and has_rested) or alike == 0
+  (is_wanted and has_rested) or candidates(colony, marked_by, @holder).count(@dye) == 0
 }
 
 fn FollowedDrop.extend_trail(edit self, at: Vec2) {

@@ -45,9 +45,11 @@ test "a marked drop is always in an ant who has a mark, and only moves or ends a
   var colony = Colony(1)
   var offering = Offering.of_next_drip(colony, :rose)
   var drops = List<FollowedDrop>()
-  expect FollowedDrop.begin_marked(colony, offering) is none
+  expect FollowedDrop.begin(colony, :blue, offering: offering)?.is_marked == false
   for tick in 0..240 * ticks_per_second {
-    if tick % 60 == 0 and FollowedDrop.begin_marked(colony, offering) is some(drop) {
+    if tick % 60 == 0
+        and FollowedDrop.begin(colony, :blue, offering: offering) is some(drop)
+        and drop.is_marked {
       drops.push(drop)
     }
 

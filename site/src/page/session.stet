@@ -183,13 +183,7 @@ fn Session.follow(edit self, ant: Size) {
 }
 
 fn Session.follow_drop(edit self) {
-  marked = if @offering is some(offering) {
-    FollowedDrop.begin_marked(@colony, offering)
-  } else {
-    none
-  }
-
-  drop = (marked else FollowedDrop.begin(@colony, @dye)) else return
+  drop = FollowedDrop.begin(@colony, @dye, offering: @offering) else return
   @follow(drop.holder)
   @followed_drop = drop
 }
