@@ -54,12 +54,16 @@ pub type Session {
   pub readonly offering: Offering? = none,
   pub readonly history: History = History {},
   pub readonly pace: Pace = :normal,
+  // Whether the offering is the viewer's last drip, so that taking that back ends its trace.
   is_last_drip_traced: Bool = false,
   seed: Int,
   director: Director = Director(),
 }
   // Every mark is on a real drop.
   claim if @offering is some(offering) { offering.marks.agree_with(@colony.ledger) }
+
+  // No drip counts as traced once its trace has ended.
+  claim if @is_last_drip_traced { @offering is not none }
 
   // A followed drop is only marked while its offering is traced.
   claim if @followed_drop is some(drop) and drop.is_marked { @offering?.marks.dye == drop.dye }
@@ -147,12 +151,12 @@ fn Session.drip_in_view(edit self) {
 }
 
 fn Session.pour(edit self, at: Vec2) {
-  @is_last_drip_traced = @awaits_offering
   if @awaits_offering {
     @end_trace()
-    (@offering, @awaits_offering) = (Offering.of_next_drip(@colony, @dye), false)
+    @offering = Offering.of_next_drip(@colony, @dye)
   }
 
+  (@is_last_drip_traced, @awaits_offering) = (@awaits_offering, false)
   @colony.drip(at, @dye, is_viewers: true)
 }
 
@@ -173,7 +177,7 @@ fn Session.take_back(edit self) {
 }
 
 fn Session.end_trace(edit self) {
-  @offering = none
+  (@offering, @is_last_drip_traced) = (none, false)
   if edit @followed_drop is some(drop) { drop.unmark() }
 }
 
