@@ -2,9 +2,9 @@
 import shading { vec2 }
 import test_tabs { BrowserTab, becomes_true, css, wait }
 import ./colony/nest
-import ./colony/spread { Spread }
 import ./looking { click_at, counted, open_quiet_world, open_world, pixel_of }
-import ./twin { Twin, belly_of, find_ant, paused_after, traced_for }
+import ./page/session_helpers { panel }
+import ./twin { belly_of, find_ant, paused_after, traced_for }
 
 with test_tabs
 
@@ -97,11 +97,6 @@ test "the chart has a scale for each count, time marks, and a mark where each cr
   expect seconds_ago == [12.0, 6.0]
 }
 
-fn spread_in(twin: Twin) -> Spread {
-  offering = twin.session.offering else panic("nothing is traced")
-  Spread.of(offering, twin.session.colony) else panic("it hasn't landed")
-}
-
 test "T asks for a drip and takes that back, and the panel opens as the next one lands" {
   set_time_limit(5m)
   tab = open_world()
@@ -138,7 +133,7 @@ test "the panel and an ant's card give the trace's numbers, and Escape leaves th
   set_time_limit(5m)
   (tab, paused) = traced_for(90s)
   var twin = paused
-  found = spread_in(twin)
+  found = panel(twin.session)
   expect tab.texts(css(".summary")) == ["{found.seconds} s, {found.reach.reached} reached"]
 
   tab.click("Details")
@@ -172,7 +167,7 @@ test "each open chamber has a label with its count, which stays with it as the c
   var twin = paused
   tab.click("Add a crowd")
   wait(200ms)
-  reached = spread_in(twin).households.map(household => household.reach.reached)
+  reached = panel(twin.session).households.map(household => household.reach.reached)
   labels = tab.texts(css(".tallies li"))
   expect labels.size == 9 and reached[0] > reached[3] > 0
   expect labels[0] == "west hall: {reached[0]} of 162"

@@ -7,7 +7,7 @@ import ./looking {
   brightness, click_at, color_of, counted, draw_frame, dye_near, dye_of, open_quiet_world,
   open_world, pixel_of,
 }
-import ./page/session { Wish }
+import ./page/session_helpers { ask }
 import ./rules/drops { Dye }
 import ./twin { Twin, belly_of, find_ant, paused_after, traced_for }
 
@@ -203,7 +203,7 @@ test "a followed drop leaves a thread where it has been" {
   (tab, paused) = paused_after(7s)
   var twin = paused
   for key in ["1", "f", "p"] { tab.press(key) }
-  for wish in [Wish.choose(:rose), :follow_drop] { twin.session.grant(wish) }
+  ask(edit twin.session, [:choose(:rose), :follow_drop])
   wait(2s)
   twin.catch_up(tab)
   trail = twin.session.followed_drop?.trail else panic("no drop is followed")

@@ -4,9 +4,9 @@ import shading { Vec2, vec2 }
 import test_tabs { BrowserTab, TestColor, css, wait }
 import extra/gestures { Motion }
 import ./colony/ant { Ant }
-import ./colony/census
 import ./looking { click_at, counted, drag, open_world, pixel_of }
-import ./page/session { Session, Wish }
+import ./page/session { Session }
+import ./page/session_helpers { ask, row, watch }
 import ./page/viewpoint { Viewpoint }
 import ./rules/drops { Dye }
 
@@ -21,17 +21,10 @@ pub fn Twin.catch_up(edit self, tab: BrowserTab) {
   tab.press("p")
   wait(300ms)
   shown = counted(tab)
-  while @table() != shown {
+  while Dye.all.map(dye => row(@session, dye)) != shown {
     expect @session.colony.tick < 6000
-    @session.advance(1.0 / 30 + 1e-9)
+    watch(edit @session, 1.0 / 30)
   }
-}
-
-fn Twin.table(self) -> List<List<Int>> {
-  Dye.all.map(dye => {
-    found = census.account(@session.colony, dye)
-    [found.poured, found.in_puddles, found.in_ants, found.in_jars, found.digested].map(n => n)
-  })
 }
 
 // Zooms in on a place by the button and by dragging, until a unit of the world is 4 pixels.
@@ -105,7 +98,7 @@ pub fn traced_for(time: Duration) -> (BrowserTab, Twin) {
   twin.catch_up(tab)
   for key in ["1", "t"] { tab.press(key) }
   click_at(tab, pixel_of(vec2(500, 130)))
-  for wish in [Wish.choose(:rose), :trace_next, :tap(250, 65)] { twin.session.grant(wish) }
+  ask(edit twin.session, [:choose(:rose), :trace_next, :tap(250, 65)])
   tab.press("s")
   wait(time / 4)
   twin.catch_up(tab)

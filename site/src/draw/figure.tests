@@ -1,7 +1,7 @@
 import random
 import ../colony/caste { Caste }
 import ../page/session { Session }
-import ../page/viewpoint { Viewpoint }
+import ../page/session_helpers { session_with, watch }
 
 // How much of a place her shader covers, if a pixel is this many of her own units across.
 fn cover_at(session: Session, id: Size, place: Vec2, pixel: F32) -> F32 {
@@ -14,10 +14,8 @@ fn cover_at(session: Session, id: Size, place: Vec2, pixel: F32) -> F32 {
 // The frame is early in a tick, so an ant who's running is drawn well short of where she is.
 test "wherever an ant's body is drawn, a tap follows her or an ant who overlaps her there" {
   set_time_limit(2m)
-  var session = Session(Viewpoint(1600, 1000))
-  session.grant(:refill(false))
-  session.grant(:tap(500, 100))
-  session.advance(5.003)
+  var session = session_with([:refill(false), :tap(500, 100)])
+  watch(edit session, 5.003)
   colony = copy session.colony
 
   (caste, is_outside) = each(Caste.all.map(caste => (caste, false)) + [(Caste.forager, true)])

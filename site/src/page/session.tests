@@ -1,13 +1,7 @@
 import shading { vec2 }
 import ../colony/caste { Caste }
 import ../colony/census
-
-// The window is the same size as the world, so a tap's pixels are the world's units.
-fn new_session() -> Session { Session(Viewpoint(1600, 1000)) }
-
-fn watch(edit session: Session, seconds: Int) {
-  for _ in 0..seconds * 10 { session.advance(0.1) }
-}
+import ./session_helpers { expect_same_colony, session_with, watch }
 
 fn middle_of(session: Session) -> Vec2 { session.viewpoint.place_under(800, 500) }
 
@@ -20,7 +14,7 @@ fn tap_a_porter(edit session: Session) -> Size {
 }
 
 test "the camera closes in on a tapped ant, and goes back when she's let go" {
-  var session = new_session()
+  var session = session_with([])
   id = tap_a_porter(edit session)
   watch(edit session, 4)
   expect (middle_of(session) - session.colony.ants[id].body.at).length() < 20
@@ -33,7 +27,7 @@ test "the camera closes in on a tapped ant, and goes back when she's let go" {
 }
 
 test "close up, a tap on the head of the queen or of a forager outside follows her" {
-  var session = new_session()
+  var session = session_with([])
   caste = each(Caste.queen, :forager)
   id = session.colony.ants.find_where(
     ant => ant.caste == caste and (caste == :queen or ant.body.chamber is none)
@@ -45,7 +39,7 @@ test "close up, a tap on the head of the queen or of a forager outside follows h
 }
 
 test "a drag takes the camera back from the ant" {
-  var session = new_session()
+  var session = session_with([])
   _ = tap_a_porter(edit session)
   watch(edit session, 2)
   session.grant(:move(Motion { x: 800, y: 500, dx: 300, pointer_count: 1 }))
@@ -55,7 +49,7 @@ test "a drag takes the camera back from the ant" {
 }
 
 test "the camera stays on an ant as the viewer zooms out, until it's all the way out" {
-  var session = new_session()
+  var session = session_with([])
   id = tap_a_porter(edit session)
   watch(edit session, 3)
   for _ in 0..2 { session.grant(:zoom(0.5)) }
@@ -70,14 +64,14 @@ test "the camera stays on an ant as the viewer zooms out, until it's all the way
 }
 
 test "a tap on bare soil pours nothing, and lets the ant go" {
-  var session = new_session()
+  var session = session_with([])
   _ = tap_a_porter(edit session)
   session.grant(:tap(800, 300))
   expect session.followed_ant is none and session.colony.meadow.drips.is_empty()
 }
 
 test "time stands still when it's paused, and runs at four times the rate when it's sped up" {
-  var session = new_session()
+  var session = session_with([])
   watch(edit session, 1)
   expect session.colony.tick == 30
   session.grant(:toggle(:paused))
@@ -91,7 +85,7 @@ test "time stands still when it's paused, and runs at four times the rate when i
 }
 
 test "a new colony has its chambers sealed again, and nobody is followed" {
-  var session = new_session()
+  var session = session_with([])
   session.grant(:add_crowd)
   session.grant(:follow_drop)
   watch(edit session, 2)
@@ -101,19 +95,19 @@ test "a new colony has its chambers sealed again, and nobody is followed" {
 }
 
 test "watching the ants doesn't change what they do" {
-  var watched = new_session(), ignored = new_session()
+  var watched = session_with([]), ignored = session_with([])
   for wish in [Wish.follow_drop, :zoom(2), :let_go, :follow_drop] {
     watched.grant(wish)
     watch(edit watched, 2)
     watch(edit ignored, 2)
   }
 
-  expect watched.colony.ants == ignored.colony.ants
+  expect_same_colony(watched, ignored)
 }
 
 test "the camera stays with a drop to its end, and the colony is none the wiser" {
   set_time_limit(2m)
-  var watched = new_session(), ignored = new_session()
+  var watched = session_with([]), ignored = session_with([])
   watch(edit watched, 5)
   watched.grant(:follow_drop)
   var seconds = 5
@@ -125,12 +119,11 @@ test "the camera stays with a drop to its end, and the colony is none the wiser"
 
   expect (watched.followed_drop?.mouths.size else 0) >= 3
   watch(edit watched, 2)
-  watch(edit ignored, seconds + 2)
-  expect watched.colony.ants == ignored.colony.ants
-  expect watched.colony.ledger == ignored.colony.ledger
+  watch(edit ignored, F64(seconds) + 2)
+  expect_same_colony(watched, ignored)
 }
 
-fn poured_during(edit session: Session, seconds: Int) -> Int {
+fn poured_during(edit session: Session, seconds: F64) -> Int {
   before = session.colony.ledger.poured.total()
   watch(edit session, seconds)
   session.colony.ledger.poured.total() - before
@@ -138,7 +131,7 @@ fn poured_during(edit session: Session, seconds: Int) -> Int {
 
 test "no syrup comes while Refill is off, and it keeps coming once that's on again" {
   set_time_limit(2m)
-  var session = new_session()
+  var session = session_with([])
   session.grant(:refill(false))
   expect poured_during(edit session, 40) == 0
   session.grant(:refill(true))
@@ -147,7 +140,7 @@ test "no syrup comes while Refill is off, and it keeps coming once that's on aga
 
 test "a tap and a key each pour one drip of the chosen syrup" {
   (dye, wish) = (each(Dye.rose, :gold, :blue), each(Wish.drip, :tap(800, 100)))
-  var session = new_session()
+  var session = session_with([])
   var expected = copy session.colony.ledger.poured
   for step in [Wish.refill(false), :choose(dye), wish] { session.grant(step) }
   watch(edit session, 3)
@@ -156,7 +149,7 @@ test "a tap and a key each pour one drip of the chosen syrup" {
 }
 
 test "blue that's poured on a full puddle of gold isn't lost" {
-  var session = new_session()
+  var session = session_with([])
   session.grant(:refill(false))
   for _ in 0..5 { session.grant(:tap(800, 100)) }
   for wish in [Wish.choose(:blue), :tap(800, 100)] { session.grant(wish) }
@@ -172,7 +165,7 @@ test "on a phone, a crowd arrives in the part of the nest that's shown" {
 }
 
 test "the keys open the chamber that's in view, and pour on the meadow above it, as taps can" {
-  var session = new_session()
+  var session = session_with([])
   id = each(8..14)
   center = nest.chambers[id].center
   session.viewpoint.glide(center, 9, 1)
@@ -218,10 +211,10 @@ test "whatever the viewer does, the camera stays on the world and the drops add 
   inputs: [Input; 8],
 ) {
   set_time_limit(5m)
-  var session = new_session()
+  var session = session_with([])
   for input in inputs {
     session.grant(wish_for(input))
-    session.advance(0.1)
+    watch(edit session, 0.1)
     middle = middle_of(session)
     expect -1 < middle.x < 1601 and -1 < middle.y < 1001
   }
@@ -245,7 +238,7 @@ test "wherever the camera has gone, Show all is offered if it would move it, and
   is_phone: Bool,
 ) {
   set_time_limit(5m)
-  var session = new_session()
+  var session = session_with([])
   if is_phone { session.viewpoint.resize(844, 390, toolbar_top: 324) }
   session.grant(:toggle(:paused))
   for look in looks {
@@ -259,7 +252,7 @@ test "wherever the camera has gone, Show all is offered if it would move it, and
       :wait => watch(edit session, 1)
     }
 
-    session.advance(0.1)
+    watch(edit session, 0.1)
     var all = copy session.viewpoint
     all.move(all.zoom_about_middle(0))
     expect session.viewpoint.can_zoom_out() or distance_between(session.viewpoint, all) < 5

@@ -5,38 +5,8 @@ import ../draw/shine
 import ../rules/drops { Drops, Dye }
 import ./history
 import ./session { Session, Wish }
-import ./viewpoint { Viewpoint }
-
-// The window is the same size as the world, so a tap's pixels are the world's units.
-pub const west = Wish.tap(500, 180)
-pub const far_left = Wish.tap(0, 180)
-pub const fall = 24.0 / 30
-
-pub fn session_with(wishes: [Wish]) -> Session {
-  var session = Session(Viewpoint(1600, 1000))
-  ask(edit session, wishes)
-  session
-}
-
-pub fn ask(edit session: Session, wishes: [Wish]) {
-  for wish in wishes { session.grant(wish) }
-}
-
-// The little extra keeps rounding from losing a tick.
-pub fn watch(edit session: Session, seconds: F64) { session.advance(seconds + 1e-9) }
-
-pub fn panel(session: Session) -> Spread {
-  offering = session.offering else panic("nothing is traced")
-  found = Spread.of(offering, session.colony) else panic("it hasn't landed")
-  drops = found.drops
-  expect drops.in_puddles + drops.in_ants + drops.in_jars + drops.digested == 1200
-  found
-}
-
-// A dye's row of "Count every drop".
-pub fn row(session: Session, dye: Dye) -> List<Int> {
-  found = census.account(session.colony, dye)
-  [found.poured, found.in_puddles, found.in_ants, found.in_jars, found.digested]
+import ./session_helpers {
+  ask, expect_same_colony, fall, far_left, panel, row, session_with, watch, west,
 }
 
 // Rose is poured in the west at 31 seconds, after these wishes, and has just landed.
@@ -114,9 +84,7 @@ test "one drip reaches over a thousand ants in five minutes, and the colony is n
   for tick in 1..=300 * 30 {
     watch(edit traced, 1.0 / 30)
     watch(edit plain, 1.0 / 30)
-    (colony, twin) = (traced.colony, plain.colony)
-    expect colony.ants == twin.ants and colony.ledger == twin.ledger
-    expect colony.meadow == twin.meadow and colony.swallows == twin.swallows
+    expect_same_colony(traced, plain)
     if tick % 30 == 0 { panels.push(panel(traced)) }
   }
 

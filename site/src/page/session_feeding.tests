@@ -5,22 +5,17 @@ import ../colony/census
 import ../colony/nest
 import ../rules/drops { Dye }
 import ./session { Session }
-import ./viewpoint { Viewpoint }
+import ./session_helpers { session_with, watch }
 
 // What the chart and the table of drops show.
 data Reading { foragers_out: Int, hungry: Int, in_jars: Int, is_refilling: Bool }
 
 // She has taken a reading at each second so far.
-type Viewer { session: Session, readings: List<Reading> = [] }
-
-// The window is the same size as the world, so a tap's pixels are the world's units.
-fn Viewer.new(seed: Int = 1) -> Viewer {
-  Viewer { session: Session(Viewpoint(1600, 1000), seed: seed) }
-}
+type Viewer { session: Session = session_with([]), readings: List<Reading> = [] }
 
 fn Viewer.watch_until(edit self, second: Int) {
   while @readings.size <= second {
-    if not @readings.is_empty() { @session.advance(1) }
+    if not @readings.is_empty() { watch(edit @session, 1) }
     @readings.push(Reading {
       foragers_out: census.foragers_out(@session.colony),
       hungry: census.hungry(@session.colony),
@@ -47,7 +42,7 @@ fn Viewer.worst_gain(self) -> Int { @gains_in_want().max() else panic("it was ne
 
 test "six crowds are fed before the jars, which then swell, in the first colony and the next" {
   set_time_limit(10m)
-  var viewer = Viewer()
+  var viewer = Viewer {}
   if each(false, true) { viewer.session.grant(:start_over) }
   viewer.open_every_crowd()
   viewer.watch_until(600)
@@ -59,7 +54,7 @@ test "six crowds are fed before the jars, which then swell, in the first colony 
 
 test "after a famine, six crowds are fed before the jars" {
   set_time_limit(10m)
-  var viewer = Viewer()
+  var viewer = Viewer {}
   viewer.session.grant(:refill(false))
   viewer.open_every_crowd()
   viewer.watch_until(480)
@@ -73,7 +68,7 @@ test "after a famine, six crowds are fed before the jars" {
 
 test "with no crowd, the jars swell" {
   set_time_limit(5m)
-  var viewer = Viewer()
+  var viewer = Viewer {}
   viewer.watch_until(360)
   expect 13_000 < viewer.readings[0].in_jars < 13_200
   expect viewer.readings[360].in_jars >= 15_000
@@ -89,7 +84,7 @@ fn Viewer.traffic_after(self, start: Int) -> Int {
 test "a crowd raises a young colony's traffic, in the first colony and the next" {
   set_time_limit(5m)
   (is_next, percent_of_twin) = each((false, 140), (true, 150))
-  var quiet = Viewer()
+  var quiet = Viewer {}
   if is_next { quiet.session.grant(:start_over) }
   quiet.watch_until(120)
   var crowded = copy quiet
@@ -105,7 +100,7 @@ test "a crowd raises a young colony's traffic, in the first colony and the next"
 // Refill is off until `famine_ends`, and `arrivals` has the second at which each crowd comes, if it
 // does. Those in the even places are west of the pantry, and the others east.
 fn watch_crowds(seed: Int, famine_ends: Int, arrivals: [Int?]) -> Viewer {
-  var viewer = Viewer(seed: seed)
+  var viewer = Viewer { session: session_with([], seed: seed) }
   last_change = max(famine_ends, arrivals.filter_map(second => second).max() else 0)
   for second in 0..last_change + 240 {
     viewer.watch_until(second)

@@ -3,7 +3,9 @@ import ../colony/census
 import ../rules/drops { Drops, Dye }
 import ../rules/ledger { Entry }
 import ./session { Session, Wish }
-import ./tracing { ask, fall, far_left, panel, row, session_with, watch, west }
+import ./session_helpers {
+  ask, expect_same_colony, fall, far_left, panel, row, session_with, watch, west,
+}
 
 const at_first = Drops { rose: 9960, gold: 18_434, blue: 9665 }
 
@@ -18,12 +20,6 @@ fn expect_nothing_to_take_back(session: Session) {
   after.grant(:take_back)
   expect not session.can_take_back() and after.offering?.age == session.offering?.age
   expect_same_colony(after, session)
-}
-
-fn expect_same_colony(first: Session, second: Session) {
-  (colony, twin) = (first.colony, second.colony)
-  expect colony.ants == twin.ants and colony.ledger == twin.ledger
-  expect colony.meadow == twin.meadow and colony.swallows == twin.swallows
 }
 
 test "a drip that's taken back at any time in its fall might never have been poured" {
