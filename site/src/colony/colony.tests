@@ -150,7 +150,8 @@ test "through crowds, famine and plenty, ants keep their own bellies and only fo
 
   for dye in Dye.all {
     found = census.account(colony, dye)
-    expect found.in_puddles + found.in_ants + found.in_jars + found.digested == found.poured
+    expect found.drops.in_puddles + found.drops.in_ants + found.drops.in_jars + found.drops.digested
+      == found.poured
   }
 
   owned = colony.ants.map(ant => ant.belly) + colony.meadow.puddles.map(puddle => puddle.vessel)

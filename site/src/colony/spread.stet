@@ -2,6 +2,7 @@
 import ../rules/drops { Dye }
 import ./ant { Ant }
 import ./caste { Caste }
+import ./census { Whereabouts }
 import ./colony { Colony }
 import ./meadow { drops_per_drip }
 import ./nest { ChamberId }
@@ -14,11 +15,9 @@ pub const curve_steps = 60
 pub data Reach { reached: Int, out_of: Int }
 pub data Household { chamber: ChamberId, reach: Reach }
 
-// Where the marked drops are. None of these is worked out from the rest.
-pub data Whereabouts { in_puddles: Int, in_ants: Int, in_jars: Int, digested: Int }
-
-// Its times are in whole seconds since the landing. `curve` has how many had been reached at even
-// steps from then until now, and `households` has each open chamber.
+// Its times are in whole seconds since the landing, and `drops` are the marked ones. `curve` has
+// how many had been reached at even steps from then until now, and `households` has each open
+// chamber.
 pub data Spread {
   dye: Dye,
   seconds: Int,
@@ -69,23 +68,7 @@ fn whereabouts(offering: Offering, colony: Colony) -> Whereabouts {
   spec (marked, vessels) = (offering.marks.marked, colony.ledger.vessels)
   spec amounts = marked.map(count => Int(count)) + range_list(marked.size, vessels.size).map(_ => 0)
   proof ownership.every_amount_has_an_owner(colony.ants, colony.meadow.puddles, vessels, amounts)
-  var in_ants = 0, in_jars = 0
-  for done, ant in colony.ants {
-    invariant in_ants + in_jars == colony.ants[..done].sum(other => amounts[other.belly])
-
-    if ant.caste == :jar {
-      in_jars += offering.marked_in(ant)
-    } else {
-      in_ants += offering.marked_in(ant)
-    }
-  }
-
-  Whereabouts {
-    in_puddles: colony.meadow.puddles.sum(puddle => offering.marks.count(puddle.vessel)),
-    in_ants,
-    in_jars,
-    digested: offering.marks.digested,
-  }
+  census.whereabouts(colony, offering.marks.digested, id => offering.marks.count(id))
 }
 
 fn reach_among(offering: Offering, ants: [Ant], is_counted: fn(Ant) -> Bool) -> Reach {

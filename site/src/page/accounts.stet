@@ -19,10 +19,10 @@ fn line_of(account: Account) -> Line {
   Line {
     syrup: account.dye.label,
     poured: account.poured.with_commas(),
-    in_puddles: account.in_puddles.with_commas(),
-    in_ants: account.in_ants.with_commas(),
-    in_jars: account.in_jars.with_commas(),
-    digested: account.digested.with_commas(),
+    in_puddles: account.drops.in_puddles.with_commas(),
+    in_ants: account.drops.in_ants.with_commas(),
+    in_jars: account.drops.in_jars.with_commas(),
+    digested: account.drops.digested.with_commas(),
   }
 }
 

@@ -154,8 +154,8 @@ test "blue that's poured on a full puddle of gold isn't lost" {
   for _ in 0..5 { session.grant(:tap(800, 100)) }
   for wish in [Wish.choose(:blue), :tap(800, 100)] { session.grant(wish) }
   watch(edit session, 1)
-  expect census.account(session.colony, :gold).in_puddles == 6000
-  expect census.account(session.colony, :blue).in_puddles == 1200
+  expect census.account(session.colony, :gold).drops.in_puddles == 6000
+  expect census.account(session.colony, :blue).drops.in_puddles == 1200
 }
 
 test "on a phone, a crowd arrives in the part of the nest that's shown" {
@@ -221,7 +221,8 @@ test "whatever the viewer does, the camera stays on the world and the drops add 
 
   for dye in Dye.all {
     found = census.account(session.colony, dye)
-    expect found.in_puddles + found.in_ants + found.in_jars + found.digested == found.poured
+    expect found.drops.in_puddles + found.drops.in_ants + found.drops.in_jars + found.drops.digested
+      == found.poured
   }
 }
 

@@ -19,7 +19,7 @@ fn Viewer.watch_until(edit self, second: Int) {
     @readings.push(Reading {
       foragers_out: census.foragers_out(@session.colony),
       hungry: census.hungry(@session.colony),
-      in_jars: Dye.all.sum(dye => census.account(@session.colony, dye).in_jars),
+      in_jars: Dye.all.sum(dye => census.account(@session.colony, dye).drops.in_jars),
       is_refilling: @session.is_refilling,
     })
   }

@@ -41,7 +41,13 @@ pub fn panel(session: Session) -> Spread {
 // A dye's row of "Count every drop".
 pub fn row(session: Session, dye: Dye) -> List<Int> {
   found = census.account(session.colony, dye)
-  [found.poured, found.in_puddles, found.in_ants, found.in_jars, found.digested]
+  [
+    found.poured,
+    found.drops.in_puddles,
+    found.drops.in_ants,
+    found.drops.in_jars,
+    found.drops.digested,
+  ]
 }
 
 pub fn expect_same_colony(first: Session, second: Session) {

@@ -88,11 +88,12 @@ test "a tap that pours nothing leaves the last drip to be taken back" {
 test "what the ants have sipped stays theirs, and still counts as poured" {
   var session = session_with([:refill(false), west])
   watch(edit session, 8)
-  before = census.account(session.colony, :gold)
+  before = census.account(session.colony, :gold).drops
   expect 0 < before.in_puddles < 1200 and session.colony.ants.any(ant => ant.errand == :drinking)
   ask(edit session, [:take_back])
-  expect census.account(session.colony, :gold)
-    == census.Account { ..before, poured: 19_634 - before.in_puddles, in_puddles: 0 }
+  after = census.account(session.colony, :gold)
+  expect after.poured == 19_634 - before.in_puddles
+  expect after.drops == census.Whereabouts { ..before, in_puddles: 0 }
 
   watch(edit session, 1)
   expect not session.colony.ants.any(ant => ant.errand is :drinking | :approaching)
@@ -144,9 +145,9 @@ test "a viewer who takes nothing back sees the colony that they always did" {
   watch(edit session, 20)
   ask(edit session, [:trace_next, west, west])
   watch(edit session, 30)
-  accounts = Dye.all.map(dye => census.account(session.colony, dye))
-  expect accounts.map(found => (found.poured, found.in_puddles, found.in_ants, found.in_jars))
-    == [(12_360, 189, 6981, 3761), (19_634, 1157, 9759, 5657), (20_465, 1131, 14_250, 3617)]
+  expect row(session, :rose)[..4] == [12_360, 189, 6981, 3761]
+  expect row(session, :gold)[..4] == [19_634, 1157, 9759, 5657]
+  expect row(session, :blue)[..4] == [20_465, 1131, 14_250, 3617]
   expect (census.foragers_out(session.colony), census.hungry(session.colony)) == (39, 70)
 }
 

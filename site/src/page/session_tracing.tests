@@ -1,6 +1,6 @@
 // A viewer traces an offering in the first colony.
-import ../colony/census
-import ../colony/spread { Reach, Spread, Whereabouts }
+import ../colony/census { Whereabouts }
+import ../colony/spread { Reach, Spread }
 import ../draw/shine
 import ../rules/drops { Drops, Dye }
 import ./history
