@@ -14,14 +14,19 @@ pub table Caste | label: Str | capacity: Size | size: F32 | speed: F32 | ticks_p
   queen   | "Queen"      | 300              | 4.2 | 0  | 20  | 30
 }
 
+// A worker's mouth is this far from her middle, and a larger ant's is in proportion.
+pub const worker_reach: F32 = 4.4
+
 pub fn Caste.can_walk(self) -> Bool { @speed > 0 }
 
 // Syrup's area on the screen is in proportion to its drops.
-pub fn syrup_radius(drops: Int) -> F32 { sqrt(F32(drops) * 0.7) }
+fn syrup_radius_squared(drops: Int) -> F32 { F32(drops) * 0.7 }
+
+pub fn syrup_radius(drops: Int) -> F32 { sqrt(syrup_radius_squared(drops)) }
 
 // An empty belly is still there, and a jar's has been stretched too far to shrink much.
 pub fn Caste.belly_radius(self, load: Int) -> F32 {
-  max(sqrt(F32(load) * 0.7 + @size * @size * 1.9), if self == :jar { 12 } else { 0 })
+  max(sqrt(syrup_radius_squared(load) + @size * @size * 1.9), if self == :jar { 12 } else { 0 })
 }
 
 // How far the center of her belly is behind her middle. A larva is all belly.
@@ -30,4 +35,4 @@ pub fn Caste.belly_offset(self, load: Int) -> F32 {
 }
 
 // How far her mouth is from her middle.
-pub fn Caste.reach(self) -> F32 { @size * 4.4 }
+pub fn Caste.reach(self) -> F32 { @size * worker_reach }

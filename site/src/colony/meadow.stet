@@ -26,8 +26,7 @@ data Landed { vessel: Size, dye: Dye, others: Size }
 // A puddle smells stronger for `fresh_for` more ticks.
 pub data Puddle { at: Vec2, vessel: Size, fresh_for: Int = 0 }
 
-// The meadow is seen from a low angle, so a round puddle looks like a flat oval.
-pub fn puddle_radii(load: Int) -> Vec2 { vec2(1, 0.42) * (sqrt(F32(load)) * 0.9) }
+pub fn puddle_radii(load: Int) -> Vec2 { land.foreshortening * (sqrt(F32(load)) * 0.9) }
 
 // Whether a place is in it or beside it.
 fn Puddle.touches(self, place: Vec2, ledger: Ledger) -> Bool {

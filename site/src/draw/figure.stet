@@ -7,7 +7,7 @@ import shading {
   white,
 }
 import ../colony/ant { Ant }
-import ../colony/caste { syrup_radius }
+import ../colony/caste { syrup_radius, worker_reach }
 import ../rules/ledger { Vessel }
 import ./grub
 import ./lens { Lens, distance_to_segment, paint }
@@ -54,7 +54,7 @@ pub fn Figure.of(ant: Ant, belly: Vessel, between: F32) -> Figure {
 
 pub fn Figure.belly_at(self) -> Vec2 { @at + @facing * (@belly_x * @size) }
 
-pub fn Figure.mouth_at(self) -> Vec2 { @at + @facing * (4.4 * @size) }
+pub fn Figure.mouth_at(self) -> Vec2 { @at + @facing * (@size * worker_reach) }
 
 // Roughly how far a place is outside her body, leaving out her legs. It's negative inside.
 pub fn Figure.distance(self, place: Vec2) -> F32 {

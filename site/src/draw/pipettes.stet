@@ -2,6 +2,7 @@
 import gpu
 import graphics { RenderPass }
 import shading { Quad, Rgb, Rgba, Vec2, mix, saturate, smoothstep, transparent, vec2, white }
+import ../colony/land
 import ../colony/meadow { Drip, fall_ticks }
 import ./lens { Lens, paint }
 import ./syrup
@@ -30,7 +31,7 @@ pub fn draw(edit pass: RenderPass, drips: [Drip], lens: Lens) {
 // `at` is measured from where the drop will land.
 fn Pipette.color_at(self, at: Vec2, lens: Lens) -> Rgba {
   ripple = @progress - 1
-  from_ring = ((at / vec2(1, 0.42)).length() - 30 - ripple * 48).abs()
+  from_ring = ((at / land.foreshortening).length() - 30 - ripple * 48).abs()
   splash = lens.cover_line(from_ring, 1.6) * (if ripple > 0 { (1 - ripple).powi(2) } else { 0 })
   paint(@with_glass(@falling_drop(at, lens), at, lens), @color.mix(white, 0.3), splash)
 }
