@@ -55,7 +55,7 @@ pub fn step(edit ant: Ant, meadow: Meadow, edit ledger: Ledger, edit rng: Rng) {
 // This is the only place where a forager sets out, and it isn't told anything about the colony.
 fn unload(edit ant: Ant, load: Size, edit rng: Rng) {
   if wants_to_leave(load, ant.memory) {
-    ant.body.take_tunnel(nest.ways_up(ant.home)[0], true, edit rng)
+    ant.body.take_tunnel(nest.entrance_of(ant.home), true, edit rng)
     ant.errand = :searching
   } else {
     ant.wander(edit rng)
@@ -101,7 +101,6 @@ fn place_at_rim(ant: Ant, center: Vec2, radii: Vec2) -> Vec2 {
 
 // What she learned from her last load is out of date, so she starts afresh.
 fn go_home(edit ant: Ant, edit rng: Rng) {
-  way = nest.way_down(none, ant.home) else panic("every hall has a gate")
-  ant.body.take_tunnel(way, false, edit rng)
+  ant.body.take_tunnel(nest.entrance_of(ant.home), false, edit rng)
   (ant.errand, ant.memory) = (:unloading, Memory {})
 }

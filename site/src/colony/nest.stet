@@ -79,6 +79,12 @@ fn winding(from: Vec2, to: Vec2) -> List<Vec2> {
   })
 }
 
+// The tunnel between a hall and the meadow, by its place in `tunnels`.
+pub fn entrance_of(hall: ChamberId) -> Int {
+  tunnels.find_where(tunnel => tunnel.upper is none and tunnel.lower == hall)
+    else panic("every hall has a gate")
+}
+
 // The tunnels that lead up from a chamber, by their place in `tunnels`. The pantry has two.
 pub fn ways_up(from: ChamberId) -> List<Int> {
   List.filled_by(tunnels.size, way => way).filter(way => tunnels[way].lower == from)
@@ -101,11 +107,4 @@ pub fn way_between(from: ChamberId, goal: ChamberId, came_by: Int? = none) -> In
 
 pub fn other_hall(hall: ChamberId) -> ChamberId {
   if hall == 0 { 1 } else { 0 }
-}
-
-// The first tunnel on the way down to `goal`, if that lies below. `from` is none on the meadow.
-pub fn way_down(from: ChamberId?, goal: ChamberId) -> Int? {
-  tunnels.find_where(tunnel => {
-    tunnel.upper == from and (tunnel.lower == goal or way_down(tunnel.lower, goal) is not none)
-  })
 }

@@ -1,11 +1,9 @@
-test "the ways down lead from the meadow to every chamber" {
-  goal = each(0..chamber_count)
-  var here: ChamberId? = none
-  for _ in 0..4 {
-    if way_down(here, goal) is some(way) { here = tunnels[way].lower }
-  }
+test "every chamber is within four tunnels of the meadow, by way of a hall's entrance" {
+  var here: ChamberId = each(0..chamber_count)
+  for _ in 0..3 { here = tunnels[ways_up(here)[0]].upper else break }
 
-  expect here == goal
+  expect chambers[here].purpose == :hall and ways_up(here) == [entrance_of(here)]
+  expect tunnels[entrance_of(here)].upper is none
 }
 
 test "each tunnel begins and ends inside its own chambers, and crosses no other" {
