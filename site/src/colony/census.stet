@@ -25,7 +25,8 @@ pub fn whereabouts(colony: Colony, digested: Int, count_in: fn(Size) -> Int) -> 
   for done, ant in colony.ants {
     invariant in_ants + in_jars == colony.ants[..done].sum(other => count_in(other.belly))
 
-    if ant.caste == :jar { in_jars += count_in(ant.belly) } else { in_ants += count_in(ant.belly) }
+    drops = count_in(ant.belly)
+    if ant.caste == :jar { in_jars += drops } else { in_ants += drops }
   }
 
   in_puddles = colony.meadow.puddles.sum(puddle => count_in(puddle.vessel))

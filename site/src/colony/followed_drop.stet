@@ -4,7 +4,7 @@
 // one leaves the holder, the page is free to choose whether that was it, unless it was her last.
 // It chooses so as to keep the story moving. For a marked drop, only marked ones can stand.
 import shading { Vec2 }
-import ../rules/drops { Drops, Dye }
+import ../rules/drops { Dye }
 import ./ant { Ant }
 import ./caste { Caste }
 import ./colony { Colony, Digestion }
@@ -43,16 +43,17 @@ pub fn FollowedDrop.begin(
 
   is_marked = offering is some(traced) and colony.ants.any(ant => traced.marked_in(ant) > 0)
   marked_by = if is_marked { offering } else { none }
+  wanted = marked_by?.marks.dye else favorite
   ids = List.filled_by(colony.ants.size, id => Size(id))
-  holder = try ids.filter(id => candidates(colony, marked_by, id).total() > 0).max_by(id => {
-    (ant, drops) = (colony.ants[id], candidates(colony, marked_by, id))
+  holder = try ids.filter(id => to_give(colony, marked_by, id) > 0).max_by(id => {
+    (ant, has_wanted) = (colony.ants[id], colony.drops_in(id).count(wanted) > 0)
     is_inbound = is_bringing_home(ant)
-    (is_inbound, is_inbound and drops.count(favorite) > 0, ant.caste.can_walk(), drops.total())
+    (is_inbound, is_inbound and has_wanted, ant.caste.can_walk(), to_give(colony, marked_by, id))
   })
 
-  drops = candidates(colony, marked_by, holder)
-  dye = if drops.count(favorite) > 0 {
-    favorite
+  drops = colony.drops_in(holder)
+  dye = if is_marked or drops.count(wanted) > 0 {
+    wanted
   } else {
     try Dye.all.max_by(dye => drops.count(dye))
   }
@@ -66,13 +67,9 @@ pub fn FollowedDrop.begin(
   }
 }
 
-// Those of an ant's drops that can stand for one that's `marked_by` an offering, or for a plain
-// one.
-fn candidates(colony: Colony, marked_by: Offering?, ant: Size) -> Drops {
-  offering = marked_by else return colony.drops_in(ant)
-  var marked = Drops {}
-  marked.add(offering.marks.dye, offering.marked_in(colony.ants[ant]))
-  marked
+// How many of an ant's drops could be followed. With an offering, only its marked ones count.
+fn to_give(colony: Colony, marked_by: Offering?, ant: Size) -> Int {
+  marked_by?.marked_in(colony.ants[ant]) else colony.drops_in(ant).total()
 }
 
 fn is_bringing_home(ant: Ant) -> Bool {
@@ -133,8 +130,9 @@ fn is_a_good_turn(giver: Caste, taker: Caste) -> Bool { giver != :forager or tak
 
 // Whether it was the drop that just left its holder, as it has to be if she has no other.
 fn FollowedDrop.goes(self, colony: Colony, marked_by: Offering?, is_wanted: Bool) -> Bool {
+  alike = marked_by?.marked_in(colony.ants[@holder]) else colony.drops_in(@holder).count(@dye)
   has_rested = colony.tick - @held_since >= ticks_to_rest
-  (is_wanted and has_rested) or candidates(colony, marked_by, @holder).count(@dye) == 0
+  (is_wanted and has_rested) or alike == 0
 }
 
 fn FollowedDrop.extend_trail(edit self, at: Vec2) {
