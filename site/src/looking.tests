@@ -98,6 +98,10 @@ pub fn is_within(box: BoundingBox, outer: BoundingBox) -> Bool {
     and box.y + box.height <= outer.y + outer.height
 }
 
+pub fn number_in(tab: BrowserTab, selector: Str) -> Int {
+  tab.texts(css(selector))[0].to_int() else panic("it isn't a number")
+}
+
 // The numbers in the table of drops, a row for each dye.
 pub fn counted(tab: BrowserTab) -> List<List<Int>> {
   tab.click("Count every drop")

@@ -1,8 +1,8 @@
 // Tests of what the card, the chart, the trace, the toolbar and the dialogs say.
 import shading { vec2 }
-import test_tabs { BrowserTab, becomes_true, css, wait }
+import test_tabs { becomes_true, css, wait }
 import ./colony/nest
-import ./looking { click_at, counted, open_quiet_world, open_world, pixel_of }
+import ./looking { click_at, counted, number_in, open_quiet_world, open_world, pixel_of }
 import ./page/session_helpers { panel }
 import ./twin { belly_of, find_ant, paused_after, traced_for }
 
@@ -53,20 +53,16 @@ test "a forager's card shows the load and the meetings that she decides by" {
     == ["So far, her meetings tell her to go out when she's down to {limit} drops."]
 }
 
-fn figure(tab: BrowserTab, selector: Str) -> Int {
-  tab.texts(css(selector))[0].to_int() else panic("it isn't a number")
-}
-
 test "the chart counts a crowd as hungry, and the button stops when every chamber is open" {
   set_time_limit(5m)
   tab = open_world()
   wait(2s)
 
   // About a fifth of the 64 foragers start outside.
-  expect 6 < figure(tab, ".traffic b") < 20 and figure(tab, ".hunger b") < 40
+  expect 6 < number_in(tab, ".traffic b") < 20 and number_in(tab, ".hunger b") < 40
   tab.click("Add a crowd")
   wait(1200ms)
-  expect 240 <= figure(tab, ".hunger b") < 280
+  expect 240 <= number_in(tab, ".hunger b") < 280
 
   for _ in 0..5 { tab.click("Add a crowd") }
   wait(200ms)
